@@ -1,0 +1,26 @@
+// Helpers for the tests that run the real main on a simulated network, disk and clock.
+import server/scenarios { write_bytes }
+
+pub const server_settings: List<Text> = [
+  "--listen",
+  "127.0.0.1:8090",
+  "TOKENS=ann:ann-0123456789abcdef,bob:bob-0123456789abcdef",
+]
+
+// Sends a request on the named connection, which stays open. Returns the reply, which is empty if
+// there wasn't one.
+pub fn send(connection: Str, request: Str) -> Text {
+  write_bytes(connection, "{request}\n", 10s).bytes().utf8_lossy().trim_end()
+}
+
+// A connection such as "ann" or "ann-laptop" signs in as Ann.
+pub fn sign_in(connection: Str) {
+  (specialist, _) = connection.cut('-')
+  expect send(connection, "AUTH {specialist}-0123456789abcdef") == "OK {specialist}"
+}
+
+// Returns the code of the error that a request gets, or else its whole reply.
+pub fn error_code(connection: Str, request: Str) -> Text {
+  reply = send(connection, request)
+  if reply.words().list() is ["ERR", code, _, ..] { code } else { reply }
+}

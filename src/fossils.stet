@@ -1,0 +1,15 @@
+// What a specialist loads. Each value's limits are part of its type, so they're checked once, where
+// it's read from a request or from the disk.
+
+pub type MillionYears = Decimal(6)
+pub type Age = MillionYears where 0 <= it <= 4_600
+
+// The name of a species, a well or a sample. It has no colon, since replies join names with one.
+pub type Name = Text where is_name(it)
+
+fn is_name(text: Str) -> Bool {
+  1 <= text.size <= 64 and text.bytes.all(c => c is '!'..='~' and c != ':')
+}
+
+// When a species lived. That includes its youngest age, and leaves out its oldest.
+pub data Range { youngest: Age, oldest: Age } where youngest < oldest

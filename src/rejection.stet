@@ -1,0 +1,13 @@
+// Why a request was refused. The client gets "ERR", the code's name and the message.
+
+pub type Code =
+  | auth  // The client hasn't signed in.
+  | bad   // There's no such command, or an argument is malformed or out of range.
+  | full  // A quota has been reached.
+  | down  // The server couldn't save the change.
+
+pub data Rejection { code: Code, message: Text }
+
+pub fn Rejection.new(code: Code, take message: Text) -> Rejection { Rejection { code, message } }
+
+pub fn Rejection.reply(self) -> Text { "ERR {@code.name} {@message}" }
