@@ -24,3 +24,10 @@ pub fn error_code(connection: Str, request: Str) -> Text {
   reply = send(connection, request)
   if reply.words().list() is ["ERR", code, _, ..] { code } else { reply }
 }
+
+// Sends requests that must each get a plain OK.
+pub fn run_all(connection: Str, requests: [Str]) {
+  for request in requests {
+    expect (request, send(connection, request)[..]) == (request, "OK")
+  }
+}

@@ -4,6 +4,9 @@
 pub type MillionYears = Decimal(6)
 pub type Age = MillionYears where 0 <= it <= 4_600
 
+pub type Metres = Decimal(2)
+pub type Depth = Metres where 0 <= it <= 20_000
+
 // The name of a species, a well or a sample. It has no colon, since replies join names with one.
 pub type Name = Text where is_name(it)
 
@@ -13,3 +16,9 @@ fn is_name(text: Str) -> Bool {
 
 // When a species lived. That includes its youngest age, and leaves out its oldest.
 pub data Range { youngest: Age, oldest: Age } where youngest < oldest
+
+// A core's fossils lie where they were buried. Those in cuttings may have fallen down the hole.
+pub type Kind = core | cuttings
+
+// The species are sorted, and each comes once.
+pub data Sample { depth: Depth, kind: Kind, species: List<Name> }

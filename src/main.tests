@@ -1,6 +1,7 @@
 // These tests run the real main on a simulated network, disk and clock.
+import tasks
 import server/scenarios { checkpoint, send_sigterm, set_disk_fault, wait, write_bytes }
-import ./client { error_code, send, sign_in }
+import ./client { error_code, run_all, send, sign_in }
 
 with scenarios
 
@@ -56,6 +57,43 @@ test "a species needs a name and a range that make sense" {
     }
 
     expect error_code("ann", "SPECIES {"a".repeat(65)} 1 2") == "bad"
+  })
+}
+
+test "a sample needs a well that reaches it, and known species" {
+  with_server(() => {
+    run_all("ann", ["SPECIES a 1 2", "WELL 15/9-F 100", "SAMPLE 15/9-F barren 100 cuttings"])
+    expect send("ann", "SAMPLE other s 5 core a") == "ERR missing no well other"
+    expect send("ann", "SAMPLE 15/9-F s 5 core a b") == "ERR missing no species b"
+    for arguments in ["100.01 core a", "-1 core a", "1.001 core a", "5 outcrop a", "5"] {
+      expect error_code("ann", "SAMPLE 15/9-F s {arguments}") == "bad"
+    }
+
+    expect error_code("ann", "WELL 15/9-F 99") == "exists"
+    expect error_code("ann", "WELL 15/9-F 20000.01") == "bad"
+    run_all("ann", ["WELL 15/9-F 200", "SAMPLE 15/9-F s 100.01 core a"])
+  })
+}
+
+test "a sample can be loaded again, but not changed" {
+  with_server(() => {
+    run_all("ann", ["SPECIES a 1 2", "SPECIES b 1 2", "WELL w 100", "SAMPLE w s 5 core a b"])
+    expect send("ann", "SAMPLE w s 5.00 core b a b") == "OK"
+    for changed in ["6 core a b", "5 cuttings a b", "5 core a"] {
+      expect error_code("ann", "SAMPLE w s {changed}") == "exists"
+    }
+  })
+}
+
+test "when two sessions load different samples by one name, only one is kept" {
+  with_server(() => {
+    run_all("ann", ["WELL w 100"])
+    for i in 0..2 { sign_in("ann-{i}") }
+    codes = simulate(only: [], () => {
+      tasks.map_index(2, i => error_code("ann-{i}", "SAMPLE w s {i} core"))
+    })
+
+    expect codes.sorted() == ["OK", "exists"]
   })
 }
 

@@ -1,8 +1,11 @@
 // Parses a line into a request. README.md lists the commands.
-import ./fossils { Age, MillionYears, Name, Range }
+import ./fossils { Age, Depth, Kind, Metres, MillionYears, Name, Range, Sample }
 import ./rejection { Rejection }
 
-pub type Request = species(name: Name, range: Range)
+pub type Request =
+  | species(name: Name, range: Range)
+  | well(name: Name, total_depth: Depth)
+  | sample(well: Name, name: Name, sample: Sample)
 
 // Returns the token from a connection's first line.
 pub fn parse_sign_in(line: [u8]) -> Text? {
@@ -12,8 +15,12 @@ pub fn parse_sign_in(line: [u8]) -> Text? {
 
 pub fn parse(line: [u8]) -> Request {
   text = line.utf8() else fail Rejection(:bad, "that isn't UTF-8")
-  match text.words().list()[..] {
+  words = text.words().list()
+  match words[..] {
     ["SPECIES", name, youngest, oldest] => :species(parse_name(name), parse_range(youngest, oldest))
+    ["WELL", name, depth] => :well(parse_name(name), parse_depth(depth))
+    ["SAMPLE", well, name, depth, kind, ..] =>
+      :sample(parse_name(well), parse_name(name), parse_sample(depth, kind, words[5..]))
     else => fail Rejection(:bad, "no such command, or the wrong arguments for it")
   }
 }
@@ -34,4 +41,16 @@ fn parse_range(first: Str, second: Str) -> Range {
   }
 
   Range { youngest, oldest }
+}
+
+fn parse_depth(word: Str) -> Depth {
+  if Metres.read(word) is some(number) and Depth.of(number) is some(depth) { return depth }
+  fail Rejection(:bad, "a depth is 0 to 20000 m, with up to 2 decimal places")
+}
+
+fn parse_sample(depth: Str, kind_name: Str, species_names: [Str]) -> Sample {
+  kind = Kind.from_name(kind_name) else fail Rejection(:bad, "a sample is core or cuttings")
+  var species = species_names.map(name => parse_name(name)).sorted()
+  species.dedup()
+  Sample { depth: parse_depth(depth), kind, species }
 }

@@ -18,6 +18,8 @@ pub fn Session.respond(self, line: [u8]) -> Text {
 fn Session.run(self, request: Request) -> Text {
   match request {
     :species(name, range) => save(state => state.put_species(@owner, name, range))
+    :well(name, total_depth) => save(state => state.put_well(@owner, name, total_depth))
+    :sample(well, name, sample) => save(state => state.add_sample(@owner, well, name, sample))
   }
 
   "OK"

@@ -1,23 +1,38 @@
 // The stored data. Every key begins with the specialist who owns the row.
 import server/saved_state
 import server/store
-import ./fossils { Name, Range }
+import ./fossils { Depth, Name, Range, Sample }
 import ./rejection { Rejection }
 
-// Each specialist's quota.
+// Each specialist's quotas.
 const max_species = 100_000
+const max_wells = 1_000
+const max_samples = 200_000
+const max_finds = 1_000_000
+const max_finds_in_well = 50_000
 
 // The name that a token belongs to.
 pub type Specialist = distinct Text
 
-pub type State { species: store.Table<(Specialist, Name), Range> = store.Table() }
+pub data Well { total_depth: Depth, find_count: Size = 0 }
+
+pub type State {
+  species: store.Table<(Specialist, Name), Range> = store.Table(),
+  wells: store.Table<(Specialist, Name), Well> = store.Table(),
+  samples: store.Table<(Specialist, Name, Name), Sample> = store.Table(),  // by well, then by name
+}
 
 pub State is store.Tables
 
 pub const database = saved_state.Database<State>.new()
 
 pub State is saved_state.Stored {
-  fn rules(_before: State, _after: State, edit _tx: saved_state.Tx) {}
+  // This runs after every change, and nothing is saved if a rule is broken.
+  fn rules(before: State, after: State, edit tx: saved_state.Tx) {
+    samples_are_fixed = after.samples.all_old_rows(before.samples, _ => false)
+    kept_samples_fixed = tx.keeps_rule("a sample is never changed or removed", samples_are_fixed)
+    proved require kept_samples_fixed
+  }
 }
 
 // ## Species
@@ -29,4 +44,65 @@ pub fn State.put_species(edit self, owner: Specialist, name: Name, range: Range)
   }
 
   @species.put((owner, name), range)
+}
+
+// ## Wells
+
+pub fn State.well(self, owner: Specialist, name: Name) -> Well {
+  @wells.get((owner, name)) else fail Rejection(:missing, "no well {name}")
+}
+
+pub fn Well.check_reaches(self, depth: Depth) {
+  if depth > @total_depth { fail Rejection(:bad, "the well ends at {@total_depth}") }
+}
+
+// Adds a well, or records that it has been drilled deeper.
+pub fn State.put_well(edit self, owner: Specialist, name: Name, total_depth: Depth) {
+  if @wells.get((owner, name)) is some(well) {
+    if total_depth < well.total_depth {
+      fail Rejection(:exists, "{name} already reaches {well.total_depth}")
+    }
+
+    return @wells.put((owner, name), Well { ..well, total_depth })
+  }
+
+  if @wells.count_under(owner) >= max_wells {
+    fail Rejection(:full, "a specialist can have {max_wells} wells")
+  }
+
+  @wells.insert((owner, name), Well { total_depth })
+}
+
+// ## Samples
+
+// Loading the same sample again does nothing, so it's safe to repeat a load that was cut off.
+pub fn State.add_sample(edit self, owner: Specialist, well_name: Name, name: Name, sample: Sample) {
+  well = @well(owner, well_name)
+  if @samples.get((owner, well_name, name)) is some(loaded) {
+    if loaded == sample { return }
+    fail Rejection(:exists, "{name} is already loaded, and can't be changed")
+  }
+
+  well.check_reaches(sample.depth)
+  for species in sample.species {
+    if not @species.has((owner, species)) { fail Rejection(:missing, "no species {species}") }
+  }
+
+  @check_room(owner, well, sample.species.size)
+  @samples.insert((owner, well_name, name), sample)
+  @wells.put((owner, well_name), Well { ..well, find_count: well.find_count + sample.species.size })
+}
+
+fn State.check_room(self, owner: Specialist, well: Well, new_finds: Size) {
+  if well.find_count + new_finds > max_finds_in_well {
+    fail Rejection(:full, "a well can have {max_finds_in_well} finds")
+  }
+
+  if @wells.all().under(owner).values().sum(each => each.find_count) + new_finds > max_finds {
+    fail Rejection(:full, "a specialist can have {max_finds} finds")
+  }
+
+  if @samples.count_under(owner) >= max_samples {
+    fail Rejection(:full, "a specialist can have {max_samples} samples")
+  }
 }

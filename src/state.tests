@@ -1,0 +1,29 @@
+const ann = Specialist("ann")
+
+fn barren_sample(depth: Depth) -> Sample { Sample { depth, kind: :core, species: [] } }
+
+// Returns whether the rules allow this edit of a State that has one sample.
+fn is_allowed(make_edit: fn(edit State) fails Rejection) -> Bool {
+  var before = State {}
+  before.put_well(ann, "w", 100)
+  before.add_sample(ann, "w", "s", barren_sample(5))
+
+  var after = copy before, tx = saved_state.fake_tx("", Moment.epoch())
+  make_edit(edit after)
+  saved_state.run_rules(before, after, edit tx)
+  tx.broken_rule is none
+}
+
+test "the store refuses to change or remove a sample" {
+  expect is_allowed(state => state.add_sample(ann, "w", "t", barren_sample(6)))
+  expect not is_allowed(state => state.samples.put((ann, "w", "s"), barren_sample(6)))
+  expect not is_allowed(state => state.samples.remove((ann, "w", "s")))
+}
+
+test "one specialist's wells don't use up another's quota" {
+  var state = State {}
+  for i in 0..1_000 { state.put_well(ann, "w{i}", 100) }
+  expect state.put_well(ann, "more", 100) fails Rejection { code: :full, .. }
+  state.put_well(ann, "w0", 200)
+  state.put_well(Specialist("anna"), "more", 100)
+}
