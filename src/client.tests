@@ -31,3 +31,13 @@ pub fn run_all(connection: Str, requests: [Str]) {
     expect (request, send(connection, request)[..]) == (request, "OK")
   }
 }
+
+// Opens a cursor, and returns all of its rows.
+pub fn rows(connection: Str, request: Str) -> List<Text> {
+  reply = send(connection, request)
+  ["OK", id, count] = reply.words().list() else panic("{request} got {reply}")
+  page = send(connection, "FETCH {id} 10000")
+  lines = page.lines()
+  expect lines[0] == "OK {count} 0"
+  lines[1..].map(line => Text(line))
+}

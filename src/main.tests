@@ -1,7 +1,7 @@
 // These tests run the real main on a simulated network, disk and clock.
 import tasks
 import server/scenarios { checkpoint, send_sigterm, set_disk_fault, wait, write_bytes }
-import ./client { error_code, run_all, send, sign_in }
+import ./client { error_code, rows, run_all, send, sign_in }
 
 with scenarios
 
@@ -82,6 +82,9 @@ test "a sample can be loaded again, but not changed" {
     for changed in ["6 core a b", "5 cuttings a b", "5 core a"] {
       expect error_code("ann", "SAMPLE w s {changed}") == "exists"
     }
+
+    expect rows("ann", "LIST SAMPLES w") == ["s 5.00 core a b"]
+    expect rows("ann", "LIST WELLS") == ["w 100.00 2"]
   })
 }
 
@@ -103,5 +106,53 @@ test "a write that can't be saved says so, and the session goes on" {
     expect error_code("ann", "SPECIES a 1 2") == "down"
     set_disk_fault(:ok)
     expect send("ann", "SPECIES a 1 2") == "OK"
+  })
+}
+
+// ## Cursors
+
+test "a cursor keeps its rows as they were when it was opened" {
+  with_server(() => {
+    run_all("ann", ["SPECIES c 0 0.0117", "SPECIES a 66 70.5", "SPECIES b 100 110"])
+    expect send("ann", "LIST SPECIES") == "OK 1 3"
+    expect send("ann", "FETCH 1 2") == "OK 2 1\na 66 70.5\nb 100 110"
+    run_all("ann", ["SPECIES c 1 2", "SPECIES d 1 2"])
+    expect send("ann", "FETCH 1 2") == "OK 1 0\nc 0 0.0117"
+    expect error_code("ann", "FETCH 1 2") == "missing"
+
+    expect send("ann", "LIST SPECIES") == "OK 2 4"
+    for arguments in ["2 0", "2 10001", "x 1", "99999999999999999999 1"] {
+      expect error_code("ann", "FETCH {arguments}") == "bad"
+    }
+
+    expect send("ann", "CLOSE 2") == "OK"
+    expect error_code("ann", "CLOSE 2") == "missing"
+  })
+}
+
+test "samples are listed by depth" {
+  with_server(() => {
+    run_all("ann", ["WELL w 100", "WELL w2 100", "SAMPLE w2 other 1 core"])
+    run_all("ann", ["SAMPLE w a 90 core", "SAMPLE w c 9 cuttings", "SAMPLE w b 9 core"])
+    expect rows("ann", "LIST SAMPLES w") == ["b 9.00 core", "c 9.00 cuttings", "a 90.00 core"]
+  })
+}
+
+// ## Privacy
+
+test "a specialist can't see or change what another loaded" {
+  with_server(() => {
+    run_all("ann", ["SPECIES a 1 2", "WELL w 100", "SAMPLE w s 5 core a"])
+    expect send("ann", "LIST SAMPLES w") == "OK 1 1"
+
+    sign_in("bob")
+    for request in ["FETCH 1 1", "LIST SAMPLES w", "SAMPLE w t 5 core"] {
+      expect error_code("bob", request) == "missing"
+    }
+
+    expect rows("bob", "LIST SPECIES") == [] and rows("bob", "LIST WELLS") == []
+    run_all("bob", ["SPECIES a 3 4", "WELL w 50", "SAMPLE w s 7 cuttings a"])
+    expect rows("ann", "LIST SPECIES") == ["a 1 2"]
+    expect rows("ann", "LIST SAMPLES w") == ["s 5.00 core a"]
   })
 }

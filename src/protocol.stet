@@ -1,4 +1,5 @@
 // Parses a line into a request. README.md lists the commands.
+import ./cursors { CursorId, PageSize }
 import ./fossils { Age, Depth, Kind, Metres, MillionYears, Name, Range, Sample }
 import ./rejection { Rejection }
 
@@ -6,6 +7,12 @@ pub type Request =
   | species(name: Name, range: Range)
   | well(name: Name, total_depth: Depth)
   | sample(well: Name, name: Name, sample: Sample)
+  | open(Listing)
+  | fetch(id: CursorId, size: PageSize)
+  | close(id: CursorId)
+
+// A query whose answer is a cursor.
+pub type Listing = species | wells | samples(well: Name)
 
 // Returns the token from a connection's first line.
 pub fn parse_sign_in(line: [u8]) -> Text? {
@@ -21,6 +28,11 @@ pub fn parse(line: [u8]) -> Request {
     ["WELL", name, depth] => :well(parse_name(name), parse_depth(depth))
     ["SAMPLE", well, name, depth, kind, ..] =>
       :sample(parse_name(well), parse_name(name), parse_sample(depth, kind, words[5..]))
+    ["LIST", "SPECIES"] => :open(:species)
+    ["LIST", "WELLS"] => :open(:wells)
+    ["LIST", "SAMPLES", well] => :open(:samples(parse_name(well)))
+    ["FETCH", id, size] => :fetch(parse_cursor_id(id), parse_page_size(size))
+    ["CLOSE", id] => :close(parse_cursor_id(id))
     else => fail Rejection(:bad, "no such command, or the wrong arguments for it")
   }
 }
@@ -53,4 +65,13 @@ fn parse_sample(depth: Str, kind_name: Str, species_names: [Str]) -> Sample {
   var species = species_names.map(name => parse_name(name)).sorted()
   species.dedup()
   Sample { depth: parse_depth(depth), kind, species }
+}
+
+fn parse_cursor_id(word: Str) -> CursorId {
+  CursorId(word.parse_digits(10) else fail Rejection(:bad, "a cursor is a number"))
+}
+
+fn parse_page_size(word: Str) -> PageSize {
+  if word.parse_digits(10) is some(number) and PageSize.of(number) is some(size) { return size }
+  fail Rejection(:bad, "a fetch is for 1 to 10000 rows")
 }

@@ -6,7 +6,7 @@ pub type Code =
   | missing  // There's no such thing among this specialist's.
   | exists   // It would change something that has been loaded for good.
   | full     // A quota has been reached.
-  | down     // The server couldn't save the change.
+  | down     // The server couldn't save the change, or run the query.
 
 pub data Rejection { code: Code, message: Text }
 

@@ -1,28 +1,52 @@
 // Carries out one signed-in client's requests. A write gets its reply only once it's on disk, and a
 // read sees only what's on disk.
+import cores
 import error
 import server/rules
-import ./protocol { Request }
+import ./cursors { Cursors, Page }
+import ./protocol { Listing, Request }
+import ./queries { Reader }
 import ./rejection { Rejection }
 import ./state { database, Specialist, State }
 
-pub type Session { owner: Specialist }
+pub type Session { owner: Specialist, cursors: Cursors = Cursors() }
 
 pub fn Session.new(take owner: Specialist) -> Session { Session { owner } }
 
 // Returns the reply, without its last newline.
-pub fn Session.respond(self, line: [u8]) -> Text {
+pub fn Session.respond(edit self, line: [u8]) -> Text {
   @run(protocol.parse(line)) catch rejection { rejection.reply() }
 }
 
-fn Session.run(self, request: Request) -> Text {
+fn Session.run(edit self, request: Request) -> Text {
   match request {
     :species(name, range) => save(state => state.put_species(@owner, name, range))
     :well(name, total_depth) => save(state => state.put_well(@owner, name, total_depth))
     :sample(well, name, sample) => save(state => state.add_sample(@owner, well, name, sample))
+    :open(listing) => return @open(listing)
+    :fetch(id, size) => return page_reply(@cursors.fetch(id, size))
+    :close(id) => @cursors.close(id)
   }
 
   "OK"
+}
+
+fn Session.open(edit self, listing: Listing) -> Text {
+  rows = @read(reader => reader.rows(listing))
+  count = rows.size
+  "OK {@cursors.open(rows)} {count}"
+}
+
+fn page_reply(page: Page) -> Text {
+  var reply = "OK {page.rows.size} {page.rows_left}"
+  for row in page.rows { reply.add("\n{row}") }
+  reply
+}
+
+// Runs a query on the data as it is now. Other sessions are served while a long one runs.
+fn Session.read<T: Copy + Owned>(self, query: pure fn(Reader) -> T fails Rejection) -> T {
+  reader = Reader { state: database.state(), owner: @owner }
+  cores.compute(() => query(reader)) else fail Rejection(:down, "the server is busy or stopping")
 }
 
 // Runs `apply` on a draft of the State, and waits until its edits are on disk. If it fails, they're

@@ -37,6 +37,10 @@ pub State is saved_state.Stored {
 
 // ## Species
 
+pub fn State.all_species(self, owner: Specialist) -> List<(Name, Range)> {
+  @species.all().under(owner).map(row => (row.key().1, row.value()))
+}
+
 // Adds a species, or revises its range.
 pub fn State.put_species(edit self, owner: Specialist, name: Name, range: Range) {
   if not @species.has((owner, name)) and @species.count_under(owner) >= max_species {
@@ -50,6 +54,10 @@ pub fn State.put_species(edit self, owner: Specialist, name: Name, range: Range)
 
 pub fn State.well(self, owner: Specialist, name: Name) -> Well {
   @wells.get((owner, name)) else fail Rejection(:missing, "no well {name}")
+}
+
+pub fn State.all_wells(self, owner: Specialist) -> List<(Name, Well)> {
+  @wells.all().under(owner).map(row => (row.key().1, row.value()))
 }
 
 pub fn Well.check_reaches(self, depth: Depth) {
@@ -74,6 +82,14 @@ pub fn State.put_well(edit self, owner: Specialist, name: Name, total_depth: Dep
 }
 
 // ## Samples
+
+// They're in order of depth, and then of name.
+pub fn State.samples_in(self, owner: Specialist, well: Name) -> List<(Name, Sample)> {
+  _ = @well(owner, well)
+  var samples = @samples.all().under((owner, well)).map(row => (row.key().2, row.value()))
+  samples.sort_by(((_, sample)) => sample.depth)
+  samples
+}
 
 // Loading the same sample again does nothing, so it's safe to repeat a load that was cut off.
 pub fn State.add_sample(edit self, owner: Specialist, well_name: Name, name: Name, sample: Sample) {

@@ -28,7 +28,7 @@ pub fn handle_connection(edit connection: listener.Connection, tokens: config.To
 
   connection.idle_timeout = signed_in_idle_timeout
   connection.send("OK {name}\n")
-  session = Session(Specialist(name))
+  var session = Session(Specialist(name))
   loop {
     connection.mark_idle()  // A shutdown doesn't wait for a connection that is between requests.
     line = connection.read_line(max_line_size) catch :too_long {
