@@ -22,3 +22,11 @@ pub type Kind = core | cuttings
 
 // The species are sorted, and each comes once.
 pub data Sample { depth: Depth, kind: Kind, species: List<Name> }
+
+// One species in one sample, with all that's needed to date the rock by it.
+pub data Find { sample: Name, species: Name, depth: Depth, kind: Kind, range: Range }
+
+// The depths from `top` to `base`, including both.
+pub data Span { top: Depth, base: Depth } where top <= base
+
+pub fn Span.has(self, depth: Depth) -> Bool { @top <= depth <= @base }

@@ -138,6 +138,51 @@ test "samples are listed by depth" {
   })
 }
 
+// ## Ages
+
+// The ranges are made up.
+fn load_north_well() {
+  run_all("ann", [
+    "SPECIES young 10 20",
+    "SPECIES middle 30 40",
+    "SPECIES old 50 60",
+    "SPECIES long 5 55",
+    "WELL north 500",
+    "SAMPLE north n1 100 core young long",
+    "SAMPLE north n2 200 cuttings middle young",
+    "SAMPLE north n3 300 core old long",
+  ])
+}
+
+test "each bound comes from the tightest find above or below, and names it" {
+  with_server(() => {
+    load_north_well()
+    expect send("ann", "AGE north 0") == "OK - 20:n1:young"
+    expect send("ann", "AGE north 100") == "OK 10:n1:young 20:n1:young"
+    expect send("ann", "AGE north 100.01") == "OK 10:n1:young 55:n3:long"
+    expect send("ann", "AGE north 300") == "OK 50:n3:old 55:n3:long"
+    expect send("ann", "AGE north 500") == "OK 50:n3:old -"
+    expect error_code("ann", "AGE north 500.01") == "bad"
+    expect error_code("ann", "AGE south 1") == "missing"
+  })
+}
+
+test "cuttings set a minimum age, but a young fossil in them sets no maximum" {
+  with_server(() => {
+    load_north_well()
+    expect send("ann", "AGE north 199.99") == "OK 10:n1:young 55:n3:long"
+    expect send("ann", "AGE north 200") == "OK 30:n2:middle 55:n3:long"
+  })
+}
+
+test "a revised range changes the ages" {
+  with_server(() => {
+    load_north_well()
+    run_all("ann", ["SPECIES middle 33.9 40"])
+    expect send("ann", "AGE north 200") == "OK 33.9:n2:middle 55:n3:long"
+  })
+}
+
 // ## Privacy
 
 test "a specialist can't see or change what another loaded" {
@@ -146,7 +191,7 @@ test "a specialist can't see or change what another loaded" {
     expect send("ann", "LIST SAMPLES w") == "OK 1 1"
 
     sign_in("bob")
-    for request in ["FETCH 1 1", "LIST SAMPLES w", "SAMPLE w t 5 core"] {
+    for request in ["FETCH 1 1", "LIST SAMPLES w", "AGE w 5", "SAMPLE w t 5 core"] {
       expect error_code("bob", request) == "missing"
     }
 

@@ -7,6 +7,7 @@ pub type Request =
   | species(name: Name, range: Range)
   | well(name: Name, total_depth: Depth)
   | sample(well: Name, name: Name, sample: Sample)
+  | age(well: Name, depth: Depth)
   | open(Listing)
   | fetch(id: CursorId, size: PageSize)
   | close(id: CursorId)
@@ -28,6 +29,7 @@ pub fn parse(line: [u8]) -> Request {
     ["WELL", name, depth] => :well(parse_name(name), parse_depth(depth))
     ["SAMPLE", well, name, depth, kind, ..] =>
       :sample(parse_name(well), parse_name(name), parse_sample(depth, kind, words[5..]))
+    ["AGE", well, depth] => :age(parse_name(well), parse_depth(depth))
     ["LIST", "SPECIES"] => :open(:species)
     ["LIST", "WELLS"] => :open(:wells)
     ["LIST", "SAMPLES", well] => :open(:samples(parse_name(well)))

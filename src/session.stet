@@ -23,6 +23,7 @@ fn Session.run(edit self, request: Request) -> Text {
     :species(name, range) => save(state => state.put_species(@owner, name, range))
     :well(name, total_depth) => save(state => state.put_well(@owner, name, total_depth))
     :sample(well, name, sample) => save(state => state.add_sample(@owner, well, name, sample))
+    :age(well, depth) => return "OK {@read(reader => reader.age(well, depth))}"
     :open(listing) => return @open(listing)
     :fetch(id, size) => return page_reply(@cursors.fetch(id, size))
     :close(id) => @cursors.close(id)

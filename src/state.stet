@@ -1,7 +1,7 @@
 // The stored data. Every key begins with the specialist who owns the row.
 import server/saved_state
 import server/store
-import ./fossils { Depth, Name, Range, Sample }
+import ./fossils { Depth, Find, Name, Range, Sample }
 import ./rejection { Rejection }
 
 // Each specialist's quotas.
@@ -89,6 +89,19 @@ pub fn State.samples_in(self, owner: Specialist, well: Name) -> List<(Name, Samp
   var samples = @samples.all().under((owner, well)).map(row => (row.key().2, row.value()))
   samples.sort_by(((_, sample)) => sample.depth)
   samples
+}
+
+// Each find has its species' range as that is now.
+pub fn State.finds_in(self, owner: Specialist, well: Name) -> List<Find> {
+  var finds = List<Find>()
+  for (name, sample) in @samples_in(owner, well) {
+    for species in sample.species {
+      range = @species.get((owner, species)) else panic("a species is never removed")
+      finds.push(Find { sample: name, species, depth: sample.depth, kind: sample.kind, range })
+    }
+  }
+
+  finds
 }
 
 // Loading the same sample again does nothing, so it's safe to repeat a load that was cut off.
