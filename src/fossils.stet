@@ -7,6 +7,8 @@ pub type Age = MillionYears where 0 <= it <= 4_600
 pub type Metres = Decimal(2)
 pub type Depth = Metres where 0 <= it <= 20_000
 
+pub const depth_step: Metres = 0.01  // from one depth to the next
+
 // The name of a species, a well or a sample. It has no colon, since replies join names with one.
 pub type Name = Text where is_name(it)
 

@@ -183,6 +183,70 @@ test "a revised range changes the ages" {
   })
 }
 
+// ## Marks
+
+test "a displaced find sets neither bound, and stays in its sample" {
+  with_server(() => {
+    load_north_well()
+    run_all("ann", ["DISPLACE north n1 young"])
+    expect send("ann", "AGE north 100") == "OK 5:n1:long 55:n3:long"
+    expect rows("ann", "LIST SAMPLES north")[0] == "n1 100.00 core long young"
+
+    run_all("ann", ["RESTORE north n1 young"])
+    expect send("ann", "AGE north 100") == "OK 10:n1:young 20:n1:young"
+  })
+}
+
+test "no bound reaches across a fault, and the rock at its depth is below it" {
+  with_server(() => {
+    load_north_well()
+    run_all("ann", ["FAULT north 300", "FAULT north 150", "FAULT north 500"])
+    expect send("ann", "AGE north 149.99") == "OK 10:n1:young -"
+    expect send("ann", "AGE north 150") == "OK - -"
+    expect send("ann", "AGE north 299.99") == "OK 30:n2:middle -"
+    expect send("ann", "AGE north 300") == "OK 50:n3:old 55:n3:long"
+    expect send("ann", "AGE north 500") == "OK - -"
+
+    run_all("ann", ["UNFAULT north 300"])
+    expect send("ann", "AGE north 150") == "OK - 55:n3:long"
+  })
+}
+
+test "a mark has to refer to something in the well" {
+  with_server(() => {
+    load_north_well()
+    for request in [
+      "DISPLACE south n1 young",
+      "DISPLACE north n4 young",
+      "DISPLACE north n1 old",
+      "RESTORE north n1 young",
+      "UNFAULT north 150",
+      "ROLLBACK south",
+    ] {
+      expect error_code("ann", request) == "missing"
+    }
+
+    for depth in ["0", "500.01"] { expect error_code("ann", "FAULT north {depth}") == "bad" }
+    expect rows("ann", "LIST MARKS north") == []
+  })
+}
+
+test "marks belong to their session, until it rolls them back" {
+  with_server(() => {
+    load_north_well()
+    run_all("ann", ["DISPLACE north n3 old", "DISPLACE north n1 young"])
+    run_all("ann", ["FAULT north 250", "FAULT north 50", "FAULT north 50"])
+    expect rows("ann", "LIST MARKS north")
+      == ["fault 50.00", "fault 250.00", "displaced n1 young", "displaced n3 old"]
+
+    sign_in("ann-laptop")
+    expect rows("ann-laptop", "LIST MARKS north") == []
+
+    run_all("ann", ["ROLLBACK north"])
+    expect rows("ann", "LIST MARKS north") == []
+  })
+}
+
 // ## Privacy
 
 test "a specialist can't see or change what another loaded" {
@@ -191,7 +255,7 @@ test "a specialist can't see or change what another loaded" {
     expect send("ann", "LIST SAMPLES w") == "OK 1 1"
 
     sign_in("bob")
-    for request in ["FETCH 1 1", "LIST SAMPLES w", "AGE w 5", "SAMPLE w t 5 core"] {
+    for request in ["FETCH 1 1", "LIST SAMPLES w", "AGE w 5", "FAULT w 5", "SAMPLE w t 5 core"] {
       expect error_code("bob", request) == "missing"
     }
 

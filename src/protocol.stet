@@ -1,19 +1,22 @@
 // Parses a line into a request. README.md lists the commands.
 import ./cursors { CursorId, PageSize }
 import ./fossils { Age, Depth, Kind, Metres, MillionYears, Name, Range, Sample }
+import ./marks { Fault, FindId, Mark }
 import ./rejection { Rejection }
 
 pub type Request =
   | species(name: Name, range: Range)
   | well(name: Name, total_depth: Depth)
   | sample(well: Name, name: Name, sample: Sample)
+  | mark(well: Name, mark: Mark)
+  | rollback(well: Name)
   | age(well: Name, depth: Depth)
   | open(Listing)
   | fetch(id: CursorId, size: PageSize)
   | close(id: CursorId)
 
 // A query whose answer is a cursor.
-pub type Listing = species | wells | samples(well: Name)
+pub type Listing = species | wells | samples(well: Name) | marks(well: Name)
 
 // Returns the token from a connection's first line.
 pub fn parse_sign_in(line: [u8]) -> Text? {
@@ -29,10 +32,18 @@ pub fn parse(line: [u8]) -> Request {
     ["WELL", name, depth] => :well(parse_name(name), parse_depth(depth))
     ["SAMPLE", well, name, depth, kind, ..] =>
       :sample(parse_name(well), parse_name(name), parse_sample(depth, kind, words[5..]))
+    ["DISPLACE", well, sample, species] =>
+      :mark(parse_name(well), :displace(parse_find(sample, species)))
+    ["RESTORE", well, sample, species] =>
+      :mark(parse_name(well), :restore(parse_find(sample, species)))
+    ["FAULT", well, depth] => :mark(parse_name(well), :fault(parse_fault(depth)))
+    ["UNFAULT", well, depth] => :mark(parse_name(well), :unfault(parse_fault(depth)))
+    ["ROLLBACK", well] => :rollback(parse_name(well))
     ["AGE", well, depth] => :age(parse_name(well), parse_depth(depth))
     ["LIST", "SPECIES"] => :open(:species)
     ["LIST", "WELLS"] => :open(:wells)
     ["LIST", "SAMPLES", well] => :open(:samples(parse_name(well)))
+    ["LIST", "MARKS", well] => :open(:marks(parse_name(well)))
     ["FETCH", id, size] => :fetch(parse_cursor_id(id), parse_page_size(size))
     ["CLOSE", id] => :close(parse_cursor_id(id))
     else => fail Rejection(:bad, "no such command, or the wrong arguments for it")
@@ -67,6 +78,14 @@ fn parse_sample(depth: Str, kind_name: Str, species_names: [Str]) -> Sample {
   var species = species_names.map(name => parse_name(name)).sorted()
   species.dedup()
   Sample { depth: parse_depth(depth), kind, species }
+}
+
+fn parse_find(sample: Str, species: Str) -> FindId {
+  FindId { sample: parse_name(sample), species: parse_name(species) }
+}
+
+fn parse_fault(word: Str) -> Fault {
+  Fault.of(parse_depth(word)) else fail Rejection(:bad, "a fault has to be below the surface")
 }
 
 fn parse_cursor_id(word: Str) -> CursorId {

@@ -1,17 +1,30 @@
 // The requests that only read, and the wording of their answers. Nothing here waits.
-import ./fossils { Age, Depth, Find, Name, Span }
+import ./charts { Chart }
+import ./fossils { Age, Depth, Find, Name }
+import ./marks { Marks }
 import ./protocol { Listing }
+import ./rejection { Rejection }
 import ./state { Specialist, State }
 import ./stretches { Stretch, Window }
 
 // All that one session can see.
-pub data Reader { state: Frozen<State>, owner: Specialist }
+pub data Reader { state: Frozen<State>, owner: Specialist, drafts: read Map<Name, Marks> }
 
-pub fn Reader.age(self, name: Name, depth: Depth) -> Text {
-  well = @state.well(@owner, name)
-  well.check_reaches(depth)
-  stretch = Stretch(@state.finds_in(@owner, name), Span { top: 0, base: well.total_depth })
-  window_text(stretch.window_at(depth))
+fn Reader.marks(self, well: Name) -> Marks {
+  _ = @state.well(@owner, well)
+  @drafts.get(well) else Marks()
+}
+
+fn Reader.chart(self, well: Name) -> Chart {
+  Chart(@state.finds_in(@owner, well), @marks(well), @state.well(@owner, well).total_depth)
+}
+
+fn stretch_at(chart: Chart, depth: Depth) -> read Stretch {
+  chart.stretch_at(depth) else fail Rejection(:bad, "the well ends at {chart.total_depth}")
+}
+
+pub fn Reader.age(self, well: Name, depth: Depth) -> Text {
+  window_text(stretch_at(@chart(well), depth).window_at(depth))
 }
 
 // Returns the rows of a new cursor.
@@ -26,10 +39,16 @@ pub fn Reader.rows(self, listing: Listing) -> List<Text> {
       for species in sample.species { row.add(" {species}") }
       row
     })
+    :marks(well) => mark_rows(@marks(well))
   }
 }
 
 // ## Wording
+
+fn mark_rows(marks: Marks) -> List<Text> {
+  marks.faults.keys().sorted().map(depth => "fault {depth}")
+    + marks.displaced.keys().sorted().map(find => "displaced {find.sample} {find.species}")
+}
 
 fn window_text(window: Window) -> Text {
   min = window.min.map(find => min_text(find)) else "-"

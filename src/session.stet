@@ -4,12 +4,18 @@ import cores
 import error
 import server/rules
 import ./cursors { Cursors, Page }
+import ./fossils { Name }
+import ./marks { Mark, Marks }
 import ./protocol { Listing, Request }
 import ./queries { Reader }
 import ./rejection { Rejection }
 import ./state { database, Specialist, State }
 
-pub type Session { owner: Specialist, cursors: Cursors = Cursors() }
+pub type Session {
+  owner: Specialist,
+  drafts: Map<Name, Marks> = Map(),  // The marks in each well that this session has edited.
+  cursors: Cursors = Cursors(),
+}
 
 pub fn Session.new(take owner: Specialist) -> Session { Session { owner } }
 
@@ -23,6 +29,11 @@ fn Session.run(edit self, request: Request) -> Text {
     :species(name, range) => save(state => state.put_species(@owner, name, range))
     :well(name, total_depth) => save(state => state.put_well(@owner, name, total_depth))
     :sample(well, name, sample) => save(state => state.add_sample(@owner, well, name, sample))
+    :mark(well, mark) => @mark(well, mark)
+    :rollback(well) => {
+      _ = database.state().well(@owner, well)
+      @drafts.swap_remove(well)
+    }
     :age(well, depth) => return "OK {@read(reader => reader.age(well, depth))}"
     :open(listing) => return @open(listing)
     :fetch(id, size) => return page_reply(@cursors.fetch(id, size))
@@ -30,6 +41,11 @@ fn Session.run(edit self, request: Request) -> Text {
   }
 
   "OK"
+}
+
+fn Session.mark(edit self, well: Name, mark: Mark) {
+  database.state().check_mark(@owner, well, mark)
+  @drafts.get_or_insert(well, Marks()).apply(mark)
 }
 
 fn Session.open(edit self, listing: Listing) -> Text {
@@ -46,7 +62,7 @@ fn page_reply(page: Page) -> Text {
 
 // Runs a query on the data as it is now. Other sessions are served while a long one runs.
 fn Session.read<T: Copy + Owned>(self, query: pure fn(Reader) -> T fails Rejection) -> T {
-  reader = Reader { state: database.state(), owner: @owner }
+  reader = Reader { state: database.state(), owner: @owner, drafts: @drafts }
   cores.compute(() => query(reader)) else fail Rejection(:down, "the server is busy or stopping")
 }
 

@@ -2,6 +2,7 @@
 import server/saved_state
 import server/store
 import ./fossils { Depth, Find, Name, Range, Sample }
+import ./marks { Mark }
 import ./rejection { Rejection }
 
 // Each specialist's quotas.
@@ -133,5 +134,23 @@ fn State.check_room(self, owner: Specialist, well: Well, new_finds: Size) {
 
   if @samples.count_under(owner) >= max_samples {
     fail Rejection(:full, "a specialist can have {max_samples} samples")
+  }
+}
+
+// ## Marks
+
+// Checks that a mark refers to something in the well. That stays true, since samples are never
+// removed and wells only get deeper.
+pub fn State.check_mark(self, owner: Specialist, well_name: Name, mark: Mark) {
+  well = @well(owner, well_name)
+  match mark {
+    :displace(find) | :restore(find) => {
+      sample = @samples.get((owner, well_name, find.sample))
+        else fail Rejection(:missing, "no sample {find.sample}")
+      if not sample.species.has(find.species) {
+        fail Rejection(:missing, "no {find.species} in {find.sample}")
+      }
+    }
+    :fault(depth) | :unfault(depth) => well.check_reaches(depth)
   }
 }

@@ -1,0 +1,58 @@
+// A specialist's judgments about one well. They're kept apart from the finds, which never change.
+import ./fossils { Depth, Find, Name, Span }
+import ./rejection { Rejection }
+
+const max_faults = 100
+
+pub data FindId is Ordered { sample: Name, species: Name }
+
+// The rock at a fault's own depth is below the fault, so none can be at the surface.
+pub type Fault = Depth where it > 0
+
+pub type Marks {
+  pub readonly displaced: Set<FindId> = Set(),
+  pub readonly faults: Set<Fault> = Set(),
+}
+
+pub type Mark = displace(FindId) | restore(FindId) | fault(Fault) | unfault(Fault)
+
+pub fn Marks.new() -> Marks { Marks {} }
+
+pub fn Marks.apply(edit self, mark: Mark) {
+  match mark {
+    :displace(find) => _ = @displaced.add(find)
+    :restore(find) => {
+      if not @displaced.has(find) { fail Rejection(:missing, "that find isn't displaced") }
+      @displaced.swap_remove(find)
+    }
+    :fault(depth) => {
+      if @faults.size >= max_faults and not @faults.has(depth) {
+        fail Rejection(:full, "a well can have {max_faults} faults")
+      }
+
+      @faults.add(depth)
+    }
+    :unfault(depth) => {
+      if not @faults.has(depth) { fail Rejection(:missing, "no fault at {depth}") }
+      @faults.swap_remove(depth)
+    }
+  }
+}
+
+pub fn Marks.is_displaced(self, find: Find) -> Bool {
+  @displaced.has(FindId { sample: find.sample, species: find.species })
+}
+
+// Divides a well at its faults, and returns the parts from the top down.
+pub fn Marks.spans(self, total_depth: Depth) -> List<Span> {
+  require @faults.all(fault => fault <= total_depth)
+
+  var spans = List<Span>(), top: Depth = 0
+  for fault in @faults.keys().sorted() {
+    spans.push(Span { top, base: fault - fossils.depth_step })
+    top = fault
+  }
+
+  spans.push(Span { top, base: total_depth })
+  spans
+}
