@@ -157,11 +157,11 @@ fn load_north_well() {
 test "each bound comes from the tightest find above or below, and names it" {
   with_server(() => {
     load_north_well()
-    expect send("ann", "AGE north 0") == "OK - 20:n1:young"
-    expect send("ann", "AGE north 100") == "OK 10:n1:young 20:n1:young"
-    expect send("ann", "AGE north 100.01") == "OK 10:n1:young 55:n3:long"
-    expect send("ann", "AGE north 300") == "OK 50:n3:old 55:n3:long"
-    expect send("ann", "AGE north 500") == "OK 50:n3:old -"
+    expect send("ann", "AGE north 0") == "OK - 20:n1:young consistent"
+    expect send("ann", "AGE north 100") == "OK 10:n1:young 20:n1:young consistent"
+    expect send("ann", "AGE north 100.01") == "OK 10:n1:young 55:n3:long consistent"
+    expect send("ann", "AGE north 300") == "OK 50:n3:old 55:n3:long consistent"
+    expect send("ann", "AGE north 500") == "OK 50:n3:old - consistent"
     expect error_code("ann", "AGE north 500.01") == "bad"
     expect error_code("ann", "AGE south 1") == "missing"
   })
@@ -170,8 +170,8 @@ test "each bound comes from the tightest find above or below, and names it" {
 test "cuttings set a minimum age, but a young fossil in them sets no maximum" {
   with_server(() => {
     load_north_well()
-    expect send("ann", "AGE north 199.99") == "OK 10:n1:young 55:n3:long"
-    expect send("ann", "AGE north 200") == "OK 30:n2:middle 55:n3:long"
+    expect send("ann", "AGE north 199.99") == "OK 10:n1:young 55:n3:long consistent"
+    expect send("ann", "AGE north 200") == "OK 30:n2:middle 55:n3:long consistent"
   })
 }
 
@@ -179,7 +179,7 @@ test "a revised range changes the ages" {
   with_server(() => {
     load_north_well()
     run_all("ann", ["SPECIES middle 33.9 40"])
-    expect send("ann", "AGE north 200") == "OK 33.9:n2:middle 55:n3:long"
+    expect send("ann", "AGE north 200") == "OK 33.9:n2:middle 55:n3:long consistent"
   })
 }
 
@@ -189,11 +189,11 @@ test "a displaced find sets neither bound, and stays in its sample" {
   with_server(() => {
     load_north_well()
     run_all("ann", ["DISPLACE north n1 young"])
-    expect send("ann", "AGE north 100") == "OK 5:n1:long 55:n3:long"
+    expect send("ann", "AGE north 100") == "OK 5:n1:long 55:n3:long consistent"
     expect rows("ann", "LIST SAMPLES north")[0] == "n1 100.00 core long young"
 
     run_all("ann", ["RESTORE north n1 young"])
-    expect send("ann", "AGE north 100") == "OK 10:n1:young 20:n1:young"
+    expect send("ann", "AGE north 100") == "OK 10:n1:young 20:n1:young consistent"
   })
 }
 
@@ -201,14 +201,14 @@ test "no bound reaches across a fault, and the rock at its depth is below it" {
   with_server(() => {
     load_north_well()
     run_all("ann", ["FAULT north 300", "FAULT north 150", "FAULT north 500"])
-    expect send("ann", "AGE north 149.99") == "OK 10:n1:young -"
-    expect send("ann", "AGE north 150") == "OK - -"
-    expect send("ann", "AGE north 299.99") == "OK 30:n2:middle -"
-    expect send("ann", "AGE north 300") == "OK 50:n3:old 55:n3:long"
-    expect send("ann", "AGE north 500") == "OK - -"
+    expect send("ann", "AGE north 149.99") == "OK 10:n1:young - consistent"
+    expect send("ann", "AGE north 150") == "OK - - consistent"
+    expect send("ann", "AGE north 299.99") == "OK 30:n2:middle - consistent"
+    expect send("ann", "AGE north 300") == "OK 50:n3:old 55:n3:long consistent"
+    expect send("ann", "AGE north 500") == "OK - - consistent"
 
     run_all("ann", ["UNFAULT north 300"])
-    expect send("ann", "AGE north 150") == "OK - 55:n3:long"
+    expect send("ann", "AGE north 150") == "OK - 55:n3:long consistent"
   })
 }
 
@@ -247,6 +247,50 @@ test "marks belong to their session, until it rolls them back" {
   })
 }
 
+// ## Contradictions
+
+// Young rock lies under old rock.
+fn load_south_well() {
+  run_all("ann", [
+    "WELL south 400",
+    "SAMPLE south s1 100 core middle",
+    "SAMPLE south s2 200 core old",
+    "SAMPLE south s3 300 core young",
+  ])
+}
+
+test "a contradiction names both finds, and a mark or a fault resolves it" {
+  with_server(() => {
+    load_north_well()
+    load_south_well()
+    expected: List<Text> = [
+      "south 100.00 30:s1:middle 300.00 20:s3:young",
+      "south 200.00 50:s2:old 300.00 20:s3:young",
+    ]
+    expect rows("ann", "CONTRADICTIONS") == expected
+    expect rows("ann", "CONTRADICTIONS south") == expected
+    expect rows("ann", "CONTRADICTIONS north") == []
+    expect send("ann", "AGE south 200") == "OK 50:s2:old 20:s3:young contradictory"
+
+    // The bounds don't cross here, but they can't be trusted either.
+    expect send("ann", "AGE south 0") == "OK - 20:s3:young contradictory"
+
+    run_all("ann", [each("DISPLACE south s3 young", "FAULT south 300")])
+    expect rows("ann", "CONTRADICTIONS") == []
+    expect send("ann", "AGE south 200") == "OK 50:s2:old 60:s2:old consistent"
+  })
+}
+
+test "species whose ranges only touch can't be in one core, but can be in cuttings" {
+  with_server(() => {
+    run_all("ann", ["SPECIES before 66 70", "SPECIES after 60 66", "WELL w 100"])
+    run_all("ann", ["SAMPLE w loose 20 cuttings before after"])
+    expect rows("ann", "CONTRADICTIONS w") == []
+    run_all("ann", ["SAMPLE w solid 10 core before after"])
+    expect rows("ann", "CONTRADICTIONS w") == ["w 10.00 66:solid:before 10.00 66:solid:after"]
+  })
+}
+
 // ## Privacy
 
 test "a specialist can't see or change what another loaded" {
@@ -255,7 +299,10 @@ test "a specialist can't see or change what another loaded" {
     expect send("ann", "LIST SAMPLES w") == "OK 1 1"
 
     sign_in("bob")
-    for request in ["FETCH 1 1", "LIST SAMPLES w", "AGE w 5", "FAULT w 5", "SAMPLE w t 5 core"] {
+    for request in [
+      "FETCH 1 1", "LIST SAMPLES w", "AGE w 5", "CONTRADICTIONS w", "FAULT w 5",
+      "SAMPLE w t 5 core",
+    ] {
       expect error_code("bob", request) == "missing"
     }
 

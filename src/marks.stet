@@ -39,8 +39,9 @@ pub fn Marks.apply(edit self, mark: Mark) {
   }
 }
 
-pub fn Marks.is_displaced(self, find: Find) -> Bool {
-  @displaced.has(FindId { sample: find.sample, species: find.species })
+// Returns the finds that aren't displaced.
+pub fn Marks.in_place(self, finds: [Find]) -> List<Find> {
+  finds.filter(find => not @displaced.has(FindId { sample: find.sample, species: find.species }))
 }
 
 // Divides a well at its faults, and returns the parts from the top down.

@@ -16,7 +16,12 @@ pub type Request =
   | close(id: CursorId)
 
 // A query whose answer is a cursor.
-pub type Listing = species | wells | samples(well: Name) | marks(well: Name)
+pub type Listing =
+  | species
+  | wells
+  | samples(well: Name)
+  | marks(well: Name)
+  | contradictions(well: Name?)
 
 // Returns the token from a connection's first line.
 pub fn parse_sign_in(line: [u8]) -> Text? {
@@ -40,6 +45,8 @@ pub fn parse(line: [u8]) -> Request {
     ["UNFAULT", well, depth] => :mark(parse_name(well), :unfault(parse_fault(depth)))
     ["ROLLBACK", well] => :rollback(parse_name(well))
     ["AGE", well, depth] => :age(parse_name(well), parse_depth(depth))
+    ["CONTRADICTIONS"] => :open(:contradictions(none))
+    ["CONTRADICTIONS", well] => :open(:contradictions(parse_name(well)))
     ["LIST", "SPECIES"] => :open(:species)
     ["LIST", "WELLS"] => :open(:wells)
     ["LIST", "SAMPLES", well] => :open(:samples(parse_name(well)))

@@ -1,11 +1,12 @@
 // The requests that only read, and the wording of their answers. Nothing here waits.
 import ./charts { Chart }
+import ./cursors
 import ./fossils { Age, Depth, Find, Name }
 import ./marks { Marks }
 import ./protocol { Listing }
 import ./rejection { Rejection }
 import ./state { Specialist, State }
-import ./stretches { Stretch, Window }
+import ./stretches { Contradiction, Stretch, Window }
 
 // All that one session can see.
 pub data Reader { state: Frozen<State>, owner: Specialist, drafts: read Map<Name, Marks> }
@@ -24,7 +25,9 @@ fn stretch_at(chart: Chart, depth: Depth) -> read Stretch {
 }
 
 pub fn Reader.age(self, well: Name, depth: Depth) -> Text {
-  window_text(stretch_at(@chart(well), depth).window_at(depth))
+  chart = @chart(well)
+  stretch = stretch_at(chart, depth)
+  "{window_text(stretch.window_at(depth))} {status_text(stretch)}"
 }
 
 // Returns the rows of a new cursor.
@@ -40,7 +43,25 @@ pub fn Reader.rows(self, listing: Listing) -> List<Text> {
       row
     })
     :marks(well) => mark_rows(@marks(well))
+    :contradictions(some(well)) => @contradiction_rows(well)
+    :contradictions(none) => @rows_from_each_well(well => @contradiction_rows(well))
   }
+}
+
+fn Reader.rows_from_each_well(self, rows_in: fn(Name) -> List<Text> fails Rejection) -> List<Text> {
+  var rows = List<Text>()
+  for (well, _) in @state.all_wells(@owner) {
+    rows.append(rows_in(well))
+    cursors.check_row_count(rows.size)
+  }
+
+  rows
+}
+
+fn Reader.contradiction_rows(self, well: Name) -> List<Text> {
+  total_depth = @state.well(@owner, well).total_depth
+  charts.contradictions(@state.finds_in(@owner, well), @marks(well), total_depth)
+    .map(each => "{well} {contradiction_text(each)}")
 }
 
 // ## Wording
@@ -48,6 +69,15 @@ pub fn Reader.rows(self, listing: Listing) -> List<Text> {
 fn mark_rows(marks: Marks) -> List<Text> {
   marks.faults.keys().sorted().map(depth => "fault {depth}")
     + marks.displaced.keys().sorted().map(find => "displaced {find.sample} {find.species}")
+}
+
+fn contradiction_text(contradiction: Contradiction) -> Text {
+  Contradiction { upper, lower } = contradiction
+  "{upper.depth} {min_text(upper)} {lower.depth} {max_text(lower)}"
+}
+
+fn status_text(stretch: Stretch) -> Str {
+  if stretch.is_consistent() { "consistent" } else { "contradictory" }
 }
 
 fn window_text(window: Window) -> Text {

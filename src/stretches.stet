@@ -9,6 +9,10 @@ import ./fossils { Depth, Find, Span }
 // least `min.range.youngest` and less than `max.range.oldest`. None means that there's no bound.
 pub data Window { min: Find?, max: Find? }
 
+// Two finds that can't both be in place. `upper` makes the rock at least as old as the rock at or
+// below it is allowed to be by `lower`.
+pub data Contradiction { upper: Find, lower: Find }
+
 // It keeps only the finds that tighten a bound.
 pub type Stretch {
   pub readonly span: Span,
@@ -53,4 +57,38 @@ fn Stretch.min_at(self, depth: Depth) -> read Find? {
 
 fn Stretch.max_at(self, depth: Depth) -> read Find? {
   @maximums.get(@maximums.partition_point(step => step.depth >= depth) - 1)
+}
+
+// ## Contradictions
+
+pub fn Stretch.is_consistent(self) -> Bool { @maximums.all(find => @too_old_for(find) is none) }
+
+// Takes the finds that the stretch was made from. There can be a contradiction for every pair of
+// them, so each find is paired only with the one that contradicts it most from above, and from
+// below. That still names every find that's involved.
+pub fn Stretch.contradictions(self, finds: [Find]) -> List<Contradiction> {
+  var found = List<Contradiction>()
+  for find in finds {
+    if not @span.has(find.depth) { continue }
+    if @too_old_for(find) is some(upper) { found.push(Contradiction { upper, lower: find }) }
+
+    // If `lower` is contradicted most by this find, the line above reports that pair.
+    if @too_young_for(find) is some(lower) and @too_old_for(lower) != find {
+      found.push(Contradiction { upper: find, lower })
+    }
+  }
+
+  found
+}
+
+// Returns the find that sets the minimum age at `lower`, if it contradicts `lower`.
+fn Stretch.too_old_for(self, lower: Find) -> read Find? {
+  upper = try @min_at(lower.depth)
+  if lower.kind is :core and upper.range.youngest >= lower.range.oldest { upper } else { none }
+}
+
+// Returns the find that sets the maximum age at `upper`, if it contradicts `upper`.
+fn Stretch.too_young_for(self, upper: Find) -> read Find? {
+  lower = try @max_at(upper.depth)
+  if upper.range.youngest >= lower.range.oldest { lower } else { none }
 }
