@@ -1,10 +1,13 @@
 // The possible ages in a whole well, given its finds and a specialist's marks.
+import bytes { Bytes }
 import ./fossils { Depth, Find }
 import ./marks { Marks }
 import ./stretches { Contradiction, Stretch }
 
 // The stretches go from the top down, and cover the well.
 pub type Chart { pub readonly total_depth: Depth, pub readonly stretches: List<Stretch> }
+
+pub Chart is Bytes
 
 pub fn Chart.new(finds: [Find], marks: Marks, total_depth: Depth) -> Chart {
   in_place = marks.in_place(finds)

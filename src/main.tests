@@ -1,6 +1,8 @@
 // These tests run the real main on a simulated network, disk and clock.
 import tasks
-import server/scenarios { checkpoint, send_sigterm, set_disk_fault, wait, write_bytes }
+import server/scenarios {
+  checkpoint, close, power_loss, send_sigterm, set_disk_fault, start, wait, write_bytes,
+}
 import ./client { error_code, rows, run_all, send, sign_in }
 
 with scenarios
@@ -84,7 +86,7 @@ test "a sample can be loaded again, but not changed" {
     }
 
     expect rows("ann", "LIST SAMPLES w") == ["s 5.00 core a b"]
-    expect rows("ann", "LIST WELLS") == ["w 100.00 2"]
+    expect rows("ann", "LIST WELLS") == ["w 100.00 2 0 0"]
   })
 }
 
@@ -291,23 +293,156 @@ test "species whose ranges only touch can't be in one core, but can be in cuttin
   })
 }
 
+// ## Commits
+
+test "a well can't be committed until its contradictions are resolved" {
+  with_server(() => {
+    load_north_well()
+    load_south_well()
+    run_all("ann", ["FAULT south 150"])
+    expect send("ann", "COMMIT south") == "ERR contradiction between 150.00 and 400.00"
+    expect error_code("ann", "AGE south 300 COMMITTED") == "missing"
+    expect send("ann", "COMMIT north") == "OK 1"
+
+    run_all("ann", ["DISPLACE south s3 young"])
+    expect rows("ann", "LIST MARKS south COMMITTED") == []
+    expect send("ann", "COMMIT south") == "OK 1"
+
+    sign_in("ann-laptop")
+    expect rows("ann-laptop", "LIST MARKS south") == ["fault 150.00", "displaced s3 young"]
+    run_all("ann-laptop", ["RESTORE south s3 young"])
+    expect error_code("ann-laptop", "COMMIT south") == "contradiction"
+    expect send("ann-laptop", "AGE south 300 COMMITTED") == "OK 50:s2:old - consistent"
+  })
+}
+
+test "what's loaded after a commit can't make it contradictory" {
+  with_server(() => {
+    load_north_well()
+    expect send("ann", "COMMIT north") == "OK 1"
+    run_all("ann", [each("SAMPLE north n4 400 core young", "SPECIES long 5 45")])
+    expect send("ann", "AGE north 300").ends_with(" contradictory")
+    expect error_code("ann", "COMMIT north") == "contradiction"
+    expect send("ann", "AGE north 300 COMMITTED") == "OK 50:n3:old 55:n3:long consistent"
+  })
+}
+
+test "a commit takes in what's been loaded since the last one" {
+  with_server(() => {
+    load_north_well()
+    expect send("ann", "COMMIT north") == "OK 1"
+    run_all("ann", ["WELL north 600", "SAMPLE north n4 600 core old"])
+    expect rows("ann", "LIST WELLS") == ["north 600.00 7 1 6"]
+    expect error_code("ann", "AGE north 600 COMMITTED") == "bad"
+    expect send("ann", "COMMIT north") == "OK 2"
+    expect send("ann", "AGE north 600 COMMITTED") == "OK 50:n3:old 60:n4:old consistent"
+  })
+}
+
+test "marks are lost with their connection, and a refused one starts no draft" {
+  with_server(() => {
+    load_north_well()
+    sign_in("ann-laptop")
+    expect error_code("ann-laptop", "UNFAULT north 1") == "missing"
+    run_all("ann", ["FAULT north 50"])
+    expect send("ann", "COMMIT north") == "OK 1"
+    expect rows("ann-laptop", "LIST MARKS north") == ["fault 50.00"]
+
+    run_all("ann", ["FAULT north 60"])
+    close("ann")
+    sign_in("ann")
+    expect rows("ann", "LIST MARKS north") == ["fault 50.00"]
+  })
+}
+
+test "when two sessions commit a well at once, the second has to start again" {
+  with_server(() => {
+    load_north_well()
+    for i in 1..=2 {
+      sign_in("ann-{i}")
+      run_all("ann-{i}", ["FAULT north {i}"])
+    }
+
+    codes = simulate(only: [], () => tasks.map([1, 2], i => error_code("ann-{i}", "COMMIT north")))
+    expect codes.sorted() == ["OK 1", "conflict"]
+    (winner, loser) = if codes[0] == "OK 1" { (1, 2) } else { (2, 1) }
+    expect rows("ann", "LIST MARKS north") == ["fault {winner}.00"]
+
+    run_all("ann-{loser}", ["ROLLBACK north", "FAULT north {loser}"])
+    expect send("ann-{loser}", "COMMIT north") == "OK 2"
+    expect rows("ann", "LIST MARKS north") == ["fault 1.00", "fault 2.00"]
+  })
+}
+
+test "a commit that races a contradictory sample either leaves it out or is refused" {
+  with_server(() => {
+    load_north_well()
+    sign_in("ann-laptop")
+    (code, _) = simulate(
+      only: [],
+      () => tasks.all(
+        () => error_code("ann", "COMMIT north"),
+        () => run_all("ann-laptop", ["SAMPLE north n4 400 core young"]),
+      ),
+    )
+    expect (code[..], rows("ann", "LIST WELLS")[0][..]) is ("OK 1", "north 500.00 7 1 6")
+      | ("contradiction", "north 500.00 7 0 0")
+  })
+}
+
+// ## Crashes
+
+test "what was confirmed survives a power failure" {
+  with_server(() => {
+    load_north_well()
+    run_all("ann", ["FAULT north 50", "DISPLACE north n1 young"])
+    expect send("ann", "COMMIT north") == "OK 1"
+
+    power_loss()
+    start([])
+    sign_in("ann-later")
+    expect rows("ann-later", "LIST MARKS north") == ["fault 50.00", "displaced n1 young"]
+    for request in ["AGE north 100", "AGE north 100 COMMITTED"] {
+      expect send("ann-later", request) == "OK 5:n1:long 55:n3:long consistent"
+    }
+  })
+}
+
+// This runs many times, with a crash, a power loss, a full disk or a failed sync at each step.
+test "whatever fails, a commit is saved whole or not at all, and a confirmed one is kept" {
+  with_server(() => {
+    run_all("ann", ["SPECIES a 1 2", "WELL w 100", "SAMPLE w s 5 core a", "FAULT w 50"])
+    reply = simulate(() => send("ann", "COMMIT w"))
+
+    sign_in("ann-later")
+    (marks, age) = (rows("ann-later", "LIST MARKS w"), send("ann-later", "AGE w 50 COMMITTED"))
+    was_saved = marks == ["fault 50.00"] and age == "OK - - consistent"
+    was_dropped = marks == [] and age.starts_with("ERR missing ")
+    expect was_saved or (was_dropped and reply != "OK 1")
+    if reply == "ERR down nothing was saved" { expect was_dropped }
+  })
+}
+
 // ## Privacy
 
 test "a specialist can't see or change what another loaded" {
   with_server(() => {
     run_all("ann", ["SPECIES a 1 2", "WELL w 100", "SAMPLE w s 5 core a"])
+    expect send("ann", "COMMIT w") == "OK 1"
     expect send("ann", "LIST SAMPLES w") == "OK 1 1"
 
     sign_in("bob")
     for request in [
-      "FETCH 1 1", "LIST SAMPLES w", "AGE w 5", "CONTRADICTIONS w", "FAULT w 5",
-      "SAMPLE w t 5 core",
+      "FETCH 1 1", "LIST SAMPLES w", "AGE w 5 COMMITTED", "LIST MARKS w", "COMMIT w", "AGE w 5",
+      "CONTRADICTIONS w", "FAULT w 5", "SAMPLE w t 5 core",
     ] {
       expect error_code("bob", request) == "missing"
     }
 
     expect rows("bob", "LIST SPECIES") == [] and rows("bob", "LIST WELLS") == []
     run_all("bob", ["SPECIES a 3 4", "WELL w 50", "SAMPLE w s 7 cuttings a"])
+    expect send("bob", "COMMIT w") == "OK 1"
+    expect send("ann", "AGE w 5 COMMITTED") == "OK 1:s:a 2:s:a consistent"
     expect rows("ann", "LIST SPECIES") == ["a 1 2"]
     expect rows("ann", "LIST SAMPLES w") == ["s 5.00 core a"]
   })

@@ -1,4 +1,5 @@
 // A specialist's judgments about one well. They're kept apart from the finds, which never change.
+import bytes { Bytes }
 import ./fossils { Depth, Find, Name, Span }
 import ./rejection { Rejection }
 
@@ -13,6 +14,8 @@ pub type Marks {
   pub readonly displaced: Set<FindId> = Set(),
   pub readonly faults: Set<Fault> = Set(),
 }
+
+pub Marks is Bytes
 
 pub type Mark = displace(FindId) | restore(FindId) | fault(Fault) | unfault(Fault)
 

@@ -9,8 +9,9 @@ pub type Request =
   | well(name: Name, total_depth: Depth)
   | sample(well: Name, name: Name, sample: Sample)
   | mark(well: Name, mark: Mark)
+  | commit(well: Name)
   | rollback(well: Name)
-  | age(well: Name, depth: Depth)
+  | age(well: Name, depth: Depth, view: View)
   | open(Listing)
   | fetch(id: CursorId, size: PageSize)
   | close(id: CursorId)
@@ -20,8 +21,11 @@ pub type Listing =
   | species
   | wells
   | samples(well: Name)
-  | marks(well: Name)
+  | marks(well: Name, view: View)
   | contradictions(well: Name?)
+
+// Whether a query reads the session's marks with all that's loaded now, or the last commit.
+pub type View = draft | committed
 
 // Returns the token from a connection's first line.
 pub fn parse_sign_in(line: [u8]) -> Text? {
@@ -43,14 +47,15 @@ pub fn parse(line: [u8]) -> Request {
       :mark(parse_name(well), :restore(parse_find(sample, species)))
     ["FAULT", well, depth] => :mark(parse_name(well), :fault(parse_fault(depth)))
     ["UNFAULT", well, depth] => :mark(parse_name(well), :unfault(parse_fault(depth)))
+    ["COMMIT", well] => :commit(parse_name(well))
     ["ROLLBACK", well] => :rollback(parse_name(well))
-    ["AGE", well, depth] => :age(parse_name(well), parse_depth(depth))
+    ["AGE", well, depth, ..] => :age(parse_name(well), parse_depth(depth), parse_view(words[3..]))
     ["CONTRADICTIONS"] => :open(:contradictions(none))
     ["CONTRADICTIONS", well] => :open(:contradictions(parse_name(well)))
     ["LIST", "SPECIES"] => :open(:species)
     ["LIST", "WELLS"] => :open(:wells)
     ["LIST", "SAMPLES", well] => :open(:samples(parse_name(well)))
-    ["LIST", "MARKS", well] => :open(:marks(parse_name(well)))
+    ["LIST", "MARKS", well, ..] => :open(:marks(parse_name(well), parse_view(words[3..])))
     ["FETCH", id, size] => :fetch(parse_cursor_id(id), parse_page_size(size))
     ["CLOSE", id] => :close(parse_cursor_id(id))
     else => fail Rejection(:bad, "no such command, or the wrong arguments for it")
@@ -93,6 +98,14 @@ fn parse_find(sample: Str, species: Str) -> FindId {
 
 fn parse_fault(word: Str) -> Fault {
   Fault.of(parse_depth(word)) else fail Rejection(:bad, "a fault has to be below the surface")
+}
+
+fn parse_view(last_words: [Str]) -> View {
+  match last_words {
+    [] => :draft
+    ["COMMITTED"] => :committed
+    else => fail Rejection(:bad, "only COMMITTED can follow the arguments")
+  }
 }
 
 fn parse_cursor_id(word: Str) -> CursorId {

@@ -3,29 +3,35 @@ import ./charts { Chart }
 import ./cursors
 import ./fossils { Age, Depth, Find, Name }
 import ./marks { Marks }
-import ./protocol { Listing }
+import ./protocol { Listing, View }
 import ./rejection { Rejection }
-import ./state { Specialist, State }
+import ./state { Draft, Specialist, State }
 import ./stretches { Contradiction, Stretch, Window }
 
 // All that one session can see.
-pub data Reader { state: Frozen<State>, owner: Specialist, drafts: read Map<Name, Marks> }
+pub data Reader { state: Frozen<State>, owner: Specialist, drafts: read Map<Name, Draft> }
 
-fn Reader.marks(self, well: Name) -> Marks {
-  _ = @state.well(@owner, well)
-  @drafts.get(well) else Marks()
+fn Reader.marks(self, well: Name, view: View) -> Marks {
+  if view is :draft and @drafts.get(well) is some(draft) { return draft.marks }
+  @state.new_draft(@owner, well).marks
 }
 
-fn Reader.chart(self, well: Name) -> Chart {
-  Chart(@state.finds_in(@owner, well), @marks(well), @state.well(@owner, well).total_depth)
+fn Reader.chart(self, well: Name, view: View) -> Chart {
+  match view {
+    :committed => @state.committed_chart(@owner, well)
+    :draft => {
+      total_depth = @state.well(@owner, well).total_depth
+      Chart(@state.finds_in(@owner, well), @marks(well, :draft), total_depth)
+    }
+  }
 }
 
 fn stretch_at(chart: Chart, depth: Depth) -> read Stretch {
   chart.stretch_at(depth) else fail Rejection(:bad, "the well ends at {chart.total_depth}")
 }
 
-pub fn Reader.age(self, well: Name, depth: Depth) -> Text {
-  chart = @chart(well)
+pub fn Reader.age(self, well: Name, depth: Depth, view: View) -> Text {
+  chart = @chart(well, view)
   stretch = stretch_at(chart, depth)
   "{window_text(stretch.window_at(depth))} {status_text(stretch)}"
 }
@@ -35,14 +41,16 @@ pub fn Reader.rows(self, listing: Listing) -> List<Text> {
   match listing {
     :species => @state.all_species(@owner)
       .map(((name, range)) => "{name} {age_text(range.youngest)} {age_text(range.oldest)}")
-    :wells =>
-      @state.all_wells(@owner).map(((name, well)) => "{name} {well.total_depth} {well.find_count}")
+    :wells => @state.all_wells(@owner).map(((name, well)) => {
+      committed = "{@state.revision(@owner, name)} {@state.committed_find_count(@owner, name)}"
+      "{name} {well.total_depth} {well.find_count} {committed}"
+    })
     :samples(well) => @state.samples_in(@owner, well).map(((name, sample)) => {
       var row = "{name} {sample.depth} {sample.kind.name}"
       for species in sample.species { row.add(" {species}") }
       row
     })
-    :marks(well) => mark_rows(@marks(well))
+    :marks(well, view) => mark_rows(@marks(well, view))
     :contradictions(some(well)) => @contradiction_rows(well)
     :contradictions(none) => @rows_from_each_well(well => @contradiction_rows(well))
   }
@@ -60,7 +68,7 @@ fn Reader.rows_from_each_well(self, rows_in: fn(Name) -> List<Text> fails Reject
 
 fn Reader.contradiction_rows(self, well: Name) -> List<Text> {
   total_depth = @state.well(@owner, well).total_depth
-  charts.contradictions(@state.finds_in(@owner, well), @marks(well), total_depth)
+  charts.contradictions(@state.finds_in(@owner, well), @marks(well, :draft), total_depth)
     .map(each => "{well} {contradiction_text(each)}")
 }
 

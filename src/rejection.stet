@@ -1,12 +1,14 @@
 // Why a request was refused. The client gets "ERR", the code's name and the message.
 
 pub type Code =
-  | auth     // The client hasn't signed in.
-  | bad      // There's no such command, or an argument is malformed or out of range.
-  | missing  // There's no such thing among this specialist's.
-  | exists   // It would change something that has been loaded for good.
-  | full     // A quota has been reached.
-  | down     // The server couldn't save the change, or run the query.
+  | auth           // The client hasn't signed in.
+  | bad            // There's no such command, or an argument is malformed or out of range.
+  | missing        // There's no such thing among this specialist's.
+  | exists         // It would change something that has been loaded for good.
+  | contradiction  // The finds in a stretch contradict each other.
+  | conflict       // Another session committed the well after this one began to mark it.
+  | full           // A quota has been reached.
+  | down           // The server couldn't save the change, or run the query.
 
 pub data Rejection { code: Code, message: Text }
 

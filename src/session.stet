@@ -5,15 +5,15 @@ import error
 import server/rules
 import ./cursors { Cursors, Page }
 import ./fossils { Name }
-import ./marks { Mark, Marks }
+import ./marks { Mark }
 import ./protocol { Listing, Request }
 import ./queries { Reader }
 import ./rejection { Rejection }
-import ./state { database, Specialist, State }
+import ./state { database, Draft, Specialist, State }
 
 pub type Session {
   owner: Specialist,
-  drafts: Map<Name, Marks> = Map(),  // The marks in each well that this session has edited.
+  drafts: Map<Name, Draft> = Map(),  // One for each well that has uncommitted marks.
   cursors: Cursors = Cursors(),
 }
 
@@ -30,11 +30,12 @@ fn Session.run(edit self, request: Request) -> Text {
     :well(name, total_depth) => save(state => state.put_well(@owner, name, total_depth))
     :sample(well, name, sample) => save(state => state.add_sample(@owner, well, name, sample))
     :mark(well, mark) => @mark(well, mark)
+    :commit(well) => return "OK {@commit(well)}"
     :rollback(well) => {
       _ = database.state().well(@owner, well)
       @drafts.swap_remove(well)
     }
-    :age(well, depth) => return "OK {@read(reader => reader.age(well, depth))}"
+    :age(well, depth, view) => return "OK {@read(reader => reader.age(well, depth, view))}"
     :open(listing) => return @open(listing)
     :fetch(id, size) => return page_reply(@cursors.fetch(id, size))
     :close(id) => @cursors.close(id)
@@ -44,8 +45,25 @@ fn Session.run(edit self, request: Request) -> Text {
 }
 
 fn Session.mark(edit self, well: Name, mark: Mark) {
-  database.state().check_mark(@owner, well, mark)
-  @drafts.get_or_insert(well, Marks()).apply(mark)
+  state = database.state()
+  state.check_mark(@owner, well, mark)
+  if edit @drafts.get(well) is some(draft) { return draft.marks.apply(mark) }
+
+  // A mark that's refused mustn't start a draft, which would hide other sessions' commits.
+  var draft = state.new_draft(@owner, well)
+  draft.marks.apply(mark)
+  @drafts[well] = draft
+}
+
+// If the commit is refused, the session keeps its draft.
+fn Session.commit(edit self, well: Name) -> Size {
+  revision = save(state => {
+    draft = @drafts.get(well) else state.new_draft(@owner, well)
+    state.commit(@owner, well, draft)
+  })
+
+  @drafts.swap_remove(well)
+  revision
 }
 
 fn Session.open(edit self, listing: Listing) -> Text {

@@ -1,8 +1,10 @@
 // The stored data. Every key begins with the specialist who owns the row.
 import server/saved_state
 import server/store
+import ./charts { Chart }
 import ./fossils { Depth, Find, Name, Range, Sample }
-import ./marks { Mark }
+import ./interpretations { Interpretation }
+import ./marks { Mark, Marks }
 import ./rejection { Rejection }
 
 // Each specialist's quotas.
@@ -17,10 +19,14 @@ pub type Specialist = distinct Text
 
 pub data Well { total_depth: Depth, find_count: Size = 0 }
 
+// A well's marks as a session is editing them, and the revision that it started from.
+pub data Draft { base_revision: Size, marks: Marks }
+
 pub type State {
   species: store.Table<(Specialist, Name), Range> = store.Table(),
   wells: store.Table<(Specialist, Name), Well> = store.Table(),
   samples: store.Table<(Specialist, Name, Name), Sample> = store.Table(),  // by well, then by name
+  interpretations: store.Table<(Specialist, Name), Interpretation> = store.Table(),
 }
 
 pub State is store.Tables
@@ -153,4 +159,40 @@ pub fn State.check_mark(self, owner: Specialist, well_name: Name, mark: Mark) {
     }
     :fault(depth) | :unfault(depth) => well.check_reaches(depth)
   }
+}
+
+// ## Interpretations
+
+// Before a well's first commit, that's revision 0, with no marks.
+pub fn State.new_draft(self, owner: Specialist, well: Name) -> Draft {
+  _ = @well(owner, well)
+  @interpretations.read((owner, well), it => Draft { base_revision: it.revision, marks: it.marks })
+    else Draft { base_revision: 0, marks: Marks() }
+}
+
+pub fn State.revision(self, owner: Specialist, well: Name) -> Size {
+  @interpretations.read((owner, well), it => it.revision) else 0
+}
+
+pub fn State.committed_find_count(self, owner: Specialist, well: Name) -> Size {
+  @interpretations.read((owner, well), it => it.find_count) else 0
+}
+
+pub fn State.committed_chart(self, owner: Specialist, well: Name) -> Chart {
+  _ = @well(owner, well)
+  @interpretations.read((owner, well), it => it.chart)
+    else fail Rejection(:missing, "{well} has never been committed")
+}
+
+// Dates the well by all that's loaded now, and returns the new revision.
+pub fn State.commit(edit self, owner: Specialist, well: Name, draft: Draft) -> Size {
+  total_depth = @well(owner, well).total_depth
+  latest = @revision(owner, well)
+  if draft.base_revision != latest {
+    fail Rejection(:conflict, "another session has committed revision {latest}")
+  }
+
+  interpretation = Interpretation(latest + 1, @finds_in(owner, well), draft.marks, total_depth)
+  @interpretations.put((owner, well), interpretation)
+  latest + 1
 }

@@ -3,6 +3,7 @@
 // A fossil was buried at its sample's depth, or in cuttings perhaps higher up. Either way, the rock
 // from that sample down is at least as old as the species' youngest age. Only a core also shows
 // that the rock from that sample up is younger than the species' oldest age.
+import bytes { Bytes }
 import ./fossils { Depth, Find, Span }
 
 // The ages that are possible at some depth. Each bound is the find that sets it: the rock is at
@@ -19,6 +20,8 @@ pub type Stretch {
   minimums: List<Find>,  // From the top down, each is older than the last.
   maximums: List<Find>,  // From the base up, each is younger than the last.
 }
+
+pub Stretch is Bytes
 
 // The finds may be in any order, and those outside the span are ignored.
 pub fn Stretch.new(finds: [Find], span: Span) -> Stretch {

@@ -1,0 +1,30 @@
+// A well's committed interpretation. It holds the chart that was checked, so that samples and
+// ranges that are loaded later can't make it contradictory.
+import bytes { Bytes }
+import ./charts { Chart }
+import ./fossils { Depth, Find }
+import ./marks { Marks }
+import ./rejection { Rejection }
+
+pub type Interpretation {
+  pub readonly revision: Size,    // It counts the well's commits.
+  pub readonly find_count: Size,  // How many finds the well had at this one.
+  pub readonly marks: Marks,
+  pub readonly chart: Chart,
+}
+
+pub Interpretation is Bytes
+
+pub fn Interpretation.new(
+  revision: Size,
+  finds: [Find],
+  marks: Marks,
+  total_depth: Depth,
+) -> Interpretation {
+  chart = Chart(finds, marks, total_depth)
+  if chart.stretches.first_where(stretch => not stretch.is_consistent()) is some(stretch) {
+    fail Rejection(:contradiction, "between {stretch.span.top} and {stretch.span.base}")
+  }
+
+  Interpretation { revision, find_count: finds.size, marks, chart }
+}
