@@ -32,3 +32,17 @@ pub data Find { sample: Name, species: Name, depth: Depth, kind: Kind, range: Ra
 pub data Span { top: Depth, base: Depth } where top <= base
 
 pub fn Span.has(self, depth: Depth) -> Bool { @top <= depth <= @base }
+
+// Starts a new part at each of the depths, and returns the parts from the top down.
+pub fn Span.split_at(self, tops: Set<Depth>) -> List<Span> {
+  require tops.all(depth => @top < depth <= @base)
+
+  var parts = List<Span>(), top = @top
+  for next_top in tops.keys().sorted() {
+    parts.push(Span { top, base: next_top - depth_step })
+    top = next_top
+  }
+
+  parts.push(Span { top, base: @base })
+  parts
+}

@@ -249,6 +249,26 @@ test "marks belong to their session, until it rolls them back" {
   })
 }
 
+test "a profile covers every depth of each stretch" {
+  with_server(() => {
+    load_north_well()
+    expect send("ann", "COMMIT north") == "OK 1"
+    run_all("ann", ["FAULT north 300"])
+    expect rows("ann", "PROFILE north") == [
+      "stretch 0.00 299.99 consistent",
+      "interval 0.00 99.99 - 20:n1:young",
+      "interval 100.00 100.00 10:n1:young 20:n1:young",
+      "interval 100.01 199.99 10:n1:young -",
+      "interval 200.00 299.99 30:n2:middle -",
+      "stretch 300.00 500.00 consistent",
+      "interval 300.00 300.00 50:n3:old 55:n3:long",
+      "interval 300.01 500.00 50:n3:old -",
+    ]
+    expect rows("ann", "PROFILE north COMMITTED")[0] == "stretch 0.00 500.00 consistent"
+    expect error_code("ann", "PROFILE north DRAFT") == "bad"
+  })
+}
+
 // ## Contradictions
 
 // Young rock lies under old rock.

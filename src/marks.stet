@@ -12,7 +12,7 @@ pub type Fault = Depth where it > 0
 
 pub type Marks {
   pub readonly displaced: Set<FindId> = Set(),
-  pub readonly faults: Set<Fault> = Set(),
+  pub readonly faults: Set<Depth> = Set(),
 }
 
 pub Marks is Bytes
@@ -49,14 +49,5 @@ pub fn Marks.in_place(self, finds: [Find]) -> List<Find> {
 
 // Divides a well at its faults, and returns the parts from the top down.
 pub fn Marks.spans(self, total_depth: Depth) -> List<Span> {
-  require @faults.all(fault => fault <= total_depth)
-
-  var spans = List<Span>(), top: Depth = 0
-  for fault in @faults.keys().sorted() {
-    spans.push(Span { top, base: fault - fossils.depth_step })
-    top = fault
-  }
-
-  spans.push(Span { top, base: total_depth })
-  spans
+  Span { top: 0, base: total_depth }.split_at(@faults)
 }

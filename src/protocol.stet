@@ -22,6 +22,7 @@ pub type Listing =
   | wells
   | samples(well: Name)
   | marks(well: Name, view: View)
+  | profile(well: Name, view: View)
   | contradictions(well: Name?)
 
 // Whether a query reads the session's marks with all that's loaded now, or the last commit.
@@ -50,6 +51,7 @@ pub fn parse(line: [u8]) -> Request {
     ["COMMIT", well] => :commit(parse_name(well))
     ["ROLLBACK", well] => :rollback(parse_name(well))
     ["AGE", well, depth, ..] => :age(parse_name(well), parse_depth(depth), parse_view(words[3..]))
+    ["PROFILE", well, ..] => :open(:profile(parse_name(well), parse_view(words[2..])))
     ["CONTRADICTIONS"] => :open(:contradictions(none))
     ["CONTRADICTIONS", well] => :open(:contradictions(parse_name(well)))
     ["LIST", "SPECIES"] => :open(:species)

@@ -1,7 +1,7 @@
 // The requests that only read, and the wording of their answers. Nothing here waits.
 import ./charts { Chart }
 import ./cursors
-import ./fossils { Age, Depth, Find, Name }
+import ./fossils { Age, Depth, Find, Name, Span }
 import ./marks { Marks }
 import ./protocol { Listing, View }
 import ./rejection { Rejection }
@@ -51,6 +51,7 @@ pub fn Reader.rows(self, listing: Listing) -> List<Text> {
       row
     })
     :marks(well, view) => mark_rows(@marks(well, view))
+    :profile(well, view) => @chart(well, view).stretches.flat_map(stretch => profile_rows(stretch))
     :contradictions(some(well)) => @contradiction_rows(well)
     :contradictions(none) => @rows_from_each_well(well => @contradiction_rows(well))
   }
@@ -78,6 +79,17 @@ fn mark_rows(marks: Marks) -> List<Text> {
   marks.faults.keys().sorted().map(depth => "fault {depth}")
     + marks.displaced.keys().sorted().map(find => "displaced {find.sample} {find.species}")
 }
+
+fn profile_rows(stretch: Stretch) -> List<Text> {
+  var rows: List<Text> = ["stretch {span_text(stretch.span)} {status_text(stretch)}"]
+  for span in stretch.intervals() {
+    rows.push("interval {span_text(span)} {window_text(stretch.window_at(span.top))}")
+  }
+
+  rows
+}
+
+fn span_text(span: Span) -> Text { "{span.top} {span.base}" }
 
 fn contradiction_text(contradiction: Contradiction) -> Text {
   Contradiction { upper, lower } = contradiction

@@ -62,6 +62,17 @@ fn Stretch.max_at(self, depth: Depth) -> read Find? {
   @maximums.get(@maximums.partition_point(step => step.depth >= depth) - 1)
 }
 
+// Divides the stretch wherever a bound changes, and returns the parts from the top down.
+pub fn Stretch.intervals(self) -> List<Span> {
+  // A minimum starts at its find's depth, and a maximum ends at its find's.
+  var tops = @minimums.map(step => step.depth).filter(depth => depth > @span.top)
+  for step in @maximums {
+    if step.depth < @span.base { tops.push(step.depth + fossils.depth_step) }
+  }
+
+  @span.split_at(Set.of(tops))
+}
+
 // ## Contradictions
 
 pub fn Stretch.is_consistent(self) -> Bool { @maximums.all(find => @too_old_for(find) is none) }
