@@ -35,7 +35,7 @@ pub fn run_all(connection: Str, requests: [Str]) {
 // Opens a cursor, and returns all of its rows.
 pub fn rows(connection: Str, request: Str) -> List<Text> {
   reply = send(connection, request)
-  ["OK", id, count] = reply.words().list() else panic("{request} got {reply}")
+  ["OK", id, count, ..] = reply.words().list() else panic("{request} got {reply}")
   page = send(connection, "FETCH {id} 10000")
   lines = page.lines()
   expect lines[0] == "OK {count} 0"

@@ -4,7 +4,6 @@ import bytes { Bytes }
 import ./charts { Chart }
 import ./fossils { Depth, Find }
 import ./marks { Marks }
-import ./rejection { Rejection }
 
 pub type Interpretation {
   pub readonly revision: Size,    // It counts the well's commits.
@@ -22,9 +21,6 @@ pub fn Interpretation.new(
   total_depth: Depth,
 ) -> Interpretation {
   chart = Chart(finds, marks, total_depth)
-  if chart.stretches.first_where(stretch => not stretch.is_consistent()) is some(stretch) {
-    fail Rejection(:contradiction, "between {stretch.span.top} and {stretch.span.base}")
-  }
-
+  for stretch in chart.stretches { stretch.check_consistent() }
   Interpretation { revision, find_count: finds.size, marks, chart }
 }

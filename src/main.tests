@@ -410,6 +410,53 @@ test "a commit that races a contradictory sample either leaves it out or is refu
   })
 }
 
+// ## Matches
+
+test "a search follows the session's marks, and finds rock that a fault repeats" {
+  with_server(() => {
+    load_north_well()
+    load_south_well()
+    expect send("ann", "MATCH north 100 100") == "OK 1 1 10:n1:young 20:n1:young"
+    expect send("ann", "FETCH 1 9") == "OK 1 0\ncontradictory south 0.00 400.00"
+    expect error_code("ann", "MATCH south 100 100") == "contradiction"
+
+    run_all("ann", ["FAULT south 250"])
+    expect rows("ann", "MATCH north 100 100")
+      == ["match south 0.00 99.99 - 40:s1:middle", "match south 250.00 400.00 - -"]
+    expect rows("ann", "MATCH north 300 300")
+      == ["match south 100.01 249.99 30:s1:middle -", "match south 300.01 400.00 10:s3:young -"]
+    expect rows("ann", "MATCH south 100 200") == ["match north 100.01 500.00 10:n1:young -"]
+    for span in ["200 250", "200 100", "300 400.01"] {
+      expect error_code("ann", "MATCH south {span}") == "bad"
+    }
+  })
+}
+
+test "ages that only touch don't match" {
+  with_server(() => {
+    run_all("ann", ["SPECIES before 66 70", "SPECIES after 60 66", "WELL a 10", "WELL b 10"])
+    run_all("ann", ["SAMPLE a s 10 core after", "SAMPLE b s 0 core before"])
+    expect rows("ann", "MATCH a 0 10") == [] and rows("ann", "MATCH b 0 10") == []
+    run_all("ann", ["SPECIES after 60 66.000001"])
+    expect rows("ann", "MATCH a 0 10") == ["match b 0.00 10.00 66:s:before -"]
+  })
+}
+
+test "a search of what's committed ignores the session's marks, and names the wells it can't use" {
+  with_server(() => {
+    load_north_well()
+    load_south_well()
+    expect error_code("ann", "MATCH north 100 100 COMMITTED") == "missing"
+    expect send("ann", "COMMIT north") == "OK 1"
+    expect rows("ann", "MATCH north 100 100 COMMITTED") == ["uncommitted south"]
+
+    run_all("ann", ["DISPLACE south s3 young"])
+    expect send("ann", "COMMIT south") == "OK 1"
+    run_all("ann", ["RESTORE south s3 young", "DISPLACE north n1 young"])
+    expect rows("ann", "MATCH north 100 100 COMMITTED") == ["match south 0.00 99.99 - 40:s1:middle"]
+  })
+}
+
 // ## Crashes
 
 test "what was confirmed survives a power failure" {
@@ -453,14 +500,16 @@ test "a specialist can't see or change what another loaded" {
 
     sign_in("bob")
     for request in [
-      "FETCH 1 1", "LIST SAMPLES w", "AGE w 5 COMMITTED", "LIST MARKS w", "COMMIT w", "AGE w 5",
-      "CONTRADICTIONS w", "FAULT w 5", "SAMPLE w t 5 core",
+      "FETCH 1 1", "LIST SAMPLES w", "AGE w 5 COMMITTED", "LIST MARKS w", "PROFILE w",
+      "MATCH w 5 5", "COMMIT w", "AGE w 5", "CONTRADICTIONS w", "FAULT w 5", "SAMPLE w t 5 core",
     ] {
       expect error_code("bob", request) == "missing"
     }
 
     expect rows("bob", "LIST SPECIES") == [] and rows("bob", "LIST WELLS") == []
     run_all("bob", ["SPECIES a 3 4", "WELL w 50", "SAMPLE w s 7 cuttings a"])
+    run_all("ann", ["WELL secret 100"])
+    expect rows("bob", "MATCH w 7 7") == []
     expect send("bob", "COMMIT w") == "OK 1"
     expect send("ann", "AGE w 5 COMMITTED") == "OK 1:s:a 2:s:a consistent"
     expect rows("ann", "LIST SPECIES") == ["a 1 2"]

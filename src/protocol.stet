@@ -1,6 +1,6 @@
 // Parses a line into a request. README.md lists the commands.
 import ./cursors { CursorId, PageSize }
-import ./fossils { Age, Depth, Kind, Metres, MillionYears, Name, Range, Sample }
+import ./fossils { Age, Depth, Kind, Metres, MillionYears, Name, Range, Sample, Span }
 import ./marks { Fault, FindId, Mark }
 import ./rejection { Rejection }
 
@@ -12,11 +12,12 @@ pub type Request =
   | commit(well: Name)
   | rollback(well: Name)
   | age(well: Name, depth: Depth, view: View)
+  | search(well: Name, span: Span, view: View)
   | open(Listing)
   | fetch(id: CursorId, size: PageSize)
   | close(id: CursorId)
 
-// A query whose answer is a cursor.
+// A query whose answer is just a cursor.
 pub type Listing =
   | species
   | wells
@@ -51,6 +52,8 @@ pub fn parse(line: [u8]) -> Request {
     ["COMMIT", well] => :commit(parse_name(well))
     ["ROLLBACK", well] => :rollback(parse_name(well))
     ["AGE", well, depth, ..] => :age(parse_name(well), parse_depth(depth), parse_view(words[3..]))
+    ["MATCH", well, top, base, ..] =>
+      :search(parse_name(well), parse_span(top, base), parse_view(words[4..]))
     ["PROFILE", well, ..] => :open(:profile(parse_name(well), parse_view(words[2..])))
     ["CONTRADICTIONS"] => :open(:contradictions(none))
     ["CONTRADICTIONS", well] => :open(:contradictions(parse_name(well)))
@@ -85,6 +88,15 @@ fn parse_range(first: Str, second: Str) -> Range {
 fn parse_depth(word: Str) -> Depth {
   if Metres.read(word) is some(number) and Depth.of(number) is some(depth) { return depth }
   fail Rejection(:bad, "a depth is 0 to 20000 m, with up to 2 decimal places")
+}
+
+fn parse_span(first: Str, second: Str) -> Span {
+  (top, base) = (parse_depth(first), parse_depth(second))
+  if top > base {
+    fail Rejection(:bad, "the top can't be deeper than the base")
+  }
+
+  Span { top, base }
 }
 
 fn parse_sample(depth: Str, kind_name: Str, species_names: [Str]) -> Sample {

@@ -73,6 +73,39 @@ fn Reader.contradiction_rows(self, well: Name) -> List<Text> {
     .map(each => "{well} {contradiction_text(each)}")
 }
 
+// Returns the ages that a span could have, and the rows for the intervals in the other wells that
+// could share one of them.
+pub fn Reader.search(self, well: Name, span: Span, view: View) -> (Text, List<Text>) {
+  chart = @chart(well, view)
+  stretch = stretch_at(chart, span.base)
+  if span.top < stretch.span.top {
+    fail Rejection(:bad, "that crosses the fault at {stretch.span.top}")
+  }
+
+  stretch.check_consistent()
+
+  wanted = stretch.window_over(span)
+  rows =
+    @rows_from_each_well(other => if other == well { [] } else { @match_rows(other, wanted, view) })
+  (window_text(wanted), rows)
+}
+
+// Rock that can't be dated gets a row too, so that it isn't taken to have been ruled out.
+fn Reader.match_rows(self, well: Name, wanted: Window, view: View) -> List<Text> {
+  if view is :committed and @state.revision(@owner, well) == 0 { return ["uncommitted {well}"] }
+
+  var rows = List<Text>()
+  for stretch in @chart(well, view).stretches {
+    if not stretch.is_consistent() {
+      rows.push("contradictory {well} {span_text(stretch.span)}")
+    } else if stretch.matching_span(wanted) is some(span) {
+      rows.push("match {well} {span_text(span)} {window_text(stretch.window_over(span))}")
+    }
+  }
+
+  rows
+}
+
 // ## Wording
 
 fn mark_rows(marks: Marks) -> List<Text> {

@@ -6,7 +6,7 @@ import server/rules
 import ./cursors { Cursors, Page }
 import ./fossils { Name }
 import ./marks { Mark }
-import ./protocol { Listing, Request }
+import ./protocol { Request }
 import ./queries { Reader }
 import ./rejection { Rejection }
 import ./state { database, Draft, Specialist, State }
@@ -36,7 +36,11 @@ fn Session.run(edit self, request: Request) -> Text {
       @drafts.swap_remove(well)
     }
     :age(well, depth, view) => return "OK {@read(reader => reader.age(well, depth, view))}"
-    :open(listing) => return @open(listing)
+    :search(well, span, view) => {
+      (ages, rows) = @read(reader => reader.search(well, span, view))
+      return "OK {@open(rows)} {ages}"
+    }
+    :open(listing) => return "OK {@open(@read(reader => reader.rows(listing)))}"
     :fetch(id, size) => return page_reply(@cursors.fetch(id, size))
     :close(id) => @cursors.close(id)
   }
@@ -66,10 +70,10 @@ fn Session.commit(edit self, well: Name) -> Size {
   revision
 }
 
-fn Session.open(edit self, listing: Listing) -> Text {
-  rows = @read(reader => reader.rows(listing))
+// Opens a cursor, and returns its id and its size for the reply.
+fn Session.open(edit self, take rows: List<Text>) -> Text {
   count = rows.size
-  "OK {@cursors.open(rows)} {count}"
+  "{@cursors.open(rows)} {count}"
 }
 
 fn page_reply(page: Page) -> Text {

@@ -4,7 +4,8 @@
 // from that sample down is at least as old as the species' youngest age. Only a core also shows
 // that the rock from that sample up is younger than the species' oldest age.
 import bytes { Bytes }
-import ./fossils { Depth, Find, Span }
+import ./fossils { Depth, Find, Metres, Span }
+import ./rejection { Rejection }
 
 // The ages that are possible at some depth. Each bound is the find that sets it: the rock is at
 // least `min.range.youngest` and less than `max.range.oldest`. None means that there's no bound.
@@ -77,6 +78,12 @@ pub fn Stretch.intervals(self) -> List<Span> {
 
 pub fn Stretch.is_consistent(self) -> Bool { @maximums.all(find => @too_old_for(find) is none) }
 
+pub fn Stretch.check_consistent(self) {
+  if not @is_consistent() {
+    fail Rejection(:contradiction, "between {@span.top} and {@span.base}")
+  }
+}
+
 // Takes the finds that the stretch was made from. There can be a contradiction for every pair of
 // them, so each find is paired only with the one that contradicts it most from above, and from
 // below. That still names every find that's involved.
@@ -105,4 +112,29 @@ fn Stretch.too_old_for(self, lower: Find) -> read Find? {
 fn Stretch.too_young_for(self, upper: Find) -> read Find? {
   lower = try @max_at(upper.depth)
   if upper.range.youngest >= lower.range.oldest { lower } else { none }
+}
+
+// ## Matches
+
+// The ages that are possible somewhere in a span, if the stretch is consistent.
+pub fn Stretch.window_over(self, span: Span) -> Window {
+  Window { min: @min_at(span.top), max: @max_at(span.base) }
+}
+
+// Returns the depths that could have one of the wanted ages, if the stretch is consistent. They're
+// all together, since both bounds only get older with depth.
+pub fn Stretch.matching_span(self, wanted: Window) -> Span? {
+  var top: Metres = @span.top, base: Metres = @span.base
+  if wanted.min is some(min)
+      and @maximums.first_where(step => step.range.oldest <= min.range.youngest)
+        is some(too_young) {
+    top = too_young.depth + fossils.depth_step
+  }
+
+  if wanted.max is some(max)
+      and @minimums.first_where(step => step.range.youngest >= max.range.oldest) is some(too_old) {
+    base = too_old.depth - fossils.depth_step
+  }
+
+  if top <= base { Span { top, base } } else { none }
 }
