@@ -1,0 +1,216 @@
+// Compares the answers with a model that tries every way of giving ages to a tiny well. It knows
+// nothing of bounds. A level is a depth in centimetres, and the age 3 stands for "3 up to 4 Ma",
+// within which there's always room to increase.
+import ./fossils { Kind, Metres, MillionYears, Range, Sample }
+import ./marks { FindId }
+
+const levels = 5
+const ages = 6  // No species lives at 0 or 5, so those are possible only where there's no bound.
+
+type Level = Int where 0 <= it < levels
+type LivedAge = Int where 1 <= it <= 4
+
+data Fossil { level: Level, is_core: Bool, lived: (LivedAge, LivedAge), is_displaced: Bool }
+
+data TinyWell { fossils: List<Fossil>, faults: List<Level> }
+  where fossils.size <= 7 and faults.size <= 2
+
+fn Fossil.youngest(self) -> Int { min(@lived.0, @lived.1) }
+fn Fossil.oldest(self) -> Int { max(@lived.0, @lived.1) + 1 }
+
+fn Fossil.allows(self, age: Int) -> Bool {
+  @is_displaced or (age >= @youngest() and (age < @oldest() or not @is_core))
+}
+
+fn TinyWell.is_unfaulted(self, a: Int, b: Int) -> Bool {
+  not @faults.any(fault => min(a, b) < fault <= max(a, b))
+}
+
+// Returns each age that a level has in some history of its stretch. It's empty if there's none.
+fn TinyWell.possible_ages(self, level: Int) -> List<Int> {
+  var histories: List<List<Int>> = [[]], position = 0
+  for each_level in 0..levels {
+    if not @is_unfaulted(level, each_level) { continue }
+    if each_level < level { position += 1 }
+    var longer = List<List<Int>>()
+    for history in histories {
+      for age in (history.last() else 0)..ages {
+        if @fossils.all(it => it.level != each_level or it.allows(age)) {
+          longer.push(history + [age])
+        }
+      }
+    }
+
+    histories = longer
+  }
+
+  Set.of(histories.map(history => history[position])).keys().sorted()
+}
+
+// Whether the stretch would be contradictory with just these two fossils in it.
+fn TinyWell.is_contradiction(self, a: Fossil, b: Fossil) -> Bool {
+  TinyWell { fossils: [a, b], faults: @faults }.possible_ages(a.level).is_empty()
+    and @is_unfaulted(a.level, b.level)
+}
+
+// ## The real thing
+
+const ann = Specialist("ann")
+
+type World { state: State = State.new(), drafts: Map<Name, Draft> = Map() }
+
+fn depth_of(level: Int) -> Depth { Metres.units(level) }
+
+// A fossil's sample is named by its position in the list.
+fn World.load(edit self, name: Name, well: TinyWell) {
+  @state.put_well(ann, name, depth_of(levels - 1))
+  var draft = @state.new_draft(ann, name)
+  for i, fossil in well.fossils {
+    species: Name = "{fossil.youngest()}-{fossil.oldest()}"
+    range = Range {
+      youngest: MillionYears(fossil.youngest()),
+      oldest: MillionYears(fossil.oldest()),
+    }
+
+    @state.put_species(ann, species, range)
+    kind: Kind = if fossil.is_core { :core } else { :cuttings }
+    @state.add_sample(ann, name, "{i}", Sample {
+      depth: depth_of(fossil.level),
+      kind,
+      species: [species],
+    })
+
+    if fossil.is_displaced {
+      draft.marks.apply(:displace(FindId { sample: "{i}", species }))
+    }
+  }
+
+  for fault in well.faults {
+    if fault > 0 { draft.marks.apply(:fault(depth_of(fault))) }
+  }
+
+  @drafts[name] = draft
+}
+
+fn World.reader(self) -> Reader {
+  Reader { state: Frozen.of(copy @state), owner: ann, drafts: @drafts }
+}
+
+fn number(word: Str) -> Int { word.to_int() else panic("{word} isn't a number") }
+
+fn covers(top: Str, base: Str, level: Int) -> Bool {
+  number(top.replace(".", "")) <= level <= number(base.replace(".", ""))
+}
+
+// Returns a bound's age, and the position of the fossil that it names.
+fn read_bound(word: Str) -> (Int, Int)? {
+  [age, sample, _] = word.split(':').list() else return none
+  (number(age), number(sample))
+}
+
+fn ages_between(min: Str, max: Str) -> List<Int> {
+  (youngest, oldest) = (read_bound(min)?.0 else 0, read_bound(max)?.0 else ages)
+  List.filled_by(ages, age => age).filter(age => youngest <= age < oldest)
+}
+
+// ## Tests
+
+test "the bounds allow just the possible ages, and name the fossils that set them" (
+  well: TinyWell,
+) {
+  var world = World {}
+  world.load("w", well)
+  profile = world.reader().rows(:profile("w", :draft))
+  for level in 0..levels {
+    answer = world.reader().age("w", depth_of(level), :draft)
+    [min, max, status] = answer.words().list() else panic("{answer}")
+    possible = well.possible_ages(level)
+    expect status == if possible.is_empty() { "contradictory" } else { "consistent" }
+    if not possible.is_empty() { expect ages_between(min, max) == possible }
+
+    if read_bound(min) is some((age, i)) {
+      fossil = well.fossils[i]
+      expect age == fossil.youngest() and fossil.level <= level
+      expect not fossil.is_displaced and well.is_unfaulted(fossil.level, level)
+    }
+
+    if read_bound(max) is some((age, i)) {
+      fossil = well.fossils[i]
+      expect age == fossil.oldest() and fossil.level >= level and fossil.is_core
+      expect not fossil.is_displaced and well.is_unfaulted(fossil.level, level)
+    }
+
+    covering =
+      profile.filter(row => row.words().list() is [_, top, base, ..] and covers(top, base, level))
+    expect covering.size == 2
+      and covering[0].ends_with(" {status}")
+      and covering[1].ends_with(" {min} {max}")
+  }
+}
+
+test "each contradiction is real and comes once, and each fossil in one is named" (well: TinyWell) {
+  var world = World {}, named = Set<Int>()
+  world.load("w", well)
+  rows = world.reader().rows(:contradictions(none))
+  expect Set.of(rows).size == rows.size
+  for row in rows {
+    ["w", _, min, _, max] = row.words().list() else panic("{row}")
+    (some((_, upper)), some((_, lower))) = (read_bound(min), read_bound(max)) else panic("{row}")
+    expect well.is_contradiction(well.fossils[upper], well.fossils[lower])
+    named.extend([upper, lower])
+  }
+
+  for i, fossil in well.fossils {
+    expect named.has(i) == well.fossils.any(other => well.is_contradiction(fossil, other))
+  }
+}
+
+test "a well can be committed exactly when it has a possible history" (well: TinyWell) {
+  var world = World {}
+  world.load("w", well)
+  draft = world.drafts.get("w") else panic("it was just loaded")
+  if List.filled_by(levels, level => well.possible_ages(level)).any(it => it.is_empty()) {
+    expect world.state.commit(ann, "w", draft) fails Rejection { code: :contradiction, .. }
+    return
+  }
+
+  expect world.state.commit(ann, "w", draft) == 1
+  expect world.reader().rows(:profile("w", :committed))
+    == world.reader().rows(:profile("w", :draft))
+}
+
+test "a search finds just the depths that could share an age" (
+  from: TinyWell,
+  to: TinyWell,
+  a: Level,
+  b: Level,
+) {
+  var world = World {}
+  world.load("from", from)
+  world.load("to", to)
+  (top, base) = (min(a, b), max(a, b))
+  span = Span { top: depth_of(top), base: depth_of(base) }
+  if not from.is_unfaulted(top, base) or from.possible_ages(top).is_empty() {
+    expect world.reader().search("from", span, :draft) fails Rejection { .. }
+    return
+  }
+
+  // The rock between the top and the base may have any age between theirs.
+  (youngest, oldest) = (from.possible_ages(top).min() else 0, from.possible_ages(base).max() else 0)
+  (_, rows) = world.reader().search("from", span, :draft)
+  for level in 0..levels {
+    kinds = rows.filter_map(row => {
+      [kind, "to", first, last, ..] = row.words().list() else panic("{row}")
+      if covers(first, last, level) { Text(kind) } else { none }
+    })
+
+    possible = to.possible_ages(level)
+    if possible.is_empty() {
+      expect kinds == ["contradictory"]
+    } else if possible.any(age => youngest <= age <= oldest) {
+      expect kinds == ["match"]
+    } else {
+      expect kinds == []
+    }
+  }
+}
