@@ -27,3 +27,24 @@ test "one specialist's wells don't use up another's quota" {
   state.put_well(ann, "w0", 200)
   state.put_well(Specialist("anna"), "more", 100)
 }
+
+test "a specialist with all the species allowed can still revise one" {
+  var state = State {}
+  for i in 0..100_000 {
+    state.put_species(ann, "x{i}", Range { youngest: 1, oldest: 2 })
+  }
+
+  expect state.put_species(ann, "more", Range { youngest: 1, oldest: 2 }) fails Rejection {
+    code: :full,
+    ..,
+  }
+
+  state.put_species(ann, "x0", Range { youngest: 1, oldest: 3 })
+}
+
+test "barren samples count toward the quota" {
+  var state = State {}
+  state.put_well(ann, "w", 100)
+  for i in 0..200_000 { state.samples.insert((ann, "w", "s{i}"), barren_sample(5)) }
+  expect state.add_sample(ann, "w", "more", barren_sample(5)) fails Rejection { code: :full, .. }
+}
