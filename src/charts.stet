@@ -1,6 +1,6 @@
 // The possible ages in a whole well, given its finds and a specialist's marks.
 import bytes { Bytes }
-import ./fossils { Depth, Find }
+import ./fossils { Depth, Find, Span }
 import ./marks { Marks }
 import ./stretches { Contradiction, Stretch }
 
@@ -10,8 +10,25 @@ pub type Chart { pub readonly total_depth: Depth, pub readonly stretches: List<S
 pub Chart is Bytes
 
 pub fn Chart.new(finds: [Find], marks: Marks, total_depth: Depth) -> Chart {
+  claim result.total_depth == total_depth and result.is_made_from(finds, marks)
+
   in_place = marks.in_place(finds)
   Chart { total_depth, stretches: marks.spans(total_depth).map(span => Stretch(in_place, span)) }
+}
+
+// promises.stet says what follows from this.
+pub spec fn Chart.is_made_from(self, finds: [Find], marks: Marks) -> Bool {
+  whole_well = Span { top: 0, base: @total_depth }
+  (every depth: Depth {
+    if depth <= @total_depth { @reaches(depth) }
+  })
+    and every stretch in @stretches {
+      whole_well.is_part(stretch.span, marks.faults) and stretch.is_made_from(marks.in_place(finds))
+    }
+}
+
+pub spec fn Chart.reaches(self, depth: Depth) -> Bool {
+  any stretch in @stretches { stretch.span.has(depth) }
 }
 
 // Returns none below the end of the well.

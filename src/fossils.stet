@@ -36,13 +36,37 @@ pub fn Span.has(self, depth: Depth) -> Bool { @top <= depth <= @base }
 // Starts a new part at each of the depths, and returns the parts from the top down.
 pub fn Span.split_at(self, tops: Set<Depth>) -> List<Span> {
   require tops.all(depth => @top < depth <= @base)
+  claim every part in result { @is_part(part, tops) }
+  claim every depth: Depth {
+    if @has(depth) {
+      any part in result { part.has(depth) }
+    }
+  }
 
   var parts = List<Span>(), top = @top
-  for next_top in tops.keys().sorted() {
+  sorted_tops = tops.keys().sorted()
+  for at, next_top in sorted_tops {
+    invariant top == if at == 0 { @top } else { sorted_tops[at - 1] }
+    invariant every part in parts { @is_part(part, tops) }
+    invariant every depth: Depth {
+      if @top <= depth < top {
+        any part in parts { part.has(depth) }
+      }
+    }
+
     parts.push(Span { top, base: next_top - depth_step })
     top = next_top
   }
 
   parts.push(Span { top, base: @base })
   parts
+}
+
+// Whether the part runs from one of the tops to just above the next.
+pub spec fn Span.is_part(self, part: Span, tops: Set<Depth>) -> Bool {
+  @has(part.top)
+    and @has(part.base)
+    and (part.top == @top or tops.has(part.top))
+    and (part.base == @base or any top in tops { top == part.base + depth_step })
+    and every top in tops { top <= part.top or top > part.base }
 }

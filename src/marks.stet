@@ -14,6 +14,7 @@ pub type Marks {
   pub readonly displaced: Set<FindId> = Set(),
   pub readonly faults: Set<Depth> = Set(),
 }
+  claim every depth in @faults { depth > 0 }
 
 pub Marks is Bytes
 

@@ -21,18 +21,82 @@ pub type Stretch {
   minimums: List<Find>,  // From the top down, each is older than the last.
   maximums: List<Find>,  // From the base up, each is younger than the last.
 }
+  claim every step in @minimums { @span.has(step.depth) }
+  claim every step in @maximums { @span.has(step.depth) and step.kind is :core }
+  claim every i in 1..@minimums.size { is_next_minimum(@minimums[i - 1], @minimums[i]) }
+  claim every i in 1..@maximums.size { is_next_maximum(@maximums[i - 1], @maximums[i]) }
 
 pub Stretch is Bytes
 
+fn is_next_minimum(step: Find, next: Find) -> Bool {
+  next.depth >= step.depth and next.range.youngest > step.range.youngest
+}
+
+fn is_next_maximum(step: Find, next: Find) -> Bool {
+  next.depth <= step.depth and next.range.oldest < step.range.oldest
+}
+
+// Whether the bound is the tightest that the finds at or above the depth give.
+pub spec fn is_tightest_min(bound: Find?, finds: [Find], depth: Depth) -> Bool {
+  (if bound is some(it) { finds.has(it) and it.depth <= depth }) and every find in finds {
+    if find.depth <= depth {
+      bound is some(it) and it.range.youngest >= find.range.youngest
+    }
+  }
+}
+
+// Whether the bound is the tightest that the finds in cores at or below the depth give.
+pub spec fn is_tightest_max(bound: Find?, finds: [Find], depth: Depth) -> Bool {
+  (if bound is some(it) { finds.has(it) and it.depth >= depth and it.kind is :core })
+    and every find in finds {
+      if find.depth >= depth and find.kind is :core {
+        bound is some(it) and it.range.oldest <= find.range.oldest
+      }
+    }
+}
+
+// Whether the steps are some of the finds, and make each of the others redundant.
+spec fn are_minimums_of(steps: [Find], finds: [Find]) -> Bool {
+  (every step in steps { finds.has(step) }) and every find in finds {
+    any step in steps {
+      step.depth <= find.depth and step.range.youngest >= find.range.youngest
+    }
+  }
+}
+
+spec fn are_maximums_of(steps: [Find], finds: [Find]) -> Bool {
+  (every step in steps { finds.has(step) and step.kind is :core }) and every find in finds {
+    if find.kind is :core {
+      any step in steps {
+        step.depth >= find.depth and step.range.oldest <= find.range.oldest
+      }
+    }
+  }
+}
+
+pub spec fn Stretch.is_made_from(self, finds: [Find]) -> Bool {
+  inside = finds.filter(find => @span.has(find.depth))
+  are_minimums_of(@minimums, inside) and are_maximums_of(@maximums, inside)
+}
+
 // The finds may be in any order, and those outside the span are ignored.
 pub fn Stretch.new(finds: [Find], span: Span) -> Stretch {
+  claim result.span == span and result.is_made_from(finds)
+
   inside = finds.filter(find => span.has(find.depth)).sorted_by(find => find.depth)
   Stretch { span, minimums: minimums_of(inside), maximums: maximums_of(inside) }
 }
 
 fn minimums_of(by_depth: [Find]) -> List<Find> {
+  proved require by_depth.sorted((a, b) => a.depth < b.depth)
+  claim are_minimums_of(result, by_depth)
+  claim every i in 1..result.size { is_next_minimum(result[i - 1], result[i]) }
+
   var steps = List<Find>()
-  for find in by_depth {
+  for at, find in by_depth {
+    invariant are_minimums_of(steps, by_depth[..at])
+    invariant every i in 1..steps.size { is_next_minimum(steps[i - 1], steps[i]) }
+
     if steps.last() is some(last) and last.range.youngest >= find.range.youngest { continue }
     steps.push(find)
   }
@@ -41,8 +105,15 @@ fn minimums_of(by_depth: [Find]) -> List<Find> {
 }
 
 fn maximums_of(by_depth: [Find]) -> List<Find> {
+  proved require by_depth.sorted((a, b) => a.depth < b.depth)
+  claim are_maximums_of(result, by_depth)
+  claim every i in 1..result.size { is_next_maximum(result[i - 1], result[i]) }
+
   var steps = List<Find>()
-  for find in reverse by_depth {
+  for at, find in reverse by_depth {
+    invariant are_maximums_of(steps, by_depth[at..])
+    invariant every i in 1..steps.size { is_next_maximum(steps[i - 1], steps[i]) }
+
     if find.kind is :cuttings { continue }
     if steps.last() is some(last) and last.range.oldest <= find.range.oldest { continue }
     steps.push(find)
@@ -55,11 +126,23 @@ pub fn Stretch.window_at(self, depth: Depth) -> Window {
   Window { min: @min_at(depth), max: @max_at(depth) }
 }
 
+pub proof fn Stretch.gives_tightest_bounds(self, finds: [Find], depth: Depth) {
+  require @is_made_from(finds)
+
+  spec inside = finds.filter(find => @span.has(find.depth))
+  claim is_tightest_min(@window_at(depth).min, inside, depth)
+  claim is_tightest_max(@window_at(depth).max, inside, depth)
+}
+
 fn Stretch.min_at(self, depth: Depth) -> read Find? {
+  claim is_tightest_min(result, @minimums, depth)
+
   @minimums.get(@minimums.partition_point(step => step.depth <= depth) - 1)
 }
 
 fn Stretch.max_at(self, depth: Depth) -> read Find? {
+  claim is_tightest_max(result, @maximums, depth)
+
   @maximums.get(@maximums.partition_point(step => step.depth >= depth) - 1)
 }
 
