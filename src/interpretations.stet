@@ -11,6 +11,7 @@ pub type Interpretation {
   pub readonly marks: Marks,
   pub readonly chart: Chart,
 }
+  claim every stretch in @chart.stretches { stretch.is_consistent() }
 
 pub Interpretation is Bytes
 
@@ -20,6 +21,12 @@ pub fn Interpretation.new(
   marks: Marks,
   total_depth: Depth,
 ) -> Interpretation {
+  claim succeeds
+    == Chart(finds, marks, total_depth).stretches.all(stretch => stretch.is_consistent())
+  claim if succeeds {
+    result.chart.is_made_from(finds, marks) and identical(result.marks, marks)
+  }
+
   chart = Chart(finds, marks, total_depth)
   for stretch in chart.stretches { stretch.check_consistent() }
   Interpretation { revision, find_count: finds.size, marks, chart }

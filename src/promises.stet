@@ -1,8 +1,9 @@
 // The rules in NOTES.md, stated of a whole well in terms of its finds and marks. Nothing here runs.
 import ./charts { Chart }
-import ./fossils { Depth, Find }
+import ./fossils { Age, Depth, Find, Span }
+import ./interpretations { Interpretation }
 import ./marks { FindId, Marks }
-import ./stretches { is_tightest_max, is_tightest_min }
+import ./stretches { has_contradiction, is_tightest_max, is_tightest_min, Stretch, Window }
 
 spec fn is_unfaulted(marks: Marks, a: Depth, b: Depth) -> Bool {
   every fault in marks.faults { (fault <= a) == (fault <= b) }
@@ -15,6 +16,26 @@ spec fn is_displaced(marks: Marks, find: Find) -> Bool {
 // The finds that may constrain the age at a depth.
 spec fn evidence_at(depth: Depth, finds: [Find], marks: Marks) -> [Find] {
   finds.filter(find => not is_displaced(marks, find) and is_unfaulted(marks, find.depth, depth))
+}
+
+proof fn evidence_is_in_span(
+  total_depth: Depth,
+  span: Span,
+  finds: [Find],
+  marks: Marks,
+  depth: Depth,
+) {
+  require Span { top: 0, base: total_depth }.is_part(span, marks.faults), span.has(depth)
+  require every find in finds { find.depth <= total_depth }
+
+  claim identical(
+    evidence_at(depth, finds, marks),
+    marks.in_place(finds).filter(find => span.has(find.depth)),
+  )
+
+  prove every find in finds {
+    is_unfaulted(marks, find.depth, depth) == span.has(find.depth)
+  }
 }
 
 // Every depth has bounds. Each is a find that isn't displaced or beyond a fault, and no other such
@@ -30,6 +51,56 @@ pub proof fn bounds_are_tightest(chart: Chart, finds: [Find], marks: Marks, dept
   prove chart.reaches(depth)
 
   if chart.stretch_at(depth) is some(stretch) {
+    evidence_is_in_span(chart.total_depth, stretch.span, finds, marks, depth)
     stretch.gives_tightest_bounds(marks.in_place(finds), depth)
   }
+}
+
+// A stretch is contradictory exactly when two of its finds that aren't displaced contradict.
+pub proof fn contradictions_are_noticed(chart: Chart, finds: [Find], marks: Marks, depth: Depth) {
+  require chart.is_made_from(finds, marks), every find in finds { find.depth <= chart.total_depth }
+
+  claim if chart.stretch_at(depth) is some(stretch) {
+    stretch.is_consistent() == not has_contradiction(evidence_at(depth, finds, marks))
+  }
+
+  if chart.stretch_at(depth) is some(stretch) {
+    evidence_is_in_span(chart.total_depth, stretch.span, finds, marks, depth)
+    stretch.is_consistent_unless_contradicted(marks.in_place(finds))
+  }
+}
+
+// ## Ages
+
+// Here an age is a count of ticks. A year has more ticks than the deepest well has centimetres.
+const ticks_per_year = 2_000_001
+
+spec fn ticks(age: Age) -> Int { age.units * ticks_per_year }
+
+spec fn allows(window: Window, age: Int) -> Bool {
+  age >= youngest_in(window) and if window.max is some(max) { age < ticks(max.range.oldest) }
+}
+
+spec fn youngest_in(window: Window) -> Int {
+  if window.min is some(min) { ticks(min.range.youngest) } else { 0 }
+}
+
+// One way to give an age to every depth.
+spec fn example_age(stretch: Stretch, depth: Depth) -> Int {
+  youngest_in(stretch.window_at(depth)) + depth.units
+}
+
+// In any committed stretch, the example is within the bounds, and strictly increases with depth.
+pub proof fn committed_ages_can_increase(
+  committed: Interpretation,
+  stretch: Stretch,
+  a: Depth,
+  b: Depth,
+) {
+  require committed.chart.stretches.has(stretch)
+
+  claim allows(stretch.window_at(a), example_age(stretch, a))
+  claim if a < b { example_age(stretch, a) < example_age(stretch, b) }
+
+  stretch.bounds_never_cross(a)
 }

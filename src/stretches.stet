@@ -161,6 +161,30 @@ pub fn Stretch.intervals(self) -> List<Span> {
 
 pub fn Stretch.is_consistent(self) -> Bool { @maximums.all(find => @too_old_for(find) is none) }
 
+pub spec fn contradicts(upper: Find, lower: Find) -> Bool {
+  upper.depth <= lower.depth and lower.kind is :core and upper.range.youngest >= lower.range.oldest
+}
+
+pub spec fn has_contradiction(finds: [Find]) -> Bool {
+  any upper in finds {
+    any lower in finds { contradicts(upper, lower) }
+  }
+}
+
+pub proof fn Stretch.is_consistent_unless_contradicted(self, finds: [Find]) {
+  require @is_made_from(finds)
+
+  claim @is_consistent() == not has_contradiction(finds.filter(find => @span.has(find.depth)))
+}
+
+pub proof fn Stretch.bounds_never_cross(self, depth: Depth) {
+  require @is_consistent()
+
+  claim if @window_at(depth).min is some(min) and @window_at(depth).max is some(max) {
+    min.range.youngest < max.range.oldest
+  }
+}
+
 pub fn Stretch.check_consistent(self) {
   if not @is_consistent() {
     fail Rejection(:contradiction, "between {@span.top} and {@span.base}")
