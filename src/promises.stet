@@ -3,7 +3,9 @@ import ./charts { Chart }
 import ./fossils { Age, Depth, Find, Span }
 import ./interpretations { Interpretation }
 import ./marks { FindId, Marks }
-import ./stretches { has_contradiction, is_tightest_max, is_tightest_min, Stretch, Window }
+import ./stretches {
+  has_contradiction, is_below, is_tightest_max, is_tightest_min, Stretch, Window,
+}
 
 spec fn is_unfaulted(marks: Marks, a: Depth, b: Depth) -> Bool {
   every fault in marks.faults { (fault <= a) == (fault <= b) }
@@ -103,4 +105,36 @@ pub proof fn committed_ages_can_increase(
   claim if a < b { example_age(stretch, a) < example_age(stretch, b) }
 
   stretch.bounds_never_cross(a)
+}
+
+// ## Searches
+
+// If a depth in the searched span and a depth in some stretch could have the same age, the search
+// finds the second.
+pub proof fn no_match_is_missed(
+  source: Stretch,
+  searched: Span,
+  from: Depth,
+  target: Stretch,
+  to: Depth,
+  age: Int,
+) {
+  require searched.has(from), allows(source.window_at(from), age)
+  require target.span.has(to), allows(target.window_at(to), age)
+
+  claim target.matching_span(source.window_over(searched)) is some(found) and found.has(to)
+
+  target.matches_overlapping_windows(source.window_over(searched), to)
+}
+
+// Each depth that's found could have one of the wanted ages.
+pub proof fn each_match_is_possible(wanted: Window, target: Stretch, depth: Depth) {
+  require is_below(wanted.min, wanted.max), target.is_consistent()
+  require target.matching_span(wanted) is some(found) and found.has(depth)
+
+  spec age = max(youngest_in(wanted), youngest_in(target.window_at(depth)))
+  claim allows(wanted, age) and allows(target.window_at(depth), age)
+
+  target.matches_overlapping_windows(wanted, depth)
+  target.bounds_never_cross(depth)
 }

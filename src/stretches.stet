@@ -180,9 +180,7 @@ pub proof fn Stretch.is_consistent_unless_contradicted(self, finds: [Find]) {
 pub proof fn Stretch.bounds_never_cross(self, depth: Depth) {
   require @is_consistent()
 
-  claim if @window_at(depth).min is some(min) and @window_at(depth).max is some(max) {
-    min.range.youngest < max.range.oldest
-  }
+  claim is_below(@window_at(depth).min, @window_at(depth).max)
 }
 
 pub fn Stretch.check_consistent(self) {
@@ -231,6 +229,8 @@ pub fn Stretch.window_over(self, span: Span) -> Window {
 // Returns the depths that could have one of the wanted ages, if the stretch is consistent. They're
 // all together, since both bounds only get older with depth.
 pub fn Stretch.matching_span(self, wanted: Window) -> Span? {
+  claim if result is some(found) { @span.has(found.top) and @span.has(found.base) }
+
   var top: Metres = @span.top, base: Metres = @span.base
   if wanted.min is some(min)
       and @maximums.first_where(step => step.range.oldest <= min.range.youngest)
@@ -244,4 +244,15 @@ pub fn Stretch.matching_span(self, wanted: Window) -> Span? {
   }
 
   if top <= base { Span { top, base } } else { none }
+}
+
+pub spec fn is_below(min: Find?, max: Find?) -> Bool {
+  if min is some(a) and max is some(b) { a.range.youngest < b.range.oldest }
+}
+
+pub proof fn Stretch.matches_overlapping_windows(self, wanted: Window, depth: Depth) {
+  require @span.has(depth)
+
+  claim (@matching_span(wanted) is some(found) and found.has(depth))
+    == (is_below(wanted.min, @window_at(depth).max) and is_below(@window_at(depth).min, wanted.max))
 }
