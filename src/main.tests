@@ -37,6 +37,17 @@ test "a mistake doesn't end a session, and nor does an hour's thought" {
   })
 }
 
+test "a client can't hold a connection by trickling its first line" {
+  with_server(() => {
+    for _ in 0..3 {
+      expect not write_bytes("stranger", "A", 1s).is_closed()
+      wait(20s)
+    }
+
+    expect write_bytes("stranger", "A", 1s).is_closed()
+  })
+}
+
 test "a shutdown doesn't wait for an idle client" {
   with_server(() => {
     since = checkpoint()

@@ -17,6 +17,7 @@ const signed_in_idle_timeout = 8h
 pub const options: listener.Options = listener.Options {
   idle_timeout: 30s,
   read_timeout: 60s,
+  request_read_timeout: 60s,
   shutdown_timeout: 4s,
 }
 
