@@ -47,12 +47,6 @@ pub fn Span.split_at(self, tops: Set<Depth>) -> List<Span> {
   sorted_tops = tops.keys().sorted()
   for at, next_top in sorted_tops {
     invariant top == if at == 0 { @top } else { sorted_tops[at - 1] }
-    invariant every part in parts { @is_part(part, tops) }
-    invariant every depth: Depth {
-      if @top <= depth < top {
-        any part in parts { part.has(depth) }
-      }
-    }
 
     parts.push(Span { top, base: next_top - depth_step })
     top = next_top

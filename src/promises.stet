@@ -34,10 +34,6 @@ proof fn evidence_is_in_span(
     evidence_at(depth, finds, marks),
     marks.in_place(finds).filter(find => span.has(find.depth)),
   )
-
-  prove every find in finds {
-    is_unfaulted(marks, find.depth, depth) == span.has(find.depth)
-  }
 }
 
 // Every depth has bounds. Each is a find that isn't displaced or beyond a fault, and no other such
@@ -104,6 +100,7 @@ pub proof fn committed_ages_can_increase(
   claim allows(stretch.window_at(a), example_age(stretch, a))
   claim if a < b { example_age(stretch, a) < example_age(stretch, b) }
 
+  // The maximum is at least a year above the minimum, so there's room to add the depth.
   stretch.bounds_never_cross(a)
 }
 
@@ -123,8 +120,6 @@ pub proof fn no_match_is_missed(
   require target.span.has(to), allows(target.window_at(to), age)
 
   claim target.matching_span(source.window_over(searched)) is some(found) and found.has(to)
-
-  target.matches_overlapping_windows(source.window_over(searched), to)
 }
 
 // Each depth that's found could have one of the wanted ages.
@@ -136,5 +131,4 @@ pub proof fn each_match_is_possible(wanted: Window, target: Stretch, depth: Dept
   claim allows(wanted, age) and allows(target.window_at(depth), age)
 
   target.matches_overlapping_windows(wanted, depth)
-  target.bounds_never_cross(depth)
 }

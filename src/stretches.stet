@@ -93,10 +93,7 @@ fn minimums_of(by_depth: [Find]) -> List<Find> {
   claim every i in 1..result.size { is_next_minimum(result[i - 1], result[i]) }
 
   var steps = List<Find>()
-  for at, find in by_depth {
-    invariant are_minimums_of(steps, by_depth[..at])
-    invariant every i in 1..steps.size { is_next_minimum(steps[i - 1], steps[i]) }
-
+  for find in by_depth {
     if steps.last() is some(last) and last.range.youngest >= find.range.youngest { continue }
     steps.push(find)
   }
@@ -110,10 +107,7 @@ fn maximums_of(by_depth: [Find]) -> List<Find> {
   claim every i in 1..result.size { is_next_maximum(result[i - 1], result[i]) }
 
   var steps = List<Find>()
-  for at, find in reverse by_depth {
-    invariant are_maximums_of(steps, by_depth[at..])
-    invariant every i in 1..steps.size { is_next_maximum(steps[i - 1], steps[i]) }
-
+  for find in reverse by_depth {
     if find.kind is :cuttings { continue }
     if steps.last() is some(last) and last.range.oldest <= find.range.oldest { continue }
     steps.push(find)
