@@ -22,3 +22,19 @@
 6. Nobody else sees or changes my work, and no other session sees my marks until I commit them.
 7. What the server confirmed as saved survives a crash, and one commit never silently overwrites
    another.
+
+## Other rules
+- A sample may have no finds, and a species that's named twice in one counts once. Its species have
+  to be loaded first.
+- Nothing that's loaded can be deleted. To set a mistaken sample aside, displace its finds.
+- Wells are committed one at a time. A commit uses all that's loaded at that moment, even what
+  another session loaded after this one last looked. Only the latest commit is kept.
+- A refused commit leaves the session's marks as they were.
+- If several finds give the same bound, a minimum names the shallowest and a maximum the deepest.
+- `CONTRADICTIONS` doesn't list every pair. It pairs each find with the one that contradicts it most
+  from above and from below, so every find that's involved is named.
+- `MATCH` refuses depths that cross a fault, and doesn't search the well that it starts from. Rock
+  with no bounds matches everything.
+- A line can have 65,536 bytes, and a fetch can ask for 10,000 rows.
+- A connection is closed after 30 seconds of silence before it signs in, or 8 hours after, or if one
+  request takes over a minute to arrive. Its uncommitted marks are lost, as they are at a restart.

@@ -1,4 +1,133 @@
 # Fossil ages
 
 A TCP server that dates well samples by their microfossils, and finds the depths in other wells
-that could be the same age.
+that could be the same age. Each specialist loads their own species ranges, wells and samples. A
+session then marks finds as displaced or declares faults, looks at the ages, contradictions and
+matches that follow, and commits a well once nothing in it is contradictory.
+
+## Running it
+
+    stet build
+    export TOKENS="ann:$(python3 -c 'import secrets; print(secrets.token_hex(16))')"
+    echo "$TOKENS"
+    tmp/main --listen 127.0.0.1:7400 --data data
+
+`TOKENS` is a comma-separated list of `name:token` pairs. The data belongs to the name, so a token
+can be replaced. The protocol isn't encrypted, so reach it from other machines through a tunnel.
+
+## A session
+
+Connect with any line-based client. Here `>` marks what's sent, and the ranges are only examples.
+
+    > AUTH your-token
+    OK ann
+    > SPECIES M_velascoensis 55.2 61.4
+    OK
+    > SPECIES A_mayaroensis 66 69.2
+    OK
+    > WELL north 2000
+    OK
+    > SAMPLE north n1 1200 core M_velascoensis A_mayaroensis
+    OK
+    > SAMPLE north n2 1500 cuttings M_velascoensis A_mayaroensis
+    OK
+    > WELL south 1000
+    OK
+    > SAMPLE south s1 800 core M_velascoensis
+    OK
+    > CONTRADICTIONS
+    OK 1 1
+    > FETCH 1 100
+    OK 1 0
+    north 1200.00 66:n1:A_mayaroensis 1200.00 61.4:n1:M_velascoensis
+    > COMMIT north
+    ERR contradiction between 0.00 and 2000.00
+    > DISPLACE north n1 A_mayaroensis
+    OK
+    > AGE north 1200
+    OK 55.2:n1:M_velascoensis 61.4:n1:M_velascoensis consistent
+    > MATCH south 800 800
+    OK 2 1 55.2:s1:M_velascoensis 61.4:s1:M_velascoensis
+    > FETCH 2 100
+    OK 1 0
+    match north 0.00 1499.99 - -
+    > COMMIT north
+    OK 1
+
+## How ages are narrowed
+
+Faults divide a well into *stretches*, and within one, deeper rock is older. A *find* is one species
+in one sample. Unless it's marked as displaced:
+
+- **any find** makes the rock from its depth down at least as old as the species' youngest age
+- **a find in a core** also makes the rock from its depth up younger than the species' oldest age.
+  One in cuttings doesn't, since it may have fallen from higher in the hole.
+
+A bound is written `age:sample:species`, or `-` if there's none. If a minimum reaches a maximum
+anywhere in a stretch, the whole stretch is `contradictory`. Otherwise it's `consistent`.
+
+## The protocol
+
+A request is one line of words, and the first must be `AUTH token`. The reply is `OK …` or
+`ERR code message`. Ages are in millions of years (0 to 4600, up to 6 places), and depths in metres
+(0 to 20000, up to 2). A name is 1 to 64 printable ASCII characters with no space or colon. Case
+matters everywhere.
+
+| Loading, which is saved at once | |
+|-|-|
+| `SPECIES name youngest oldest` | Adds a species, or revises its range. |
+| `WELL name total-depth` | Adds a well, or deepens it. |
+| `SAMPLE well name depth kind species…` | The kind is `core` or `cuttings`. A sample can be sent again, but never changed. |
+
+| Interpreting, which stays in the session until `COMMIT` | |
+|-|-|
+| `DISPLACE well sample species`, `RESTORE well sample species` | Marks a find as displaced, or takes that back. |
+| `FAULT well depth`, `UNFAULT well depth` | Declares a fault, or takes that back. Its depth is the top of a new stretch. |
+| `COMMIT well` | Saves the well's marks and ages. The reply is `OK revision`. |
+| `ROLLBACK well` | Goes back to the well's committed marks. So does disconnecting. |
+
+A query uses the session's marks and all that's loaded now. With `COMMITTED`, it shows the last
+commit. `AGE well depth [COMMITTED]` replies `OK min max status`. The other queries open a cursor,
+and reply `OK cursor row-count`:
+
+| Query | Rows |
+|-|-|
+| `PROFILE well [COMMITTED]` | `stretch top base status`, each followed by its `interval top base min max` rows |
+| `CONTRADICTIONS [well]` | `well upper-depth min lower-depth max`, for one well or all of them |
+| `MATCH well top base [COMMITTED]` | `match well top base min max` for each interval in another well that could share an age with those depths. Rock that can't be judged is listed as `contradictory well top base` or `uncommitted well`. The reply ends with the `min max` that was searched for. |
+| `LIST SPECIES` | `name youngest oldest` |
+| `LIST WELLS` | `name total-depth finds revision finds-at-that-revision` |
+| `LIST SAMPLES well` | `name depth kind species…` |
+| `LIST MARKS well [COMMITTED]` | `fault depth` and `displaced sample species` |
+
+`FETCH cursor n` replies `OK count rows-left`, and then `count` rows. A cursor's rows are fixed when
+it opens. It closes when a fetch leaves no rows, or by `CLOSE cursor`.
+
+| Error | Meaning |
+|-|-|
+| `auth` | The first line wasn't a good `AUTH`. The server closes the connection. |
+| `bad` | There's no such command, or an argument is malformed or out of range. |
+| `missing` | There's no such well, sample, species, mark, commit or cursor. |
+| `exists` | It would change a sample, or shorten a well. |
+| `contradiction` | `COMMIT` or `MATCH` needs that stretch to be consistent. |
+| `conflict` | Another session committed the well since this one began to mark it. List your marks, `ROLLBACK`, and make them again. |
+| `full` | A specialist can have 100,000 species, 1,000 wells, 200,000 samples and 1,000,000 finds, and a well 50,000 finds and 100 faults. A session can have 16 cursors, with 250,000 unread rows. |
+| `down` | The server couldn't save it, or is too busy. The message says if it may have been saved. |
+
+## What's proved
+
+Given a well's finds and marks (src/promises.stet):
+
+- In every committed stretch, the bounds leave room for ages that strictly increase with depth.
+- Each bound is set by a find that isn't displaced or beyond a fault, and no other such find gives a
+  tighter one. Only a core sets a maximum.
+- A stretch is contradictory exactly when two such finds contradict each other.
+- Within a consistent stretch, a search matches every depth that could share an age with the depths
+  that were asked about, and only depths that could have an age in the range that's searched for.
+
+It's also proved that no command changes or removes a sample, taking the store's library on trust.
+
+The rest is only tested. That includes gathering a well's finds and the session's marks, the rows of
+`PROFILE` and `CONTRADICTIONS`, that `MATCH` visits every well, the wording of replies, privacy,
+conflicts between sessions, and surviving a crash. The answers are compared with a model that tries
+every history of a tiny well, and test/largest.py runs the built server with a million finds.
