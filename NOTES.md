@@ -30,7 +30,9 @@
 - Wells are committed one at a time. A commit uses all that's loaded at that moment, even what
   another session loaded after this one last looked. Only the latest commit is kept.
 - A refused commit leaves the session's marks as they were.
-- If several finds give the same bound, a minimum names the shallowest and a maximum the deepest.
+- If several finds give the same bound, a minimum names the shallowest and a maximum the deepest. If
+  those are at one depth, a minimum names the first and a maximum the last, in the ASCII order of
+  their samples' names and then their species'. The order of loading doesn't matter.
 - `CONTRADICTIONS` doesn't list every pair. It pairs each find with the one that contradicts it most
   from above and from below, so every find that's involved is named.
 - `MATCH` refuses depths that cross a fault, and doesn't search the well that it starts from. Rock

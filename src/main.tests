@@ -188,6 +188,18 @@ test "cuttings set a minimum age, but a young fossil in them sets no maximum" {
   })
 }
 
+test "a tie for a bound is settled by depth, sample and species, in any order of loading" {
+  with_server(() => {
+    run_all("ann", ["SPECIES a 1 2", "SPECIES B 1 2", "WELL w 100"])
+    var samples = ["s9 10", "s10 10", "r9 20", "r10 20"]
+    if each(false, true) { samples.reverse() }
+    for sample in samples { expect send("ann", "SAMPLE w {sample} core a B") == "OK" }
+    for depth in [10, 15, 20] {
+      expect send("ann", "AGE w {depth}") == "OK 1:s10:B 2:r9:a consistent"
+    }
+  })
+}
+
 test "a revised range changes the ages" {
   with_server(() => {
     load_north_well()

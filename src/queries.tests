@@ -53,6 +53,14 @@ fn TinyWell.is_contradiction(self, a: Fossil, b: Fossil) -> Bool {
     and @is_unfaulted(a.level, b.level)
 }
 
+// Returns the positions of the fossils that may bound a level's age, by depth and then by position.
+fn TinyWell.evidence_at(self, level: Int) -> List<Int> {
+  List
+    .filled_by(@fossils.size, i => i)
+    .filter(i => not @fossils[i].is_displaced and @is_unfaulted(@fossils[i].level, level))
+    .sorted_by(i => (@fossils[i].level, i))
+}
+
 // ## The real thing
 
 const ann = Specialist("ann")
@@ -132,12 +140,15 @@ test "the bounds allow just the possible ages, and name the fossils that set the
       fossil = well.fossils[i]
       expect age == fossil.youngest() and fossil.level <= level
       expect not fossil.is_displaced and well.is_unfaulted(fossil.level, level)
+      expect well.evidence_at(level).first_where(tied => well.fossils[tied].youngest() == age) == i
     }
 
     if read_bound(max) is some((age, i)) {
       fossil = well.fossils[i]
       expect age == fossil.oldest() and fossil.level >= level and fossil.is_core
       expect not fossil.is_displaced and well.is_unfaulted(fossil.level, level)
+      cores = well.evidence_at(level).filter(each => well.fossils[each].is_core)
+      expect cores.last_where(tied => well.fossils[tied].oldest() == age) == i
     }
 
     covering =

@@ -36,12 +36,21 @@ fn is_next_maximum(step: Find, next: Find) -> Bool {
   next.depth <= step.depth and next.range.oldest < step.range.oldest
 }
 
+// Whether `a` sets at least as tight a minimum as `b`. A tie goes to the shallower.
+spec fn is_as_good_a_min(a: Find, b: Find) -> Bool {
+  a.range.youngest > b.range.youngest
+    or (a.range.youngest == b.range.youngest and a.depth <= b.depth)
+}
+
+// Whether `a` sets at least as tight a maximum as `b`. A tie goes to the deeper.
+spec fn is_as_good_a_max(a: Find, b: Find) -> Bool {
+  a.range.oldest < b.range.oldest or (a.range.oldest == b.range.oldest and a.depth >= b.depth)
+}
+
 // Whether the bound is the tightest that the finds at or above the depth give.
 pub spec fn is_tightest_min(bound: Find?, finds: [Find], depth: Depth) -> Bool {
   (if bound is some(it) { finds.has(it) and it.depth <= depth }) and every find in finds {
-    if find.depth <= depth {
-      bound is some(it) and it.range.youngest >= find.range.youngest
-    }
+    if find.depth <= depth { bound is some(it) and is_as_good_a_min(it, find) }
   }
 }
 
@@ -50,7 +59,7 @@ pub spec fn is_tightest_max(bound: Find?, finds: [Find], depth: Depth) -> Bool {
   (if bound is some(it) { finds.has(it) and it.depth >= depth and it.kind is :core })
     and every find in finds {
       if find.depth >= depth and find.kind is :core {
-        bound is some(it) and it.range.oldest <= find.range.oldest
+        bound is some(it) and is_as_good_a_max(it, find)
       }
     }
 }
@@ -58,18 +67,14 @@ pub spec fn is_tightest_max(bound: Find?, finds: [Find], depth: Depth) -> Bool {
 // Whether the steps are some of the finds, and make each of the others redundant.
 spec fn are_minimums_of(steps: [Find], finds: [Find]) -> Bool {
   (every step in steps { finds.has(step) }) and every find in finds {
-    any step in steps {
-      step.depth <= find.depth and step.range.youngest >= find.range.youngest
-    }
+    any step in steps { step.depth <= find.depth and is_as_good_a_min(step, find) }
   }
 }
 
 spec fn are_maximums_of(steps: [Find], finds: [Find]) -> Bool {
   (every step in steps { finds.has(step) and step.kind is :core }) and every find in finds {
     if find.kind is :core {
-      any step in steps {
-        step.depth >= find.depth and step.range.oldest <= find.range.oldest
-      }
+      any step in steps { step.depth >= find.depth and is_as_good_a_max(step, find) }
     }
   }
 }
