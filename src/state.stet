@@ -1,4 +1,6 @@
 // The stored data. Every key begins with the specialist who owns the row.
+part state_rules
+
 import server/saved_state
 import server/store
 import ./charts { Chart }
@@ -34,15 +36,6 @@ pub State is store.Tables
 pub fn State.new() -> State { State {} }
 
 pub const database = saved_state.Database<State>.new()
-
-pub State is saved_state.Stored {
-  // This runs after every change, and nothing is saved if a rule is broken.
-  fn rules(before: State, after: State, edit tx: saved_state.Tx) {
-    samples_are_fixed = after.samples.all_old_rows(before.samples, _ => false)
-    kept_samples_fixed = tx.keeps_rule("a sample is never changed or removed", samples_are_fixed)
-    proved require kept_samples_fixed
-  }
-}
 
 // ## Species
 

@@ -2,9 +2,10 @@ const ann = Specialist("ann")
 
 fn barren_sample(depth: Depth) -> Sample { Sample { depth, kind: :core, species: [] } }
 
-// Returns whether the rules allow this edit of a State that has one sample.
+// Returns whether the rules allow this edit of a State that has one species, well and sample.
 fn is_allowed(make_edit: fn(edit State) fails Rejection) -> Bool {
   var before = State {}
+  before.put_species(ann, "a", Range { youngest: 1, oldest: 2 })
   before.put_well(ann, "w", 100)
   before.add_sample(ann, "w", "s", barren_sample(5))
 
@@ -18,6 +19,23 @@ test "the store refuses to change or remove a sample" {
   expect is_allowed(state => state.add_sample(ann, "w", "t", barren_sample(6)))
   expect not is_allowed(state => state.samples.put((ann, "w", "s"), barren_sample(6)))
   expect not is_allowed(state => state.samples.remove((ann, "w", "s")))
+}
+
+test "the store lets a species be revised, but not removed" {
+  expect is_allowed(state => state.put_species(ann, "a", Range { youngest: 1, oldest: 3 }))
+  expect not is_allowed(state => state.species.remove((ann, "a")))
+}
+
+test "the store lets a well be deepened, but not shortened or removed" {
+  expect is_allowed(state => state.put_well(ann, "w", 100.01))
+  expect not is_allowed(state => state.wells.put((ann, "w"), Well { total_depth: 99.99 }))
+  expect not is_allowed(state => state.wells.remove((ann, "w")))
+}
+
+test "the store refuses a sample that isn't in a well" {
+  expect is_allowed(state => state.add_sample(ann, "w", "t", barren_sample(100)))
+  expect not is_allowed(state => state.samples.put((ann, "w", "t"), barren_sample(100.01)))
+  expect not is_allowed(state => state.samples.put((ann, "other", "t"), barren_sample(5)))
 }
 
 test "one specialist's wells don't use up another's quota" {
