@@ -27,6 +27,10 @@ pub fn Interpretation.new(
     result.chart.is_made_from(finds, marks) and identical(result.marks, marks)
   }
 
+  claim if succeeds {
+    result.revision == revision and result.chart.total_depth == total_depth
+  }
+
   chart = Chart(finds, marks, total_depth)
   for stretch in chart.stretches { stretch.check_consistent() }
   Interpretation { revision, find_count: finds.size, marks, chart }

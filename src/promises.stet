@@ -1,8 +1,9 @@
 // The rules in NOTES.md, stated of a whole well in terms of its finds and marks. Nothing here runs.
 import ./charts { Chart }
-import ./fossils { Age, Depth, Find, Span }
+import ./fossils { Age, Depth, Find, Name, Span }
 import ./interpretations { Interpretation }
 import ./marks { FindId, Marks }
+import ./state { Specialist, State }
 import ./stretches {
   has_contradiction, is_below, is_tightest_max, is_tightest_min, Stretch, Window,
 }
@@ -65,6 +66,31 @@ pub proof fn contradictions_are_noticed(chart: Chart, finds: [Find], marks: Mark
   if chart.stretch_at(depth) is some(stretch) {
     evidence_is_in_span(chart.total_depth, stretch.span, finds, marks, depth)
     stretch.is_consistent_unless_contradicted(marks.in_place(finds))
+  }
+}
+
+// Both of those hold of the stored data. `Reader.chart` and `State.commit` claim `is_chart_of` of
+// the charts that they make, and `State.finds_in` claims to give just the well's finds.
+pub proof fn charts_follow_what_is_loaded(
+  state: State,
+  owner: Specialist,
+  well: Name,
+  marks: Marks,
+  chart: Chart,
+  depth: Depth,
+) {
+  require state.is_valid(), state.is_chart_of(owner, well, marks, chart), depth <= chart.total_depth
+
+  claim if state.finds_in(owner, well) returns finds {
+    chart.stretch_at(depth) is some(stretch)
+      and is_tightest_min(stretch.window_at(depth).min, evidence_at(depth, finds, marks), depth)
+      and is_tightest_max(stretch.window_at(depth).max, evidence_at(depth, finds, marks), depth)
+      and stretch.is_consistent() == not has_contradiction(evidence_at(depth, finds, marks))
+  }
+
+  if state.finds_in(owner, well) returns finds {
+    bounds_are_tightest(chart, finds, marks, depth)
+    contradictions_are_noticed(chart, finds, marks, depth)
   }
 }
 

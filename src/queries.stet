@@ -12,11 +12,29 @@ import ./stretches { Contradiction, Stretch, Window }
 pub data Reader { state: Frozen<State>, owner: Specialist, drafts: read Map<Name, Draft> }
 
 fn Reader.marks(self, well: Name, view: View) -> Marks {
+  claim if @state.has_well(@owner, well) { succeeds }
+  claim if succeeds {
+    match (view, @drafts.get(well), @state.last_commit(@owner, well)) {
+      (:draft, some(draft), _) => identical(result, draft.marks)
+      (_, _, some(committed)) => identical(result, committed.marks)
+      else => result.displaced.is_empty() and result.faults.is_empty()
+    }
+  }
+
   if view is :draft and @drafts.get(well) is some(draft) { return draft.marks }
   @state.new_draft(@owner, well).marks
 }
 
 fn Reader.chart(self, well: Name, view: View) -> Chart {
+  spec committed = @state.last_commit(@owner, well)
+  claim succeeds == (@state.has_well(@owner, well) and (view is :draft or committed is not none))
+  claim if succeeds {
+    match view {
+      :committed => identical(committed?.chart, some(result))
+      :draft => @state.is_chart_of(@owner, well, @marks(well, :draft), result)
+    }
+  }
+
   match view {
     :committed => @state.committed_chart(@owner, well)
     :draft => {

@@ -54,6 +54,10 @@ pub fn State.put_species(edit self, owner: Specialist, name: Name, range: Range)
 
 // ## Wells
 
+pub spec fn State.has_well(self, owner: Specialist, name: Name) -> Bool {
+  @wells.row((owner, name)) is not none
+}
+
 pub fn State.well(self, owner: Specialist, name: Name) -> Well {
   @wells.get((owner, name)) else fail Rejection(:missing, "no well {name}")
 }
@@ -87,23 +91,54 @@ pub fn State.put_well(edit self, owner: Specialist, name: Name, total_depth: Dep
 
 // They're in order of depth, and then of name.
 pub fn State.samples_in(self, owner: Specialist, well: Name) -> List<(Name, Sample)> {
+  claim succeeds == @has_well(owner, well)
+  claim if succeeds {
+    every (name, sample) in result { @samples.row((owner, well, name)) == sample }
+  }
+
+  claim if succeeds {
+    every name: Name {
+      if @samples.row((owner, well, name)) is some(sample) { result.has((name, sample)) }
+    }
+  }
+
   _ = @well(owner, well)
-  var samples = @samples.all().under((owner, well)).map(row => (row.key().2, row.value()))
+  var samples =
+    @samples.all().under((owner, well)).to_list().map(((key, sample)) => (key.2, sample))
   samples.sort_by(((_, sample)) => sample.depth)
   samples
 }
 
+// Whether one of the well's samples has the find, whose range is its species' as that is now.
+pub spec fn State.has_find(self, owner: Specialist, well: Name, find: Find) -> Bool {
+  @samples.row((owner, well, find.sample)) is some(sample)
+    and sample.species.has(find.species)
+    and sample.depth == find.depth
+    and sample.kind == find.kind
+    and @species.row((owner, find.species)) == find.range
+}
+
 // Each find has its species' range as that is now.
 pub fn State.finds_in(self, owner: Specialist, well: Name) -> List<Find> {
-  var finds = List<Find>()
-  for (name, sample) in @samples_in(owner, well) {
-    for species in sample.species {
-      range = @species.get((owner, species)) else panic("a species is never removed")
-      finds.push(Find { sample: name, species, depth: sample.depth, kind: sample.kind, range })
+  claim succeeds == @has_well(owner, well)
+  claim if succeeds {
+    every find in result { @has_find(owner, well, find) }
+  }
+
+  claim if succeeds {
+    every find: Find {
+      if @has_find(owner, well, find) { result.has(find) }
     }
   }
 
-  finds
+  @samples_in(owner, well).flat_map(((name, sample)) => @finds_of(owner, name, sample))
+}
+
+fn State.finds_of(self, owner: Specialist, name: Name, sample: Sample) -> List<Find> {
+  sample.species.map(species => {
+    range = @species.get((owner, species)) else panic("a species is never removed")
+    Find { sample: name, species, depth: sample.depth, kind: sample.kind, range }
+  })
 }
 
 // Loading the same sample again does nothing, so it's safe to repeat a load that was cut off.
@@ -158,6 +193,23 @@ pub fn State.check_mark(self, owner: Specialist, well_name: Name, mark: Mark) {
 
 // ## Interpretations
 
+// Whether the chart is of the whole well, and is made from these marks and all that's loaded now.
+pub spec fn State.is_chart_of(
+  self,
+  owner: Specialist,
+  well: Name,
+  marks: Marks,
+  chart: Chart,
+) -> Bool {
+  @wells.row((owner, well))?.total_depth == chart.total_depth
+    and @finds_in(owner, well) returns finds
+    and chart.is_made_from(finds, marks)
+}
+
+pub spec fn State.last_commit(self, owner: Specialist, well: Name) -> Interpretation? {
+  @interpretations.row((owner, well))
+}
+
 // Before a well's first commit, that's revision 0, with no marks.
 pub fn State.new_draft(self, owner: Specialist, well: Name) -> Draft {
   _ = @well(owner, well)
@@ -181,6 +233,12 @@ pub fn State.committed_chart(self, owner: Specialist, well: Name) -> Chart {
 
 // Dates the well by all that's loaded now, and returns the new revision.
 pub fn State.commit(edit self, owner: Specialist, well: Name, draft: Draft) -> Size {
+  claim if succeeds {
+    @last_commit(owner, well) is some(saved)
+      and identical(saved.marks, draft.marks)
+      and (old self).is_chart_of(owner, well, draft.marks, saved.chart)
+  }
+
   total_depth = @well(owner, well).total_depth
   latest = @revision(owner, well)
   if draft.base_revision != latest {
