@@ -8,6 +8,7 @@ import ./stretches { Contradiction, Stretch }
 pub type Chart { pub readonly total_depth: Depth, pub readonly stretches: List<Stretch> }
 
 pub Chart is Bytes
+pub Chart is Equal
 
 pub fn Chart.new(finds: [Find], marks: Marks, total_depth: Depth) -> Chart {
   claim result.total_depth == total_depth and result.is_made_from(finds, marks)

@@ -14,6 +14,7 @@ pub type Interpretation {
   claim every stretch in @chart.stretches { stretch.is_consistent() }
 
 pub Interpretation is Bytes
+pub Interpretation is Equal
 
 pub fn Interpretation.new(
   revision: Size,

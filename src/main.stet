@@ -10,8 +10,13 @@ import tasks
 import server/config
 import server/listener
 import server/saved_state
+import ./promises
+import ./session
 import ./state { database }
 import ./talk
+
+// Every write goes through `State.apply`.
+claim never uses saved_state.Database.change except [session.save]
 
 data Options is cli.Cli {
   listen: net.Address,  // where clients connect

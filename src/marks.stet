@@ -17,6 +17,7 @@ pub type Marks {
   claim every depth in @faults { depth > 0 }
 
 pub Marks is Bytes
+pub Marks is Equal
 
 pub type Mark = displace(FindId) | restore(FindId) | fault(Fault) | unfault(Fault)
 

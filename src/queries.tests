@@ -71,7 +71,7 @@ fn depth_of(level: Int) -> Depth { Metres.units(level) }
 
 // A fossil's sample is named by its position in the list.
 fn World.load(edit self, name: Name, well: TinyWell) {
-  @state.put_well(ann, name, depth_of(levels - 1))
+  _ = @state.apply(ann, :well(name, depth_of(levels - 1)))
   var draft = @state.new_draft(ann, name)
   for i, fossil in well.fossils {
     species: Name = "{fossil.youngest()}-{fossil.oldest()}"
@@ -80,14 +80,10 @@ fn World.load(edit self, name: Name, well: TinyWell) {
       oldest: MillionYears(fossil.oldest()),
     }
 
-    @state.put_species(ann, species, range)
+    _ = @state.apply(ann, :species(species, range))
     kind: Kind = if fossil.is_core { :core } else { :cuttings }
-    @state.add_sample(ann, name, "{i}", Sample {
-      depth: depth_of(fossil.level),
-      kind,
-      species: [species],
-    })
-
+    sample = Sample { depth: depth_of(fossil.level), kind, species: [species] }
+    _ = @state.apply(ann, :sample(name, "{i}", sample))
     if fossil.is_displaced {
       draft.marks.apply(:displace(FindId { sample: "{i}", species }))
     }
@@ -181,11 +177,11 @@ test "a well can be committed exactly when it has a possible history" (well: Tin
   world.load("w", well)
   draft = world.drafts.get("w") else panic("it was just loaded")
   if List.filled_by(levels, level => well.possible_ages(level)).any(it => it.is_empty()) {
-    expect world.state.commit(ann, "w", draft) fails Rejection { code: :contradiction, .. }
+    expect world.state.apply(ann, :commit("w", draft)) fails Rejection { code: :contradiction, .. }
     return
   }
 
-  expect world.state.commit(ann, "w", draft) == 1
+  expect world.state.apply(ann, :commit("w", draft)) == 1
   expect world.reader().rows(:profile("w", :committed))
     == world.reader().rows(:profile("w", :draft))
 }

@@ -9,7 +9,7 @@ import ./marks { Mark }
 import ./protocol { Request }
 import ./queries { Reader }
 import ./rejection { Rejection }
-import ./state { database, Draft, Specialist, State }
+import ./state { Change, database, Draft, Specialist }
 
 pub type Session {
   owner: Specialist,
@@ -25,10 +25,20 @@ pub fn Session.respond(edit self, line: [u8]) -> Text {
 }
 
 fn Session.run(edit self, request: Request) -> Text {
+  claim @owner == old @owner
+  claim before save(owner, _) { owner == old @owner }
+
+  // Marks leave the session only when it asks to commit their well.
+  claim before save(_, change) {
+    if change is :commit(well, draft) {
+      request == :commit(well) and identical(draft, (old @drafts).get(well))
+    }
+  }
+
   match request {
-    :species(name, range) => save(state => state.put_species(@owner, name, range))
-    :well(name, total_depth) => save(state => state.put_well(@owner, name, total_depth))
-    :sample(well, name, sample) => save(state => state.add_sample(@owner, well, name, sample))
+    :species(name, range) => _ = save(@owner, :species(name, range))
+    :well(name, total_depth) => _ = save(@owner, :well(name, total_depth))
+    :sample(well, name, sample) => _ = save(@owner, :sample(well, name, sample))
     :mark(well, mark) => @mark(well, mark)
     :commit(well) => return "OK {@commit(well)}"
     :rollback(well) => {
@@ -61,11 +71,7 @@ fn Session.mark(edit self, well: Name, mark: Mark) {
 
 // If the commit is refused, the session keeps its draft.
 fn Session.commit(edit self, well: Name) -> Size {
-  revision = save(state => {
-    draft = @drafts.get(well) else state.new_draft(@owner, well)
-    state.commit(@owner, well, draft)
-  })
-
+  revision = save(@owner, :commit(well, @drafts.get(well))) else panic("a commit has a revision")
   @drafts.swap_remove(well)
   revision
 }
@@ -88,10 +94,12 @@ fn Session.read<T: Copy + Owned>(self, query: pure fn(Reader) -> T fails Rejecti
   cores.compute(() => query(reader)) else fail Rejection(:down, "the server is busy or stopping")
 }
 
-// Runs `apply` on a draft of the State, and waits until its edits are on disk. If it fails, they're
-// discarded.
-fn save<T: Copy + Owned>(apply: pure fn(edit State) -> T fails Rejection uses nothing) -> T {
-  database.change(rules.no_caller(), (state, _) => apply(edit state)) catch error.Error(failure) {
+// Makes the change, and waits until it's on disk. If it's refused, its edits are discarded.
+fn save(owner: Specialist, change: Change) -> Size? {
+  database.change(
+    rules.no_caller(),
+    (state, _) => state.apply(owner, change),
+  ) catch error.Error(failure) {
     Log.line("can't save a change: {failure}")
     if failure.had_no_effect() { fail Rejection(:down, "nothing was saved") }
     fail Rejection(:down, "it may or may not have been saved")

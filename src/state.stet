@@ -37,6 +37,60 @@ pub fn State.new() -> State { State {} }
 
 pub const database = saved_state.Database<State>.new()
 
+// ## Changes
+
+// Every write that the server makes. A commit with no draft keeps the last commit's marks.
+pub type Change =
+  | species(name: Name, range: Range)
+  | well(name: Name, total_depth: Depth)
+  | sample(well: Name, name: Name, sample: Sample)
+  | commit(well: Name, draft: Draft?)
+
+// This is the only way for another module to edit the State. A commit returns its revision.
+pub fn State.apply(edit self, owner: Specialist, change: Change) -> Size? {
+  claim every other: Specialist {
+    if other != owner { @has_same_work(old self, other) }
+  }
+
+  // Only a commit of a well changes its interpretation.
+  claim every well: Name {
+    identical(@last_commit(owner, well), (old self).last_commit(owner, well))
+      or (succeeds and change is :commit(committed, _) and committed == well)
+  }
+
+  // What's loaded is saved as it was sent.
+  claim if succeeds {
+    match change {
+      :species(name, range) => @species.row((owner, name)) == range
+      :well(name, total_depth) => @wells.row((owner, name))?.total_depth == total_depth
+      :sample(well, name, sample) => @samples.row((owner, well, name)) == sample
+      :commit(well, _) =>
+        result is some(revision) and @last_commit(owner, well)?.revision == revision
+    }
+  }
+
+  match change {
+    :species(name, range) => @put_species(owner, name, range)
+    :well(name, total_depth) => @put_well(owner, name, total_depth)
+    :sample(well, name, sample) => @add_sample(owner, well, name, sample)
+    :commit(well, draft) => return @commit(owner, well, draft else @new_draft(owner, well))
+  }
+
+  none
+}
+
+// Whether the two States have the same rows for this specialist.
+pub spec fn State.has_same_work(self, other: State, owner: Specialist) -> Bool {
+  every name: Name {
+    identical(@species.row((owner, name)), other.species.row((owner, name)))
+      and identical(@wells.row((owner, name)), other.wells.row((owner, name)))
+      and identical(@last_commit(owner, name), other.last_commit(owner, name))
+      and every sample: Name {
+        identical(@samples.row((owner, name, sample)), other.samples.row((owner, name, sample)))
+      }
+  }
+}
+
 // ## Species
 
 pub fn State.all_species(self, owner: Specialist) -> List<(Name, Range)> {
@@ -44,7 +98,7 @@ pub fn State.all_species(self, owner: Specialist) -> List<(Name, Range)> {
 }
 
 // Adds a species, or revises its range.
-pub fn State.put_species(edit self, owner: Specialist, name: Name, range: Range) {
+fn State.put_species(edit self, owner: Specialist, name: Name, range: Range) {
   if not @species.has((owner, name)) and @species.count_under(owner) >= max_species {
     fail Rejection(:full, "a specialist can have {max_species} species")
   }
@@ -71,7 +125,7 @@ pub fn Well.check_reaches(self, depth: Depth) {
 }
 
 // Adds a well, or records that it has been drilled deeper.
-pub fn State.put_well(edit self, owner: Specialist, name: Name, total_depth: Depth) {
+fn State.put_well(edit self, owner: Specialist, name: Name, total_depth: Depth) {
   if @wells.get((owner, name)) is some(well) {
     if total_depth < well.total_depth {
       fail Rejection(:exists, "{name} already reaches {well.total_depth}")
@@ -142,7 +196,7 @@ fn State.finds_of(self, owner: Specialist, name: Name, sample: Sample) -> List<F
 }
 
 // Loading the same sample again does nothing, so it's safe to repeat a load that was cut off.
-pub fn State.add_sample(edit self, owner: Specialist, well_name: Name, name: Name, sample: Sample) {
+fn State.add_sample(edit self, owner: Specialist, well_name: Name, name: Name, sample: Sample) {
   well = @well(owner, well_name)
   if @samples.get((owner, well_name, name)) is some(loaded) {
     if loaded == sample { return }
@@ -232,7 +286,21 @@ pub fn State.committed_chart(self, owner: Specialist, well: Name) -> Chart {
 }
 
 // Dates the well by all that's loaded now, and returns the new revision.
-pub fn State.commit(edit self, owner: Specialist, well: Name, draft: Draft) -> Size {
+fn State.commit(edit self, owner: Specialist, well: Name, draft: Draft) -> Size {
+  // A draft of an earlier revision is refused, and so is a second commit from the same one.
+  spec is_up_to_date = draft.base_revision == ((old self).last_commit(owner, well)?.revision else 0)
+  claim if succeeds {
+    is_up_to_date
+      and result == draft.base_revision + 1
+      and @last_commit(owner, well)?.revision == result
+  }
+
+  // There's no other reason to refuse one but a contradiction.
+  claim if fails and is_up_to_date and old @wells.row((owner, well)) is some(it) {
+    Chart((old self).finds_in(owner, well), draft.marks, it.total_depth).stretches
+      .any(stretch => not stretch.is_consistent())
+  }
+
   claim if succeeds {
     @last_commit(owner, well) is some(saved)
       and identical(saved.marks, draft.marks)

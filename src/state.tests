@@ -2,12 +2,14 @@ const ann = Specialist("ann")
 
 fn barren_sample(depth: Depth) -> Sample { Sample { depth, kind: :core, species: [] } }
 
-// Returns whether the rules allow this edit of a State that has one species, well and sample.
+// Returns whether the rules allow this edit of a State that has one species, well, sample and
+// commit.
 fn is_allowed(make_edit: fn(edit State) fails Rejection) -> Bool {
   var before = State {}
   before.put_species(ann, "a", Range { youngest: 1, oldest: 2 })
   before.put_well(ann, "w", 100)
   before.add_sample(ann, "w", "s", barren_sample(5))
+  _ = before.apply(ann, :commit("w", none))
 
   var after = copy before, tx = saved_state.fake_tx("", Moment.epoch())
   make_edit(edit after)
@@ -36,6 +38,16 @@ test "the store refuses a sample that isn't in a well" {
   expect is_allowed(state => state.add_sample(ann, "w", "t", barren_sample(100)))
   expect not is_allowed(state => state.samples.put((ann, "w", "t"), barren_sample(100.01)))
   expect not is_allowed(state => state.samples.put((ann, "other", "t"), barren_sample(5)))
+}
+
+test "the store lets only the next revision replace a commit" {
+  for revision in 0..=3 {
+    replacement = Interpretation(revision, [], Marks(), 50)
+    expect is_allowed(state => state.interpretations.put((ann, "w"), replacement))
+      == (revision == 2)
+  }
+
+  expect not is_allowed(state => state.interpretations.remove((ann, "w")))
 }
 
 test "one specialist's wells don't use up another's quota" {

@@ -26,6 +26,13 @@ pub State is saved_state.Stored {
     kept_samples_in_wells = tx.keeps_rule("a sample lies within its well", samples_are_in_wells)
     proved require kept_samples_in_wells
 
+    revisions_follow = after.interpretations.all_changes(before.interpretations, (_, was, now) => {
+      now is some(commit) and commit.revision == (was?.revision else 0) + 1
+    })
+
+    kept_revisions = tx.keeps_rule("only the next revision replaces a commit", revisions_follow)
+    proved require kept_revisions
+
     if not tx.skips_proof {
       proved require if before.is_valid() { after.is_valid() }
     }

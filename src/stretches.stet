@@ -27,6 +27,7 @@ pub type Stretch {
   claim every i in 1..@maximums.size { is_next_maximum(@maximums[i - 1], @maximums[i]) }
 
 pub Stretch is Bytes
+pub Stretch is Equal
 
 fn is_next_minimum(step: Find, next: Find) -> Bool {
   next.depth >= step.depth and next.range.youngest > step.range.youngest
