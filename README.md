@@ -94,7 +94,7 @@ and reply `OK cursor row-count`:
 |-|-|
 | `PROFILE well [COMMITTED]` | `stretch top base status`, each followed by its `interval top base min max` rows |
 | `CONTRADICTIONS [well]` | `well upper-depth min lower-depth max`, for one well or all of them |
-| `MATCH well top base [COMMITTED]` | `match well top base min max` for each interval in another well that could share an age with those depths. Rock that can't be judged is listed as `contradictory well top base` or `uncommitted well`. The reply ends with the `min max` that was searched for. |
+| `MATCH well top base [COMMITTED]` | `match well top base min max` for each interval in another well that could share an age with those depths. Rock that can't be judged is listed as `contradictory well top base`, as `uncommitted well`, or as `uncommitted well top base` if it was drilled after the well's last commit. The reply ends with the `min max` that was searched for. |
 | `LIST SPECIES` | `name youngest oldest` |
 | `LIST WELLS` | `name total-depth finds revision finds-at-that-revision` |
 | `LIST SAMPLES well` | `name depth kind species…` |

@@ -480,6 +480,19 @@ test "a search of what's committed ignores the session's marks, and names the we
   })
 }
 
+test "a search of what's committed names the rock that has been drilled since" {
+  with_server(() => {
+    run_all("ann", ["WELL a 10", "WELL b 10"])
+    expect send("ann", "COMMIT a") == "OK 1" and send("ann", "COMMIT b") == "OK 1"
+    run_all("ann", ["WELL b 20"])
+    expect rows("ann", "MATCH a 0 10 COMMITTED")
+      == ["match b 0.00 10.00 - -", "uncommitted b 10.01 20.00"]
+
+    expect send("ann", "COMMIT b") == "OK 2"
+    expect rows("ann", "MATCH a 0 10 COMMITTED") == ["match b 0.00 20.00 - -"]
+  })
+}
+
 // ## Crashes
 
 test "what was confirmed survives a power failure" {

@@ -112,13 +112,20 @@ pub fn Reader.search(self, well: Name, span: Span, view: View) -> (Text, List<Te
 fn Reader.match_rows(self, well: Name, wanted: Window, view: View) -> List<Text> {
   if view is :committed and @state.revision(@owner, well) == 0 { return ["uncommitted {well}"] }
 
+  chart = @chart(well, view)
   var rows = List<Text>()
-  for stretch in @chart(well, view).stretches {
+  for stretch in chart.stretches {
     if not stretch.is_consistent() {
       rows.push("contradictory {well} {span_text(stretch.span)}")
     } else if stretch.matching_span(wanted) is some(span) {
       rows.push("match {well} {span_text(span)} {window_text(stretch.window_over(span))}")
     }
+  }
+
+  // The well may have been deepened since it was committed.
+  total_depth = @state.well(@owner, well).total_depth
+  if chart.total_depth < total_depth {
+    rows.push("uncommitted {well} {chart.total_depth + fossils.depth_step} {total_depth}")
   }
 
   rows
