@@ -20,12 +20,16 @@ pub fn Chart.new(finds: [Find], marks: Marks, total_depth: Depth) -> Chart {
 // promises.stet says what follows from this.
 pub spec fn Chart.is_made_from(self, finds: [Find], marks: Marks) -> Bool {
   whole_well = Span { top: 0, base: @total_depth }
-  (every depth: Depth {
+  @is_whole() and every stretch in @stretches {
+    whole_well.is_part(stretch.span, marks.faults) and stretch.is_made_from(marks.in_place(finds))
+  }
+}
+
+// Whether the stretches leave no depth out.
+pub spec fn Chart.is_whole(self) -> Bool {
+  every depth: Depth {
     if depth <= @total_depth { @reaches(depth) }
-  })
-    and every stretch in @stretches {
-      whole_well.is_part(stretch.span, marks.faults) and stretch.is_made_from(marks.in_place(finds))
-    }
+  }
 }
 
 pub spec fn Chart.reaches(self, depth: Depth) -> Bool {

@@ -3,6 +3,7 @@ import ./charts { Chart }
 import ./fossils { Age, Depth, Find, Name, Span }
 import ./interpretations { Interpretation }
 import ./marks { FindId, Marks }
+import ./searches { rules_out }
 import ./state { Specialist, State }
 import ./stretches {
   has_contradiction, is_below, is_tightest_max, is_tightest_min, Stretch, Window,
@@ -133,7 +134,7 @@ pub proof fn committed_ages_can_increase(
 // ## Searches
 
 // If a depth in the searched span and a depth in some stretch could have the same age, the search
-// finds the second.
+// finds the second. `Reader.hits_outside` claims to list all that isn't ruled out.
 pub proof fn no_match_is_missed(
   source: Stretch,
   searched: Span,
@@ -146,6 +147,7 @@ pub proof fn no_match_is_missed(
   require target.span.has(to), allows(target.window_at(to), age)
 
   claim target.matching_span(source.window_over(searched)) is some(found) and found.has(to)
+  claim not rules_out(target, source.window_over(searched), to)
 }
 
 // Each depth that's found could have one of the wanted ages.

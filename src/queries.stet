@@ -1,47 +1,53 @@
 // The requests that only read, and the wording of their answers. Nothing here waits.
 import ./charts { Chart }
 import ./cursors
-import ./fossils { Age, Depth, Find, Name, Span }
+import ./fossils { Age, Depth, Find, Name, Sample, Span }
 import ./marks { Marks }
 import ./protocol { Listing, View }
 import ./rejection { Rejection }
-import ./state { Draft, Specialist, State }
+import ./searches { Hit }
+import ./state { Draft, Specialist, State, Well }
 import ./stretches { Contradiction, Stretch, Window }
 
 // All that one session can see.
 pub data Reader { state: Frozen<State>, owner: Specialist, drafts: read Map<Name, Draft> }
 
 fn Reader.marks(self, well: Name, view: View) -> Marks {
-  claim if @state.has_well(@owner, well) { succeeds }
-  claim if succeeds {
-    match (view, @drafts.get(well), @state.last_commit(@owner, well)) {
-      (:draft, some(draft), _) => identical(result, draft.marks)
-      (_, _, some(committed)) => identical(result, committed.marks)
-      else => result.displaced.is_empty() and result.faults.is_empty()
-    }
+  claim match (view, @drafts.get(well), @state.last_commit(@owner, well)) {
+    (:draft, some(draft), _) => identical(result, draft.marks)
+    (_, _, some(committed)) => identical(result, committed.marks)
+    else => result.displaced.is_empty() and result.faults.is_empty()
   }
 
   if view is :draft and @drafts.get(well) is some(draft) { return draft.marks }
   @state.new_draft(@owner, well).marks
 }
 
-fn Reader.chart(self, well: Name, view: View) -> Chart {
-  spec committed = @state.last_commit(@owner, well)
-  claim succeeds == (@state.has_well(@owner, well) and (view is :draft or committed is not none))
-  claim if succeeds {
-    match view {
-      :committed => identical(committed?.chart, some(result))
-      :draft => @state.is_chart_of(@owner, well, @marks(well, :draft), result)
+// Returns none for a commit that was never made.
+fn Reader.chart_of(self, name: Name, well: Well, view: View) -> Chart? {
+  claim match view {
+    :committed => identical(result, @state.last_commit(@owner, name)?.chart)
+    :draft => if @state.loaded_well(@owner, name) == well {
+      result is some(chart) and @state.is_chart_of(@owner, name, @marks(name, :draft), chart)
     }
   }
 
   match view {
-    :committed => @state.committed_chart(@owner, well)
-    :draft => {
-      total_depth = @state.well(@owner, well).total_depth
-      Chart(@state.finds_in(@owner, well), @marks(well, :draft), total_depth)
-    }
+    :committed => @state.committed_chart(@owner, name)
+    :draft => Chart(@state.finds_in(@owner, name), @marks(name, :draft), well.total_depth)
   }
+}
+
+fn Reader.chart(self, well: Name, view: View) -> Chart {
+  claim if @state.loaded_well(@owner, well) is some(it)
+      and @chart_of(well, it, view) is some(chart) {
+    succeeds and identical(result, chart)
+  } else {
+    fails
+  }
+
+  @chart_of(well, @state.well(@owner, well), view)
+    else fail Rejection(:missing, "{well} has never been committed")
 }
 
 fn stretch_at(chart: Chart, depth: Depth) -> read Stretch {
@@ -63,37 +69,61 @@ pub fn Reader.rows(self, listing: Listing) -> List<Text> {
       committed = "{@state.revision(@owner, name)} {@state.committed_find_count(@owner, name)}"
       "{name} {well.total_depth} {well.find_count} {committed}"
     })
-    :samples(well) => @state.samples_in(@owner, well).map(((name, sample)) => {
-      var row = "{name} {sample.depth} {sample.kind.name}"
-      for species in sample.species { row.add(" {species}") }
-      row
-    })
-    :marks(well, view) => mark_rows(@marks(well, view))
+    :samples(well) => {
+      _ = @state.well(@owner, well)
+      @state.samples_in(@owner, well).map(((name, sample)) => sample_text(name, sample))
+    }
+    :marks(well, view) => {
+      _ = @state.well(@owner, well)
+      mark_rows(@marks(well, view))
+    }
     :profile(well, view) => @chart(well, view).stretches.flat_map(stretch => profile_rows(stretch))
-    :contradictions(some(well)) => @contradiction_rows(well)
-    :contradictions(none) => @rows_from_each_well(well => @contradiction_rows(well))
+    :contradictions(some(well)) => @contradiction_rows(well, @state.well(@owner, well))
+    :contradictions(none) => @all_contradiction_rows()
   }
 }
 
-fn Reader.rows_from_each_well(self, rows_in: fn(Name) -> List<Text> fails Rejection) -> List<Text> {
+fn Reader.all_contradiction_rows(self) -> List<Text> {
   var rows = List<Text>()
-  for (well, _) in @state.all_wells(@owner) {
-    rows.append(rows_in(well))
+  for (name, well) in @state.all_wells(@owner) {
+    rows.append(@contradiction_rows(name, well))
     cursors.check_row_count(rows.size)
   }
 
   rows
 }
 
-fn Reader.contradiction_rows(self, well: Name) -> List<Text> {
-  total_depth = @state.well(@owner, well).total_depth
-  charts.contradictions(@state.finds_in(@owner, well), @marks(well, :draft), total_depth)
-    .map(each => "{well} {contradiction_text(each)}")
+fn Reader.contradiction_rows(self, name: Name, well: Well) -> List<Text> {
+  charts.contradictions(@state.finds_in(@owner, name), @marks(name, :draft), well.total_depth)
+    .map(each => "{name} {contradiction_text(each)}")
 }
 
 // Returns the ages that a span could have, and the rows for the intervals in the other wells that
 // could share one of them.
 pub fn Reader.search(self, well: Name, span: Span, view: View) -> (Text, List<Text>) {
+  claim if succeeds {
+    @window_over(well, span, view) returns ages
+      and @hits_outside(well, ages, view) returns hits
+      and result.1 == hits.map(((other, hit)) => hit_text(other, hit))
+  }
+
+  wanted = @window_over(well, span, view)
+  (
+    window_text(wanted),
+    @hits_outside(well, wanted, view).map(((other, hit)) => hit_text(other, hit)),
+  )
+}
+
+fn Reader.window_over(self, well: Name, span: Span, view: View) -> Window {
+  claim if succeeds {
+    any stretch in @chart(well, view).stretches {
+      stretch.span.has(span.top)
+        and stretch.span.has(span.base)
+        and stretch.is_consistent()
+        and result == stretch.window_over(span)
+    }
+  }
+
   chart = @chart(well, view)
   stretch = stretch_at(chart, span.base)
   if span.top < stretch.span.top {
@@ -101,37 +131,80 @@ pub fn Reader.search(self, well: Name, span: Span, view: View) -> (Text, List<Te
   }
 
   stretch.check_consistent()
-
-  wanted = stretch.window_over(span)
-  rows =
-    @rows_from_each_well(other => if other == well { [] } else { @match_rows(other, wanted, view) })
-  (window_text(wanted), rows)
+  stretch.window_over(span)
 }
 
-// Rock that can't be dated gets a row too, so that it isn't taken to have been ruled out.
-fn Reader.match_rows(self, well: Name, wanted: Window, view: View) -> List<Text> {
-  if view is :committed and @state.revision(@owner, well) == 0 { return ["uncommitted {well}"] }
-
-  chart = @chart(well, view)
-  var rows = List<Text>()
-  for stretch in chart.stretches {
-    if not stretch.is_consistent() {
-      rows.push("contradictory {well} {span_text(stretch.span)}")
-    } else if stretch.matching_span(wanted) is some(span) {
-      rows.push("match {well} {span_text(span)} {window_text(stretch.window_over(span))}")
+// Searches every well but one.
+fn Reader.hits_outside(self, source: Name, wanted: Window, view: View) -> List<(Name, Hit)> {
+  // No depth that could match is left out.
+  claim if succeeds and @state.is_valid() {
+    every name: Name {
+      every depth: Depth {
+        if name != source and @could_match(name, depth, wanted, view) { lists(result, name, depth) }
+      }
     }
   }
 
-  // The well may have been deepened since it was committed.
-  total_depth = @state.well(@owner, well).total_depth
-  if chart.total_depth < total_depth {
-    rows.push("uncommitted {well} {chart.total_depth + fossils.depth_step} {total_depth}")
+  // Each hit is one of another well's.
+  claim if succeeds {
+    every (name, hit) in result {
+      name != source
+        and @state.loaded_well(@owner, name) is some(it)
+        and @hits_in(name, it, wanted, view).has((name, hit))
+    }
   }
 
-  rows
+  var hits = List<(Name, Hit)>()
+  wells = @state.all_wells(@owner)
+  for at, (name, well) in wells {
+    invariant if @state.is_valid() {
+      every i in 0..at {
+        every depth: Depth {
+          if wells[i].0 != source and @could_match(wells[i].0, depth, wanted, view) {
+            lists(hits, wells[i].0, depth)
+          }
+        }
+      }
+    }
+
+    if name != source { hits.append(@hits_in(name, well, wanted, view)) }
+    cursors.check_row_count(hits.size)
+  }
+
+  hits
+}
+
+spec fn lists(hits: [(Name, Hit)], well: Name, depth: Depth) -> Bool {
+  any (name, hit) in hits { name == well and hit.covers(depth) }
+}
+
+// Whether the well has rock at that depth, and nothing shows it to be too young or too old.
+spec fn Reader.could_match(self, name: Name, depth: Depth, wanted: Window, view: View) -> Bool {
+  @state.loaded_well(@owner, name) is some(well)
+    and depth <= well.total_depth
+    and if @chart_of(name, well, view) is some(chart) { searches.could_match(chart, wanted, depth) }
+}
+
+fn Reader.hits_in(self, name: Name, well: Well, wanted: Window, view: View) -> List<(Name, Hit)> {
+  claim every depth: Depth {
+    if @state.is_valid()
+        and @state.loaded_well(@owner, name) == well
+        and @could_match(name, depth, wanted, view) {
+      lists(result, name, depth)
+    }
+  }
+
+  chart = @chart_of(name, well, view) else return [(name, :never_committed)]
+  searches.hits_in(chart, well.total_depth, wanted).map(hit => (name, hit))
 }
 
 // ## Wording
+
+fn sample_text(name: Name, sample: Sample) -> Text {
+  var row = "{name} {sample.depth} {sample.kind.name}"
+  for species in sample.species { row.add(" {species}") }
+  row
+}
 
 fn mark_rows(marks: Marks) -> List<Text> {
   marks.faults.keys().sorted().map(depth => "fault {depth}")
@@ -145,6 +218,15 @@ fn profile_rows(stretch: Stretch) -> List<Text> {
   }
 
   rows
+}
+
+fn hit_text(well: Name, hit: Hit) -> Text {
+  match hit {
+    :matching(span, window) => "match {well} {span_text(span)} {window_text(window)}"
+    :contradictory(span) => "contradictory {well} {span_text(span)}"
+    :drilled_since(span) => "uncommitted {well} {span_text(span)}"
+    :never_committed => "uncommitted {well}"
+  }
 }
 
 fn span_text(span: Span) -> Text { "{span.top} {span.base}" }

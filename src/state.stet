@@ -108,8 +108,8 @@ fn State.put_species(edit self, owner: Specialist, name: Name, range: Range) {
 
 // ## Wells
 
-pub spec fn State.has_well(self, owner: Specialist, name: Name) -> Bool {
-  @wells.row((owner, name)) is not none
+pub spec fn State.loaded_well(self, owner: Specialist, name: Name) -> Well? {
+  @wells.row((owner, name))
 }
 
 pub fn State.well(self, owner: Specialist, name: Name) -> Well {
@@ -117,7 +117,13 @@ pub fn State.well(self, owner: Specialist, name: Name) -> Well {
 }
 
 pub fn State.all_wells(self, owner: Specialist) -> List<(Name, Well)> {
-  @wells.all().under(owner).map(row => (row.key().1, row.value()))
+  claim every name: Name {
+    if @loaded_well(owner, name) is some(well) { result.has((name, well)) }
+  }
+
+  claim every (name, well) in result { @loaded_well(owner, name) == well }
+
+  @wells.all().under(owner).to_list().map(((key, well)) => (key.1, well))
 }
 
 pub fn Well.check_reaches(self, depth: Depth) {
@@ -145,18 +151,11 @@ fn State.put_well(edit self, owner: Specialist, name: Name, total_depth: Depth) 
 
 // They're in order of depth, and then of name.
 pub fn State.samples_in(self, owner: Specialist, well: Name) -> List<(Name, Sample)> {
-  claim succeeds == @has_well(owner, well)
-  claim if succeeds {
-    every (name, sample) in result { @samples.row((owner, well, name)) == sample }
+  claim every (name, sample) in result { @samples.row((owner, well, name)) == sample }
+  claim every name: Name {
+    if @samples.row((owner, well, name)) is some(sample) { result.has((name, sample)) }
   }
 
-  claim if succeeds {
-    every name: Name {
-      if @samples.row((owner, well, name)) is some(sample) { result.has((name, sample)) }
-    }
-  }
-
-  _ = @well(owner, well)
   var samples =
     @samples.all().under((owner, well)).to_list().map(((key, sample)) => (key.2, sample))
   samples.sort_by(((_, sample)) => sample.depth)
@@ -174,15 +173,9 @@ pub spec fn State.has_find(self, owner: Specialist, well: Name, find: Find) -> B
 
 // Each find has its species' range as that is now.
 pub fn State.finds_in(self, owner: Specialist, well: Name) -> List<Find> {
-  claim succeeds == @has_well(owner, well)
-  claim if succeeds {
-    every find in result { @has_find(owner, well, find) }
-  }
-
-  claim if succeeds {
-    every find: Find {
-      if @has_find(owner, well, find) { result.has(find) }
-    }
+  claim every find in result { @has_find(owner, well, find) }
+  claim every find: Find {
+    if @has_find(owner, well, find) { result.has(find) }
   }
 
   @samples_in(owner, well).flat_map(((name, sample)) => @finds_of(owner, name, sample))
@@ -256,8 +249,8 @@ pub spec fn State.is_chart_of(
   chart: Chart,
 ) -> Bool {
   @wells.row((owner, well))?.total_depth == chart.total_depth
-    and @finds_in(owner, well) returns finds
-    and chart.is_made_from(finds, marks)
+    and @finds_in(owner, well) returns _
+    and chart.is_made_from(@finds_in(owner, well), marks)
 }
 
 pub spec fn State.last_commit(self, owner: Specialist, well: Name) -> Interpretation? {
@@ -266,7 +259,6 @@ pub spec fn State.last_commit(self, owner: Specialist, well: Name) -> Interpreta
 
 // Before a well's first commit, that's revision 0, with no marks.
 pub fn State.new_draft(self, owner: Specialist, well: Name) -> Draft {
-  _ = @well(owner, well)
   @interpretations.read((owner, well), it => Draft { base_revision: it.revision, marks: it.marks })
     else Draft { base_revision: 0, marks: Marks() }
 }
@@ -279,10 +271,8 @@ pub fn State.committed_find_count(self, owner: Specialist, well: Name) -> Size {
   @interpretations.read((owner, well), it => it.find_count) else 0
 }
 
-pub fn State.committed_chart(self, owner: Specialist, well: Name) -> Chart {
-  _ = @well(owner, well)
+pub fn State.committed_chart(self, owner: Specialist, well: Name) -> Chart? {
   @interpretations.read((owner, well), it => it.chart)
-    else fail Rejection(:missing, "{well} has never been committed")
 }
 
 // Dates the well by all that's loaded now, and returns the new revision.

@@ -43,9 +43,17 @@ fn State.reaches(self, owner: Specialist, well: Name, depth: Depth) -> Bool {
   @wells.get((owner, well)) is some(it) and depth <= it.total_depth
 }
 
-// Every sample lies within its well, and its species have been loaded. A new server starts out that
-// way, and `rules` proves that every change keeps it so.
-pub spec fn State.is_valid(self) -> Bool {
+// A new server starts out valid, and `rules` proves that every change keeps it so.
+pub spec fn State.is_valid(self) -> Bool { @samples_are_valid() and @commits_are_whole() }
+
+spec fn State.commits_are_whole(self) -> Bool {
+  every key: (Specialist, Name) {
+    if @interpretations.row(key) is some(commit) { commit.chart.is_whole() }
+  }
+}
+
+// Every sample lies within its well, and its species have been loaded.
+spec fn State.samples_are_valid(self) -> Bool {
   every key: (Specialist, Name, Name) {
     if @samples.row(key) is some(sample) {
       @wells.row((key.0, key.1)) is some(well)
