@@ -3,6 +3,7 @@
 // within which there's always room to increase.
 import ./fossils { Kind, Metres, MillionYears, Range, Sample }
 import ./marks { FindId }
+import ./rejection { Code }
 
 const levels = 5
 const ages = 6  // No species lives at 0 or 5, so those are possible only where there's no bound.
@@ -45,6 +46,10 @@ fn TinyWell.possible_ages(self, level: Int) -> List<Int> {
   }
 
   Set.of(histories.map(history => history[position])).keys().sorted()
+}
+
+fn TinyWell.has_history(self) -> Bool {
+  List.filled_by(levels, level => @possible_ages(level)).all(it => not it.is_empty())
 }
 
 // Whether the stretch would be contradictory with just these two fossils in it.
@@ -96,6 +101,27 @@ fn World.load(edit self, name: Name, well: TinyWell) {
   @drafts[name] = draft
 }
 
+// Commits the well if it can be. Then it's deepened by a level, and gets a sample and a draft that
+// would each change its ages.
+fn World.commit_and_carry_on(edit self, name: Name) {
+  _ = @state.apply(
+    ann,
+    :commit(name, @drafts.get(name)),
+  ) catch Rejection { code: :contradiction, .. } {
+    none
+  }
+
+  _ = @state.apply(ann, :well(name, depth_of(levels)))
+  _ = @state.apply(ann, :species("ancient", Range { youngest: 100, oldest: 200 }))
+  _ = @state.apply(ann, :sample(name, "late", Sample {
+    depth: 0,
+    kind: :core,
+    species: ["ancient"],
+  }))
+
+  @drafts[name] = Draft { base_revision: 1, marks: Marks() }
+}
+
 fn World.reader(self) -> Reader {
   Reader { state: Frozen.of(copy @state), owner: ann, drafts: @drafts }
 }
@@ -115,6 +141,19 @@ fn read_bound(word: Str) -> (Int, Int)? {
 fn ages_between(min: Str, max: Str) -> List<Int> {
   (youngest, oldest) = (read_bound(min)?.0 else 0, read_bound(max)?.0 else ages)
   List.filled_by(ages, age => age).filter(age => youngest <= age < oldest)
+}
+
+// Returns the first word of each of a search's rows that covers a level of the well.
+fn kinds_at(rows: [Text], well: Str, level: Int) -> List<Text> {
+  rows.filter_map(row => match row.words().list()[..] {
+    [kind, name] => if name == well { Text(kind) } else { none }
+    [kind, name, top, base, ..] => if name == well and covers(top, base, level) {
+      Text(kind)
+    } else {
+      none
+    }
+    else => panic("{row}")
+  })
 }
 
 // ## Tests
@@ -176,7 +215,7 @@ test "a well can be committed exactly when it has a possible history" (well: Tin
   var world = World {}
   world.load("w", well)
   draft = world.drafts.get("w") else panic("it was just loaded")
-  if List.filled_by(levels, level => well.possible_ages(level)).any(it => it.is_empty()) {
+  if not well.has_history() {
     expect world.state.apply(ann, :commit("w", draft)) fails Rejection { code: :contradiction, .. }
     return
   }
@@ -186,38 +225,60 @@ test "a well can be committed exactly when it has a possible history" (well: Tin
     == world.reader().rows(:profile("w", :draft))
 }
 
-test "a search finds just the depths that could share an age" (
+const others: List<Name> = ["a", "from2", "to"]  // They sort on both sides of "from".
+
+test "a search finds just the depths that could share an age, in every other well" (
   from: TinyWell,
-  to: TinyWell,
+  targets: [TinyWell; 3],
   a: Level,
   b: Level,
+  view: View,
 ) {
   var world = World {}
   world.load("from", from)
-  world.load("to", to)
+  for i, name in others { world.load(name, targets[i]) }
+  if view is :committed {
+    for name in others + ["from"] { world.commit_and_carry_on(name) }
+  }
+
   (top, base) = (min(a, b), max(a, b))
   span = Span { top: depth_of(top), base: depth_of(base) }
-  if not from.is_unfaulted(top, base) or from.possible_ages(top).is_empty() {
-    expect world.reader().search("from", span, :draft) fails Rejection { .. }
+  refusal: Code? = if view is :committed and not from.has_history() {
+    :missing
+  } else if not from.is_unfaulted(top, base) {
+    :bad
+  } else if from.possible_ages(top).is_empty() {
+    :contradiction
+  } else {
+    none
+  }
+
+  (_, rows) = world.reader().search("from", span, view) catch rejection {
+    expect refusal == rejection.code
     return
   }
 
+  expect refusal is none
+
   // The rock between the top and the base may have any age between theirs.
   (youngest, oldest) = (from.possible_ages(top).min() else 0, from.possible_ages(base).max() else 0)
-  (_, rows) = world.reader().search("from", span, :draft)
-  for level in 0..levels {
-    kinds = rows.filter_map(row => {
-      [kind, "to", first, last, ..] = row.words().list() else panic("{row}")
-      if covers(first, last, level) { Text(kind) } else { none }
-    })
-
-    possible = to.possible_ages(level)
-    if possible.is_empty() {
-      expect kinds == ["contradictory"]
-    } else if possible.any(age => youngest <= age <= oldest) {
-      expect kinds == ["match"]
-    } else {
-      expect kinds == []
+  expect rows.all(row => others.any(name => row.words().get(1) == name[..]))
+  for i, to in targets {
+    for level in 0..levels {
+      kinds = kinds_at(rows, others[i], level)
+      possible = to.possible_ages(level)
+      if view is :committed and not to.has_history() {
+        expect kinds == ["uncommitted"]
+      } else if possible.is_empty() {
+        expect kinds == ["contradictory"]
+      } else if possible.any(age => youngest <= age <= oldest) {
+        expect kinds == ["match"]
+      } else {
+        expect kinds == []
+      }
     }
+
+    below = kinds_at(rows, others[i], levels)
+    if view is :committed { expect below == ["uncommitted"] } else { expect below == [] }
   }
 }
