@@ -15,3 +15,6 @@ pub data Rejection { code: Code, message: Text }
 pub fn Rejection.new(code: Code, take message: Text) -> Rejection { Rejection { code, message } }
 
 pub fn Rejection.reply(self) -> Text { "ERR {@code.name} {@message}" }
+
+// How a request ended. The proofs of privacy compare these, since a refusal can give data away too.
+pub type Outcome<T> = answered(T) | refused(Rejection)

@@ -1,5 +1,5 @@
 // The stored data. Every key begins with the specialist who owns the row.
-part state_rules
+part state_privacy, state_rules
 
 import server/saved_state
 import server/store
@@ -79,22 +79,17 @@ pub fn State.apply(edit self, owner: Specialist, change: Change) -> Size? {
   none
 }
 
-// Whether the two States have the same rows for this specialist.
-pub spec fn State.has_same_work(self, other: State, owner: Specialist) -> Bool {
-  every name: Name {
-    identical(@species.row((owner, name)), other.species.row((owner, name)))
-      and identical(@wells.row((owner, name)), other.wells.row((owner, name)))
-      and identical(@last_commit(owner, name), other.last_commit(owner, name))
-      and every sample: Name {
-        identical(@samples.row((owner, name, sample)), other.samples.row((owner, name, sample)))
-      }
-  }
-}
-
 // ## Species
 
 pub fn State.all_species(self, owner: Specialist) -> List<(Name, Range)> {
-  @species.all().under(owner).map(row => (row.key().1, row.value()))
+  claim every name: Name {
+    if @species.row((owner, name)) is some(range) { result.has((name, range)) }
+  }
+
+  claim every (name, range) in result { @species.row((owner, name)) == range }
+  claim result.strictly_sorted((a, b) => a.0 < b.0)
+
+  @species.all().under(owner).to_list().map(((key, range)) => (key.1, range))
 }
 
 // Adds a species, or revises its range.
@@ -122,6 +117,8 @@ pub fn State.all_wells(self, owner: Specialist) -> List<(Name, Well)> {
   }
 
   claim every (name, well) in result { @loaded_well(owner, name) == well }
+  claim result.strictly_sorted((a, b) => a.0 < b.0)
+  claim identical(result.map(row => row.1), @wells.all().under(owner).values())
 
   @wells.all().under(owner).to_list().map(((key, well)) => (key.1, well))
 }
@@ -156,10 +153,24 @@ pub fn State.samples_in(self, owner: Specialist, well: Name) -> List<(Name, Samp
     if @samples.row((owner, well, name)) is some(sample) { result.has((name, sample)) }
   }
 
-  var samples =
-    @samples.all().under((owner, well)).to_list().map(((key, sample)) => (key.2, sample))
+  var samples = @samples_by_name(owner, well)
   samples.sort_by(((_, sample)) => sample.depth)
   samples
+}
+
+fn State.samples_by_name(self, owner: Specialist, well: Name) -> List<(Name, Sample)> {
+  claim every (name, sample) in result { @samples.row((owner, well, name)) == sample }
+  claim every name: Name {
+    if @samples.row((owner, well, name)) is some(sample) { result.has((name, sample)) }
+  }
+
+  claim result.strictly_sorted((a, b) => a.0 < b.0)
+
+  rows = @samples.all().under((owner, well)).to_list()
+  prove every (key, _) in rows { key.0 == owner and key.1 == well }
+  prove every i in 1..rows.size { rows[i - 1].0 < rows[i].0 }
+  prove every i in 1..rows.size { rows[i - 1].0.2 < rows[i].0.2 }
+  rows.map(((key, sample)) => (key.2, sample))
 }
 
 // Whether one of the well's samples has the find, whose range is its species' as that is now.
@@ -177,6 +188,8 @@ pub fn State.finds_in(self, owner: Specialist, well: Name) -> List<Find> {
   claim every find: Find {
     if @has_find(owner, well, find) { result.has(find) }
   }
+
+  claim identical(result, @finds_among(owner, @samples_in(owner, well)))
 
   @samples_in(owner, well).flat_map(((name, sample)) => @finds_of(owner, name, sample))
 }
@@ -197,8 +210,8 @@ fn State.add_sample(edit self, owner: Specialist, well_name: Name, name: Name, s
   }
 
   well.check_reaches(sample.depth)
-  for species in sample.species {
-    if not @species.has((owner, species)) { fail Rejection(:missing, "no species {species}") }
+  if sample.species.first_where(it => not @species.has((owner, it))) is some(unknown) {
+    fail Rejection(:missing, "no species {unknown}")
   }
 
   @check_room(owner, well, sample.species.size)
