@@ -2,7 +2,7 @@
 import ./rejection { Rejection }
 
 const max_open = 16
-const max_unread_rows = 250_000  // This is more than any query on a single well can return.
+pub const max_unread_rows = 250_000  // This is more than any query on a single well can return.
 
 pub type CursorId = distinct Int
 pub type PageSize = Int where 1 <= it <= 10_000
@@ -26,9 +26,11 @@ pub fn Cursors.open(edit self, take rows: List<Text>) -> CursorId {
 }
 
 pub fn check_row_count(count: Int) {
-  if count > max_unread_rows {
-    fail Rejection(:full, "a session's cursors can hold {max_unread_rows} rows")
-  }
+  if count > max_unread_rows { fail too_many_rows() }
+}
+
+pub fn too_many_rows() -> Rejection {
+  Rejection(:full, "a session's cursors can hold {max_unread_rows} rows")
 }
 
 // The cursor closes once it has no rows left.

@@ -1,6 +1,8 @@
 // The requests that only read, and the wording of their answers. Nothing here waits.
+part queries_privacy
+
 import ./charts { Chart }
-import ./cursors
+import ./cursors { max_unread_rows, too_many_rows }
 import ./fossils { Age, Depth, Find, Name, Sample, Span }
 import ./marks { Marks }
 import ./protocol { Listing, View }
@@ -79,18 +81,38 @@ pub fn Reader.rows(self, listing: Listing) -> List<Text> {
     }
     :profile(well, view) => @chart(well, view).stretches.flat_map(stretch => profile_rows(stretch))
     :contradictions(some(well)) => @contradiction_rows(well, @state.well(@owner, well))
-    :contradictions(none) => @all_contradiction_rows()
+    :contradictions(none) => @all_contradiction_rows(@state.all_wells(@owner))
   }
 }
 
-fn Reader.all_contradiction_rows(self) -> List<Text> {
+fn Reader.all_contradiction_rows(self, wells: [(Name, Well)]) -> List<Text> {
+  claim if succeeds {
+    identical(@contradictions_among(wells), some(result)) and result.size <= max_unread_rows
+  }
+
+  claim if fails refusal {
+    refusal == too_many_rows() and any n in 0..=wells.size {
+      @contradictions_among(wells[..n]) is some(first) and first.size > max_unread_rows
+    }
+  }
+
   var rows = List<Text>()
-  for (name, well) in @state.all_wells(@owner) {
+  for at, (name, well) in wells {
+    invariant identical(@contradictions_among(wells[..at]), some(rows))
+      and rows.size <= max_unread_rows
+
     rows.append(@contradiction_rows(name, well))
+    prove identical(@contradictions_among(wells[..at + 1]), some(rows))
     cursors.check_row_count(rows.size)
   }
 
   rows
+}
+
+// Each well's rows in turn, or none if working them out would panic.
+spec fn Reader.contradictions_among(self, wells: [(Name, Well)]) -> List<Text>? {
+  if not every (name, well) in wells { @contradiction_rows(name, well) returns _ } { return none }
+  wells.flat_map(((name, well)) => @contradiction_rows(name, well))
 }
 
 fn Reader.contradiction_rows(self, name: Name, well: Well) -> List<Text> {
@@ -154,24 +176,50 @@ fn Reader.hits_outside(self, source: Name, wanted: Window, view: View) -> List<(
     }
   }
 
-  var hits = List<(Name, Hit)>()
-  wells = @state.all_wells(@owner)
-  for at, (name, well) in wells {
-    invariant if @state.is_valid() {
-      every i in 0..at {
-        every depth: Depth {
-          if wells[i].0 != source and @could_match(wells[i].0, depth, wanted, view) {
-            lists(hits, wells[i].0, depth)
-          }
-        }
-      }
-    }
+  @hits_in_all(@state.all_wells(@owner).filter(((name, _)) => name != source), wanted, view)
+}
 
-    if name != source { hits.append(@hits_in(name, well, wanted, view)) }
+fn Reader.hits_in_all(
+  self,
+  wells: [(Name, Well)],
+  wanted: Window,
+  view: View,
+) -> List<(Name, Hit)> {
+  claim if succeeds {
+    identical(@hits_among(wells, wanted, view), some(result)) and result.size <= max_unread_rows
+  }
+
+  claim if fails refusal {
+    refusal == too_many_rows() and any n in 0..=wells.size {
+      @hits_among(wells[..n], wanted, view) is some(first) and first.size > max_unread_rows
+    }
+  }
+
+  var hits = List<(Name, Hit)>()
+  for at, (name, well) in wells {
+    invariant identical(@hits_among(wells[..at], wanted, view), some(hits))
+      and hits.size <= max_unread_rows
+
+    hits.append(@hits_in(name, well, wanted, view))
+    prove identical(@hits_among(wells[..at + 1], wanted, view), some(hits))
     cursors.check_row_count(hits.size)
   }
 
   hits
+}
+
+// Each well's hits in turn, or none if working them out would panic.
+spec fn Reader.hits_among(
+  self,
+  wells: [(Name, Well)],
+  wanted: Window,
+  view: View,
+) -> List<(Name, Hit)>? {
+  if not every (name, well) in wells { @hits_in(name, well, wanted, view) returns _ } {
+    return none
+  }
+
+  wells.flat_map(((name, well)) => @hits_in(name, well, wanted, view))
 }
 
 spec fn lists(hits: [(Name, Hit)], well: Name, depth: Depth) -> Bool {
