@@ -24,6 +24,21 @@ pub type Mark = displace(FindId) | restore(FindId) | fault(Fault) | unfault(Faul
 pub fn Marks.new() -> Marks { Marks {} }
 
 pub fn Marks.apply(edit self, mark: Mark) {
+  claim if fails { identical(self, old self) }
+  claim if succeeds {
+    every find: FindId {
+      @displaced.has(find)
+        == (mark == :displace(find) or ((old @displaced).has(find) and mark != :restore(find)))
+    }
+  }
+
+  claim if succeeds {
+    every depth: Fault {
+      @faults.has(depth)
+        == (mark == :fault(depth) or ((old @faults).has(depth) and mark != :unfault(depth)))
+    }
+  }
+
   match mark {
     :displace(find) => _ = @displaced.add(find)
     :restore(find) => {

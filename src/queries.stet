@@ -6,7 +6,7 @@ import ./cursors { max_unread_rows, too_many_rows }
 import ./fossils { Age, Depth, Find, Name, Sample, Span }
 import ./marks { Marks }
 import ./protocol { Listing, View }
-import ./rejection { Rejection }
+import ./rejection { outcome, Rejection }
 import ./searches { Hit }
 import ./state { Draft, Specialist, State, Well }
 import ./stretches { Contradiction, Stretch, Window }

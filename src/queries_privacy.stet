@@ -8,10 +8,6 @@ spec fn Reader.is_twin_of(self, other: Reader) -> Bool {
     and @state.has_same_work(other.state, @owner)
 }
 
-fn outcome<T>(query: fn() -> T fails Rejection) -> rejection.Outcome<T> {
-  :answered(query() catch refusal { return :refused(refusal) })
-}
-
 pub fn ages_are_private(a: Reader, b: Reader, well: Name, depth: Depth, view: View) -> Bool
     fails nothing {
   proved require a.is_twin_of(b)

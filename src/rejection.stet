@@ -18,3 +18,7 @@ pub fn Rejection.reply(self) -> Text { "ERR {@code.name} {@message}" }
 
 // How a request ended. The proofs of privacy compare these, since a refusal can give data away too.
 pub type Outcome<T> = answered(T) | refused(Rejection)
+
+pub fn outcome<T>(request: fn() -> T fails Rejection) -> Outcome<T> {
+  :answered(request() catch refusal { return :refused(refusal) })
+}

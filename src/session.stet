@@ -9,7 +9,7 @@ import ./marks { Mark }
 import ./protocol { Request }
 import ./queries { Reader }
 import ./rejection { Rejection }
-import ./state { Change, database, Draft, Specialist }
+import ./state { Change, database, Draft, Specialist, State }
 
 pub type Session {
   owner: Specialist,
@@ -25,8 +25,14 @@ pub fn Session.respond(edit self, line: [u8]) -> Text {
 }
 
 fn Session.run(edit self, request: Request) -> Text {
+  // A session acts only as the specialist who signed in.
   claim @owner == old @owner
   claim before save(owner, _) { owner == old @owner }
+  claim before State.well(_, owner, _) { owner == old @owner }
+  claim before State.new_draft(_, owner, _) { owner == old @owner }
+  claim before Reader.age(reader, _, _, _) { (old self).is_behind(reader) }
+  claim before Reader.search(reader, _, _, _) { (old self).is_behind(reader) }
+  claim before Reader.rows(reader, _) { (old self).is_behind(reader) }
 
   // Marks leave the session only when it asks to commit their well.
   claim before save(_, change) {
@@ -58,7 +64,18 @@ fn Session.run(edit self, request: Request) -> Text {
   "OK"
 }
 
+spec fn Session.is_behind(self, reader: Reader) -> Bool {
+  reader.owner == @owner and identical(reader.drafts, @drafts)
+}
+
 fn Session.mark(edit self, well: Name, mark: Mark) {
+  // A draft keeps the revision that it started from, or its commit could overwrite a later one.
+  claim if (old @drafts).get(well) is some(was) {
+    @drafts.get(well)?.base_revision == was.base_revision
+  }
+
+  claim if fails { @drafts.get(well) == (old @drafts).get(well) }
+
   state = database.state()
   state.check_mark(@owner, well, mark)
   if edit @drafts.get(well) is some(draft) { return draft.marks.apply(mark) }

@@ -7,7 +7,7 @@ import ./charts { Chart }
 import ./fossils { Depth, Find, Name, Range, Sample }
 import ./interpretations { Interpretation }
 import ./marks { Mark, Marks }
-import ./rejection { Rejection }
+import ./rejection { outcome, Outcome, Rejection }
 
 // Each specialist's quotas.
 const max_species = 100_000
