@@ -43,8 +43,17 @@ pub fn Chart.stretch_at(self, depth: Depth) -> read Stretch? {
 
 // They're in order of the upper find's depth, and then of the lower one's.
 pub fn contradictions(finds: [Find], marks: Marks, total_depth: Depth) -> List<Contradiction> {
+  // Each is a real one, of two finds that aren't displaced and have no fault between them.
+  claim every pair in result {
+    pair.is_among(marks.in_place(finds))
+      and every fault in marks.faults { not (pair.upper.depth < fault <= pair.lower.depth) }
+  }
+
   in_place = marks.in_place(finds)
-  marks.spans(total_depth)
-    .flat_map(span => Stretch(in_place, span).contradictions(in_place))
-    .sorted_by(each => (each.upper.depth, each.lower.depth))
+  var found = List<Contradiction>()
+  for span in marks.spans(total_depth) {
+    found.append(Stretch(in_place, span).contradictions(in_place))
+  }
+
+  found.sorted_by(each => (each.upper.depth, each.lower.depth))
 }

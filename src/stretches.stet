@@ -148,13 +148,45 @@ fn Stretch.max_at(self, depth: Depth) -> read Find? {
 
 // Divides the stretch wherever a bound changes, and returns the parts from the top down.
 pub fn Stretch.intervals(self) -> List<Span> {
+  claim every depth: Depth {
+    if @span.has(depth) {
+      any part in result { part.has(depth) }
+    }
+  }
+
+  claim every part in result {
+    @span.has(part.top) and @span.has(part.base) and @has_no_step_in(part)
+  }
+
   // A minimum starts at its find's depth, and a maximum ends at its find's.
   var tops = @minimums.map(step => step.depth).filter(depth => depth > @span.top)
-  for step in @maximums {
+  for at, step in @maximums {
+    invariant every done in @maximums[..at] {
+      done.depth == @span.base or any top in tops { top == done.depth + fossils.depth_step }
+    }
+
     if step.depth < @span.base { tops.push(step.depth + fossils.depth_step) }
   }
 
-  @span.split_at(Set.of(tops))
+  starts = Set.of(tops)
+  prove every step in @minimums { step.depth == @span.top or starts.has(step.depth) }
+  prove every step in @maximums {
+    step.depth == @span.base or any top in starts { top == step.depth + fossils.depth_step }
+  }
+
+  @span.split_at(starts)
+}
+
+pub spec fn Stretch.has_no_step_in(self, part: Span) -> Bool {
+  (every step in @minimums { not (part.top < step.depth <= part.base) })
+    and every step in @maximums { not (part.top <= step.depth < part.base) }
+}
+
+// A profile shows the bounds at each interval's top, which are those of all its depths.
+pub proof fn Stretch.intervals_have_one_window(self, part: Span, depth: Depth) {
+  require @has_no_step_in(part), part.has(depth)
+
+  claim @window_at(depth) == @window_at(part.top)
 }
 
 // ## Contradictions
@@ -163,6 +195,10 @@ pub fn Stretch.is_consistent(self) -> Bool { @maximums.all(find => @too_old_for(
 
 pub spec fn contradicts(upper: Find, lower: Find) -> Bool {
   upper.depth <= lower.depth and lower.kind is :core and upper.range.youngest >= lower.range.oldest
+}
+
+pub spec fn Contradiction.is_among(self, finds: [Find]) -> Bool {
+  finds.has(@upper) and finds.has(@lower) and contradicts(@upper, @lower)
 }
 
 pub spec fn has_contradiction(finds: [Find]) -> Bool {
@@ -193,6 +229,12 @@ pub fn Stretch.check_consistent(self) {
 // them, so each find is paired only with the one that contradicts it most from above, and from
 // below. That still names every find that's involved.
 pub fn Stretch.contradictions(self, finds: [Find]) -> List<Contradiction> {
+  claim if @is_made_from(finds) {
+    every pair in result {
+      pair.is_among(finds) and @span.has(pair.upper.depth) and @span.has(pair.lower.depth)
+    }
+  }
+
   var found = List<Contradiction>()
   for find in finds {
     if not @span.has(find.depth) { continue }
