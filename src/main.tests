@@ -4,6 +4,7 @@ import server/scenarios {
   checkpoint, close, power_loss, send_sigterm, set_disk_fault, start, wait, write_bytes,
 }
 import ./client { error_code, rows, run_all, send, sign_in }
+import ./model { Action, Model, Seat, Word }
 
 with scenarios
 
@@ -550,5 +551,66 @@ test "a specialist can't see or change what another loaded" {
     expect send("ann", "AGE w 5 COMMITTED") == "OK 1:s:a 2:s:a consistent"
     expect rows("ann", "LIST SPECIES") == ["a 1 2"]
     expect rows("ann", "LIST SAMPLES w") == ["s 5.00 core a"]
+  })
+}
+
+// ## Against the model
+
+type Step = act(Seat, Action) | reconnect(Seat) | lose_power
+type Steps = List<Step> where it.size <= 24
+
+// Ann's two sessions start with rival drafts of one well, and Bob has a well of that name too.
+const opening: List<Step> = [
+  :act(:desk, :species(:a, 1, 1)),
+  :act(:desk, :species(:b, 1, 2)),
+  :act(:desk, :well(:a, 2)),
+  :act(:desk, :sample(:a, :b, 2, :core, (:a, :b))),
+  :act(:desk, :mark(:a, :fault(2))),
+  :act(:laptop, :mark(:a, :displaced(:b, :a))),
+  :act(:bob, :species(:a, 3, 1)),
+  :act(:bob, :well(:a, 3)),
+]
+
+fn take_step(edit expected: Model, step: Step) {
+  match step {
+    :act(seat, action) =>
+      expect error_code(seat.connection, action.request()) == expected.respond(seat, action)
+    :reconnect(seat) => {
+      close(seat.connection)
+      sign_in(seat.connection)
+      expected.disconnect(seat)
+    }
+    :lose_power => {
+      power_loss()
+      start([])
+      for seat in Seat.all { take_step(edit expected, :reconnect(seat)) }
+    }
+  }
+}
+
+fn expect_same_view(expected: Model, seat: Seat) {
+  expect rows(seat.connection, "LIST WELLS") == expected.well_rows(seat)
+  for well in Word.all {
+    for depth in 0..=3 {
+      request = "AGE {well.name} {depth}"
+      expect error_code(seat.connection, request) == expected.age(seat, well, depth, false)
+      expect error_code(seat.connection, "{request} COMMITTED")
+        == expected.age(seat, well, depth, true)
+    }
+  }
+}
+
+test "three sessions of two specialists get the model's replies, through power failures" (
+  steps: Steps,
+) {
+  with_server(() => {
+    for connection in ["ann-laptop", "bob"] { sign_in(connection) }
+    var expected = Model()
+    for step in opening + steps { take_step(edit expected, step) }
+    for seat in Seat.all { expect_same_view(expected, seat) }
+
+    // This shows whose drafts are out of date.
+    for seat in Seat.all { take_step(edit expected, :act(seat, :commit(:a))) }
+    for seat in Seat.all { expect_same_view(expected, seat) }
   })
 }

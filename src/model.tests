@@ -1,0 +1,193 @@
+// A plain model of the whole server, written from README.md and NOTES.md. It shares no code with
+// the real one. Everyone uses the same few names, so that a mix-up would show.
+
+pub table Seat | connection: Str | specialist: Int {
+  desk         | "ann"           | 0
+  laptop       | "ann-laptop"    | 0
+  bob          | "bob"           | 1
+}
+
+pub type Word = a | b
+pub type Level = Int where 1 <= it <= 3  // a depth in metres, or an age in Ma
+pub type Kind = core | cuttings
+
+pub type Action =
+  | species(name: Word, youngest: Level, length: Level)
+  | well(name: Word, total_depth: Level)
+  | sample(well: Word, name: Word, depth: Level, kind: Kind, species: (Word, Word))
+  | mark(well: Word, mark: Mark)
+  | unmark(well: Word, mark: Mark)
+  | commit(well: Word)
+  | rollback(well: Word)
+
+pub type Mark = fault(depth: Level) | displaced(sample: Word, species: Word)
+
+pub fn Action.request(self) -> Text {
+  match self {
+    :species(name, youngest, length) => "SPECIES {name.name} {youngest} {youngest + length}"
+    :well(name, total_depth) => "WELL {name.name} {total_depth}"
+    :sample(well, name, depth, kind, (x, y)) =>
+      "SAMPLE {well.name} {name.name} {depth} {kind.name} {x.name} {y.name}"
+    :mark(well, :fault(depth)) => "FAULT {well.name} {depth}"
+    :unmark(well, :fault(depth)) => "UNFAULT {well.name} {depth}"
+    :mark(well, :displaced(sample, x)) => "DISPLACE {well.name} {sample.name} {x.name}"
+    :unmark(well, :displaced(sample, x)) => "RESTORE {well.name} {sample.name} {x.name}"
+    :commit(well) => "COMMIT {well.name}"
+    :rollback(well) => "ROLLBACK {well.name}"
+  }
+}
+
+// ## Ages
+
+data Find { sample: Word, species: Word, depth: Int, kind: Kind }
+
+// All that a well's ages depend on. A range is its youngest age and its oldest.
+data Picture {
+  total_depth: Int,
+  finds: List<Find>,
+  ranges: Map<Word, (Int, Int)>,
+  marks: List<Mark>,
+}
+
+fn Picture.range(self, find: Find) -> (Int, Int) {
+  @ranges.get(find.species) else panic("it's loaded")
+}
+
+fn Picture.evidence_at(self, depth: Int) -> List<Find> {
+  @finds.filter(find => @marks.all(mark => match mark {
+    :fault(fault) => (fault <= depth) == (fault <= find.depth)
+    :displaced(sample, species) => (sample, species) != (find.sample, find.species)
+  }))
+}
+
+fn Picture.is_consistent_at(self, depth: Int) -> Bool {
+  finds = @evidence_at(depth)
+  finds.all(upper => finds.all(lower => {
+    lower.kind is :cuttings or upper.depth > lower.depth or @range(upper).0 < @range(lower).1
+  }))
+}
+
+fn Picture.age(self, depth: Int) -> Text {
+  if depth > @total_depth { return "bad" }
+
+  finds = @evidence_at(depth)
+  above = finds.filter(it => it.depth <= depth)
+  below = finds.filter(it => it.depth >= depth and it.kind is :core)
+  min = above
+    .min_by(it => (-@range(it).0, it.depth, Int(it.sample), Int(it.species)))
+    .map(it => "{@range(it).0}:{it.sample.name}:{it.species.name}")
+  max = below
+    .max_by(it => (-@range(it).1, it.depth, Int(it.sample), Int(it.species)))
+    .map(it => "{@range(it).1}:{it.sample.name}:{it.species.name}")
+  status = if @is_consistent_at(depth) { "consistent" } else { "contradictory" }
+  "OK {min else "-"} {max else "-"} {status}"
+}
+
+// ## The server
+
+data Well { total_depth: Int, finds: List<Find> = [], commits: List<Picture> = [] }
+data Work { ranges: Map<Word, (Int, Int)> = Map(), wells: Map<Word, Well> = Map() }
+data Draft { commits_seen: Int, marks: List<Mark> }
+
+pub type Model { work: List<Work> = [Work {}, Work {}], drafts: Map<(Seat, Word), Draft> = Map() }
+
+pub fn Model.new() -> Model { Model {} }
+
+pub fn Model.disconnect(edit self, seat: Seat) { @drafts.retain((key, _) => key.0 != seat) }
+
+fn Model.draft(self, seat: Seat, name: Word) -> Draft? {
+  well = try @work[seat.specialist].wells.get(name)
+  @drafts.get((seat, name))
+    else Draft { commits_seen: well.commits.size, marks: well.commits.last()?.marks else [] }
+}
+
+fn Model.picture(self, seat: Seat, name: Word, is_committed: Bool) -> Picture? {
+  work = @work[seat.specialist]
+  well = try work.wells.get(name)
+  if is_committed { return well.commits.last() }
+  draft = try @draft(seat, name)
+  Picture {
+    total_depth: well.total_depth,
+    finds: well.finds,
+    ranges: work.ranges,
+    marks: draft.marks,
+  }
+}
+
+// Returns the reply, or just its code if it's an error.
+pub fn Model.respond(edit self, seat: Seat, action: Action) -> Text {
+  match action {
+    :species(name, youngest, length) =>
+      @work[seat.specialist].ranges[name] = (youngest, youngest + length)
+    :well(name, total_depth) => {
+      edit well = @work[seat.specialist].wells.get_or_insert(name, Well { total_depth })
+      if total_depth < well.total_depth { return "exists" }
+      well.total_depth = total_depth
+    }
+    :sample(name, sample, depth, kind, (x, y)) => {
+      finds = Word.all
+        .filter(it => it == x or it == y)
+        .map(species => Find { sample, species, depth, kind })
+      edit work = @work[seat.specialist]
+      edit well = work.wells.get(name) else return "missing"
+      loaded = well.finds.filter(find => find.sample == sample)
+      if not loaded.is_empty() {
+        return if loaded == finds { "OK" } else { "exists" }
+      }
+
+      if depth > well.total_depth { return "bad" }
+      if not (work.ranges.has(x) and work.ranges.has(y)) { return "missing" }
+      well.finds.append(finds)
+    }
+    :mark(name, mark) | :unmark(name, mark) => {
+      well = @work[seat.specialist].wells.get(name) else return "missing"
+      if mark is :fault(depth) and depth > well.total_depth { return "bad" }
+      if mark is :displaced(sample, species)
+          and not well.finds.any(it => it.sample == sample and it.species == species) {
+        return "missing"
+      }
+
+      var draft = @draft(seat, name) else return "missing"
+      if action is :mark(_, _) {
+        draft.marks.push_unique(mark)
+      } else {
+        draft.marks.remove(draft.marks.find(mark) else return "missing")
+      }
+
+      @drafts[(seat, name)] = draft
+    }
+    :commit(name) => {
+      picture = @picture(seat, name, false) else return "missing"
+      edit well = @work[seat.specialist].wells.get(name) else return "missing"
+      if @drafts.get((seat, name)) is some(draft) and draft.commits_seen < well.commits.size {
+        return "conflict"
+      }
+
+      if not well.finds.all(find => picture.is_consistent_at(find.depth)) { return "contradiction" }
+      well.commits.push(picture)
+      @drafts.swap_remove((seat, name))
+      return "OK {well.commits.size}"
+    }
+    :rollback(name) => {
+      if not @work[seat.specialist].wells.has(name) { return "missing" }
+      @drafts.swap_remove((seat, name))
+    }
+  }
+
+  "OK"
+}
+
+// Returns the reply to AGE, or just its code if it's an error.
+pub fn Model.age(self, seat: Seat, well: Word, depth: Int, is_committed: Bool) -> Text {
+  @picture(seat, well, is_committed)?.age(depth) else "missing"
+}
+
+// Returns the rows of LIST WELLS.
+pub fn Model.well_rows(self, seat: Seat) -> List<Text> {
+  @work[seat.specialist].wells
+    .map((name, well) => {
+      committed = "{well.commits.size} {well.commits.last()?.finds.size else 0}"
+      "{name.name} {well.total_depth}.00 {well.finds.size} {committed}"
+    })
+    .sorted()
+}
