@@ -560,15 +560,15 @@ type Step = act(Seat, Action) | reconnect(Seat) | lose_power
 type Steps = List<Step> where it.size <= 24
 
 // Ann's two sessions start with rival drafts of one well, and Bob has a well of that name too.
-const opening: List<Step> = [
-  :act(:desk, :species(:a, 1, 1)),
-  :act(:desk, :species(:b, 1, 2)),
-  :act(:desk, :well(:a, 2)),
-  :act(:desk, :sample(:a, :b, 2, :core, (:a, :b))),
-  :act(:desk, :mark(:a, :fault(2))),
-  :act(:laptop, :mark(:a, :displaced(:b, :a))),
-  :act(:bob, :species(:a, 3, 1)),
-  :act(:bob, :well(:a, 3)),
+const opening: List<(Seat, Action)> = [
+  (:desk, :species(:a, 1, 1)),
+  (:desk, :species(:b, 1, 2)),
+  (:desk, :well(:a, 2)),
+  (:desk, :sample(:a, :b, 2, :core, (:a, :b))),
+  (:desk, :mark(:a, :fault(2))),
+  (:laptop, :mark(:a, :displaced(:b, :a))),
+  (:bob, :species(:a, 3, 1)),
+  (:bob, :well(:a, 3)),
 ]
 
 fn take_step(edit expected: Model, step: Step) {
@@ -606,11 +606,51 @@ test "three sessions of two specialists get the model's replies, through power f
   with_server(() => {
     for connection in ["ann-laptop", "bob"] { sign_in(connection) }
     var expected = Model()
-    for step in opening + steps { take_step(edit expected, step) }
+    for (seat, action) in opening { take_step(edit expected, :act(seat, action)) }
+    for step in steps { take_step(edit expected, step) }
     for seat in Seat.all { expect_same_view(expected, seat) }
 
     // This shows whose drafts are out of date.
     for seat in Seat.all { take_step(edit expected, :act(seat, :commit(:a))) }
     for seat in Seat.all { expect_same_view(expected, seat) }
   })
+}
+
+// ## Two worlds
+
+// Runs the steps on a new server, and then every kind of query. Returns all that Bob was sent.
+fn replies_to_bob(steps: [(Seat, Action)]) -> List<Text> {
+  var replies = List<Text>()
+  with_server(() => {
+    for connection in ["ann-laptop", "bob"] { sign_in(connection) }
+    for (seat, action) in steps {
+      reply = send(seat.connection, action.request())
+      if seat is :bob { replies.push(reply) } else { _ = send(seat.connection, "LIST WELLS") }
+    }
+
+    var queries: List<Text> = ["LIST SPECIES", "LIST WELLS", "CONTRADICTIONS"]
+    for well in ["a", "b"] {
+      queries.extend(["LIST SAMPLES {well}", "CONTRADICTIONS {well}"])
+      for query in ["AGE {well} 2", "PROFILE {well}", "MATCH {well} 1 1", "LIST MARKS {well}"] {
+        queries.extend([query, "{query} COMMITTED"])
+      }
+    }
+
+    for query in queries {
+      reply = send("bob", query)
+      replies.push(reply)
+      if reply.words().list() is ["OK", cursor, ..] {
+        replies.push(send("bob", "FETCH {cursor} 99"))
+      }
+    }
+  })
+
+  replies
+}
+
+type Actions = List<(Seat, Action)> where it.size <= 24
+
+test "Bob is sent the same, word for word, whether or not Ann does anything" (actions: Actions) {
+  steps = opening + [(:desk, :commit(:a))] + actions
+  expect replies_to_bob(steps) == replies_to_bob(steps.filter(((seat, _)) => seat is :bob))
 }
