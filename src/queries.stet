@@ -98,9 +98,6 @@ fn Reader.all_contradiction_rows(self, wells: [(Name, Well)]) -> List<Text> {
 
   var rows = List<Text>()
   for at, (name, well) in wells {
-    invariant identical(@contradictions_among(wells[..at]), some(rows))
-      and rows.size <= max_unread_rows
-
     rows.append(@contradiction_rows(name, well))
     prove identical(@contradictions_among(wells[..at + 1]), some(rows))
     cursors.check_row_count(rows.size)

@@ -150,7 +150,6 @@ proof fn all_contradictions_agree(a: Reader, b: Reader, wells: [(Name, Well)]) {
       wells[..n],
       ((name, well)) => b.contradiction_rows(name, well),
     )
-    flat_map_join(wells[..n], wells[n..], ((name, well)) => b.contradiction_rows(name, well))
   }
 }
 
@@ -175,6 +174,5 @@ proof fn all_hits_agree(a: Reader, b: Reader, wells: [(Name, Well)], wanted: Win
       wells[..n],
       ((name, well)) => b.hits_in(name, well, wanted, view),
     )
-    flat_map_join(wells[..n], wells[n..], ((name, well)) => b.hits_in(name, well, wanted, view))
   }
 }

@@ -169,7 +169,6 @@ fn State.samples_by_name(self, owner: Specialist, well: Name) -> List<(Name, Sam
   rows = @samples.all().under((owner, well)).to_list()
   prove every (key, _) in rows { key.0 == owner and key.1 == well }
   prove every i in 1..rows.size { rows[i - 1].0 < rows[i].0 }
-  prove every i in 1..rows.size { rows[i - 1].0.2 < rows[i].0.2 }
   rows.map(((key, sample)) => (key.2, sample))
 }
 

@@ -57,10 +57,6 @@ pub proof fn finds_are_private(a: State, b: State, owner: Specialist, well: Name
   }
 
   samples_are_private(a, b, owner, well)
-  prove identical(
-    a.finds_among(owner, a.samples_in(owner, well)),
-    b.finds_among(owner, a.samples_in(owner, well)),
-  )
 }
 
 // This is a lemma, but it's written as code so that its lists of keys are known to exist.

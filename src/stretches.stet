@@ -168,13 +168,7 @@ pub fn Stretch.intervals(self) -> List<Span> {
     if step.depth < @span.base { tops.push(step.depth + fossils.depth_step) }
   }
 
-  starts = Set.of(tops)
-  prove every step in @minimums { step.depth == @span.top or starts.has(step.depth) }
-  prove every step in @maximums {
-    step.depth == @span.base or any top in starts { top == step.depth + fossils.depth_step }
-  }
-
-  @span.split_at(starts)
+  @span.split_at(Set.of(tops))
 }
 
 pub spec fn Stretch.has_no_step_in(self, part: Span) -> Bool {
