@@ -8,7 +8,8 @@
   youngest age and leaves out its oldest, so a species that died out at 66 Ma never lived beside one
   that appeared at 66 Ma, and ranges that only touch don't match.
 - **What happens to a committed interpretation when more is loaded?** It stays as it was committed,
-  since a new sample or a revised range could contradict it. The next commit takes them in.
+  since a new sample or a revised range could contradict it. The next commit takes them in. Until
+  then, a search of what's committed lists any rock drilled since as `uncommitted`, to keep rule 5.
 - **Are samples shared between specialists?** We read "their own" as no. Each specialist has their
   own species, wells and samples, as well as their own interpretation.
 
@@ -21,7 +22,7 @@
 5. A search never leaves out a depth that could be as old as the one I asked about.
 6. Nobody else sees or changes my work, and no other session sees my marks until I commit them.
 7. What the server confirmed as saved survives a crash, and one commit never silently overwrites
-   another.
+   another. What's committed changes only by a commit of that well, made from its latest revision.
 
 ## Other rules
 - A sample may have no finds, and a species that's named twice in one counts once. Its species have

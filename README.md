@@ -116,18 +116,56 @@ it opens. It closes when a fetch leaves no rows, or by `CLOSE cursor`.
 
 ## What's proved
 
-Given a well's finds and marks (src/promises.stet):
+The proofs take the store's library on trust, and say nothing of a request that panics. They rely on
+each sample lying within its well and each commit covering its depths. That's proved of a new server
+and of every write, but isn't checked again when the data is opened.
 
-- In every committed stretch, the bounds leave room for ages that strictly increase with depth.
+**Ages** (src/promises.stet, and the claims in src/state.stet and src/queries.stet)
+
+- A draft or a commit dates a well by all of its finds and no others, with their ranges as they are
+  then. It uses the session's marks, and a `COMMITTED` query uses the ages that were saved.
 - Each bound is set by a find that isn't displaced or beyond a fault, and no other such find gives a
-  tighter one. Only a core sets a maximum.
+  tighter one. Only a core sets a maximum. A tie goes to the shallowest find for a minimum, and the
+  deepest for a maximum. Settling a tie at one depth is only tested.
 - A stretch is contradictory exactly when two such finds contradict each other.
-- Within a consistent stretch, a search matches every depth that could share an age with the depths
-  that were asked about, and only depths that could have an age in the range that's searched for.
+- In every committed stretch, the bounds leave room for ages that strictly increase with depth.
+- A stretch's intervals cover it, and no bound changes inside one.
+- Given a well's finds and marks, each contradiction that's listed is real. That `CONTRADICTIONS`
+  passes the right ones, and names every find that's involved, is only tested.
 
-It's also proved that no command changes or removes a sample, taking the store's library on trust.
+**Searches** (src/searches.stet and src/queries.stet)
 
-The rest is only tested. That includes gathering a well's finds and the session's marks, the rows of
-`PROFILE` and `CONTRADICTIONS`, that `MATCH` visits every well, the wording of replies, privacy,
-conflicts between sessions, and surviving a crash. The answers are compared with a model that tries
-every history of a tiny well, and test/largest.py runs the built server with a million finds.
+- A `MATCH` that's answered has a row for every depth of every other well, except where a consistent
+  stretch shows the rock to be too young or too old. That never excludes a depth that could share an
+  age with the depths that were asked about. When a search is refused is only tested.
+- A stretch's match has only depths that could have an age in the range that's searched for.
+
+**Writes** (`State.apply`, which every write goes through, and src/state_rules.stet)
+
+- No write changes or removes a sample, removes a species, or shortens or removes a well.
+- Only a commit of a well changes its committed interpretation, and it adds one to the revision.
+- A draft is saved only if it's of the latest revision, and is refused only for that or for a
+  contradiction, unless the store is down. That a new draft starts from the latest commit is only
+  tested.
+
+The store also checks the first of those, and the order of revisions, at every write.
+
+**Privacy** (src/state_privacy.stet, src/queries_privacy.stet and src/session.stet)
+
+- A write leaves every other specialist's data as it was.
+- What others have stored makes no difference to the answer to a query, a mark or a write, including
+  its counts, its order and the words of a refusal.
+- A session reads and writes as one specialist. It saves its marks only on a `COMMIT` of their well.
+
+That stops at what everyone shares. How long a reply takes, a `down` from a server that's busy or out
+of room, and the limits on connections and wrong tokens can all show that someone else is at work.
+
+## What's only tested
+
+Signing in, parsing, cursors, turning ages into replies, dropping a draft, keeping one session's
+marks from another, the quotas, and surviving a crash are only tested.
+
+- src/queries.tests compares the answers with a model that tries every history of a few tiny wells.
+- src/main.tests runs the real server with races and disk faults. It compares three sessions with the
+  plain model in src/model.tests, and Bob's replies with those that he gets if Ann does nothing.
+- test/largest.py runs the built server with a million finds.
