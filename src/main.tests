@@ -494,6 +494,25 @@ test "a search of what's committed names the rock that has been drilled since" {
   })
 }
 
+test "a search of what's committed doesn't rule rock out by a range that has been revised" {
+  with_server(() => {
+    run_all("ann", ["SPECIES x 10 20", "WELL a 10", "WELL b 10"])
+    run_all("ann", ["SAMPLE a s 10 core x", "SAMPLE b s 0 core x"])
+    expect send("ann", "COMMIT a") == "OK 1"
+    run_all("ann", ["SPECIES x 30 40"])
+    expect send("ann", "COMMIT b") == "OK 1"
+
+    // The two cores have the same species, so they could be the same age.
+    expect rows("ann", "MATCH b 0 0 COMMITTED") == ["outdated a"]
+    expect error_code("ann", "MATCH a 10 10 COMMITTED") == "outdated"
+    expect send("ann", "AGE a 10 COMMITTED") == "OK 10:s:x 20:s:x consistent"
+
+    expect send("ann", "COMMIT a") == "OK 2"
+    expect rows("ann", "MATCH b 0 0 COMMITTED") == ["match a 0.00 10.00 - 40:s:x"]
+    expect rows("ann", "MATCH a 10 10 COMMITTED") == ["match b 0.00 10.00 30:s:x -"]
+  })
+}
+
 // ## Crashes
 
 test "what was confirmed survives a power failure" {
