@@ -7,7 +7,7 @@ import ./fossils { Age, Depth, Find, Name, Sample, Span }
 import ./marks { Marks }
 import ./protocol { Listing, View }
 import ./rejection { outcome, Rejection }
-import ./searches { Hit }
+import ./searches { Hit, rules_out }
 import ./state { Draft, Specialist, State, Well }
 import ./stretches { Contradiction, Stretch, Window }
 
@@ -134,6 +134,7 @@ pub fn Reader.search(self, well: Name, span: Span, view: View) -> (Text, List<Te
 }
 
 fn Reader.window_over(self, well: Name, span: Span, view: View) -> Window {
+  claim if succeeds { @state.upholds(@owner, result) }
   claim if succeeds {
     any stretch in @chart(well, view).stretches {
       stretch.span.has(span.top)
@@ -223,11 +224,16 @@ spec fn lists(hits: [(Name, Hit)], well: Name, depth: Depth) -> Bool {
   any (name, hit) in hits { name == well and hit.covers(depth) }
 }
 
-// Whether the well has rock at that depth, and nothing shows it to be too young or too old.
+// Whether the well has rock at that depth, and nothing shows it to be too young or too old. A bound
+// shows nothing unless its species' range still upholds it.
 spec fn Reader.could_match(self, name: Name, depth: Depth, wanted: Window, view: View) -> Bool {
   @state.loaded_well(@owner, name) is some(well)
     and depth <= well.total_depth
-    and if @chart_of(name, well, view) is some(chart) { searches.could_match(chart, wanted, depth) }
+    and if @chart_of(name, well, view) is some(chart) {
+      every stretch in chart.stretches {
+        not (rules_out(stretch, wanted, depth) and @state.upholds(@owner, stretch.window_at(depth)))
+      }
+    }
 }
 
 fn Reader.hits_in(self, name: Name, well: Well, wanted: Window, view: View) -> List<(Name, Hit)> {

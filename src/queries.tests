@@ -23,6 +23,12 @@ fn Fossil.allows(self, age: Int) -> Bool {
   @is_displaced or (age >= @youngest() and (age < @oldest() or not @is_core))
 }
 
+fn Fossil.species(self) -> Name { "{@youngest()}-{@oldest()}" }
+
+fn Fossil.range(self) -> Range {
+  Range { youngest: MillionYears(@youngest()), oldest: MillionYears(@oldest()) }
+}
+
 fn TinyWell.is_unfaulted(self, a: Int, b: Int) -> Bool {
   not @faults.any(fault => min(a, b) < fault <= max(a, b))
 }
@@ -79,13 +85,8 @@ fn World.load(edit self, name: Name, well: TinyWell) {
   _ = @state.apply(ann, :well(name, depth_of(levels - 1)))
   var draft = @state.new_draft(ann, name)
   for i, fossil in well.fossils {
-    species: Name = "{fossil.youngest()}-{fossil.oldest()}"
-    range = Range {
-      youngest: MillionYears(fossil.youngest()),
-      oldest: MillionYears(fossil.oldest()),
-    }
-
-    _ = @state.apply(ann, :species(species, range))
+    species = fossil.species()
+    _ = @state.apply(ann, :species(species, fossil.range()))
     kind: Kind = if fossil.is_core { :core } else { :cuttings }
     sample = Sample { depth: depth_of(fossil.level), kind, species: [species] }
     _ = @state.apply(ann, :sample(name, "{i}", sample))
@@ -101,16 +102,19 @@ fn World.load(edit self, name: Name, well: TinyWell) {
   @drafts[name] = draft
 }
 
-// Commits the well if it can be. Then it's deepened by a level, and gets a sample and a draft that
-// would each change its ages.
-fn World.commit_and_carry_on(edit self, name: Name) {
+fn World.commit_if_consistent(edit self, name: Name) {
   _ = @state.apply(
     ann,
     :commit(name, @drafts.get(name)),
   ) catch Rejection { code: :contradiction, .. } {
     none
   }
+}
 
+// Commits the well if it can be. Then it's deepened by a level, and gets a sample and a draft that
+// would each change its ages.
+fn World.commit_and_carry_on(edit self, name: Name) {
+  @commit_if_consistent(name)
   _ = @state.apply(ann, :well(name, depth_of(levels)))
   _ = @state.apply(ann, :species("ancient", Range { youngest: 100, oldest: 200 }))
   _ = @state.apply(ann, :sample(name, "late", Sample {
@@ -280,5 +284,60 @@ test "a search finds just the depths that could share an age, in every other wel
 
     below = kinds_at(rows, others[i], levels)
     if view is :committed { expect below == ["uncommitted"] } else { expect below == [] }
+  }
+}
+
+// ## Revised ranges
+
+// A new range for every species, by the youngest and the oldest age that it first lived at.
+data Revision { lived: [[(LivedAge, LivedAge); 4]; 4] }
+
+fn Fossil.revised(self, revision: Revision) -> Fossil {
+  Fossil { ..self, lived: revision.lived[@youngest() - 1][@oldest() - 2] }
+}
+
+fn TinyWell.revised(self, revision: Revision) -> TinyWell {
+  TinyWell { fossils: @fossils.map(fossil => fossil.revised(revision)), faults: @faults }
+}
+
+// Whether a fossil that's in place now allows an age that it didn't before.
+fn TinyWell.is_loosened_by(self, revision: Revision) -> Bool {
+  @fossils.any(fossil => List.filled_by(ages, age => age).any(age => {
+    fossil.revised(revision).allows(age) and not fossil.allows(age)
+  }))
+}
+
+test "whenever each well was committed, a search leaves out nothing that today's ranges allow" (
+  from: TinyWell,
+  to: TinyWell,
+  revision: Revision,
+  level: Level,
+) {
+  var world = World {}
+  world.load("from", from)
+  world.load("to", to)
+  (is_from_early, is_to_early) = (each(true, false), each(true, false))
+  if is_from_early { world.commit_if_consistent("from") }
+  if is_to_early { world.commit_if_consistent("to") }
+  for fossil in from.fossils + to.fossils {
+    _ = world.state.apply(ann, :species(fossil.species(), fossil.revised(revision).range()))
+  }
+
+  if not is_from_early { world.commit_if_consistent("from") }
+  if not is_to_early { world.commit_if_consistent("to") }
+
+  span = Span { top: depth_of(level), base: depth_of(level) }
+  (_, rows) = world.reader().search("from", span, :committed) catch rejection {
+    if world.state.revision(ann, "from") == 0 { return }
+    expect rejection.code.name == "outdated" and is_from_early and from.is_loosened_by(revision)
+    return
+  }
+
+  if rows.has("outdated to") { expect is_to_early and to.is_loosened_by(revision) }
+  wanted = from.revised(revision).possible_ages(level)
+  for other in 0..levels {
+    if to.revised(revision).possible_ages(other).any(age => wanted.has(age)) {
+      expect kinds_at(rows, "to", other).size == 1
+    }
   }
 }

@@ -8,6 +8,7 @@ import ./fossils { Depth, Find, Name, Range, Sample }
 import ./interpretations { Interpretation }
 import ./marks { Mark, Marks }
 import ./rejection { outcome, Outcome, Rejection }
+import ./stretches { Window }
 
 // Each specialist's quotas.
 const max_species = 100_000
@@ -90,6 +91,16 @@ pub fn State.all_species(self, owner: Specialist) -> List<(Name, Range)> {
   claim result.strictly_sorted((a, b) => a.0 < b.0)
 
   @species.all().under(owner).to_list().map(((key, range)) => (key.1, range))
+}
+
+// Whether the species' ranges, as they are now, still exclude every age that the window does.
+pub spec fn State.upholds(self, owner: Specialist, window: Window) -> Bool {
+  (if window.min is some(min) {
+    @species.row((owner, min.species)) is some(now) and now.youngest >= min.range.youngest
+  })
+    and if window.max is some(max) {
+      @species.row((owner, max.species)) is some(now) and now.oldest <= max.range.oldest
+    }
 }
 
 // Adds a species, or revises its range.
