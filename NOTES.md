@@ -9,7 +9,10 @@
   that appeared at 66 Ma, and ranges that only touch don't match.
 - **What happens to a committed interpretation when more is loaded?** It stays as it was committed,
   since a new sample or a revised range could contradict it. The next commit takes them in. Until
-  then, a search of what's committed lists any rock drilled since as `uncommitted`, to keep rule 5.
+  then, to keep rule 5, a search of what's committed lists any rock drilled since as `uncommitted`.
+  If a revised range has loosened one of a well's bounds, it lists that well as `outdated`, and
+  refuses to start from it. The alternative is to search such commits as they stand, which would
+  compare ages from different ranges. `AGE` and `PROFILE` show an outdated commit with no warning.
 - **Are samples shared between specialists?** We read "their own" as no. Each specialist has their
   own species, wells and samples, as well as their own interpretation.
 

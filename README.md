@@ -94,11 +94,14 @@ and reply `OK cursor row-count`:
 |-|-|
 | `PROFILE well [COMMITTED]` | `stretch top base status`, each followed by its `interval top base min max` rows |
 | `CONTRADICTIONS [well]` | `well upper-depth min lower-depth max`, for one well or all of them |
-| `MATCH well top base [COMMITTED]` | `match well top base min max` for each interval in another well that could share an age with those depths. Rock that can't be judged is listed as `contradictory well top base`, as `uncommitted well`, or as `uncommitted well top base` if it was drilled after the well's last commit. The reply ends with the `min max` that was searched for. |
+| `MATCH well top base [COMMITTED]` | `match well top base min max` for each interval in another well that could share an age with those depths. Rock that can't be judged is listed as `contradictory well top base`, as `uncommitted well`, or as `uncommitted well top base` if it was drilled after the well's last commit. A well whose commit is outdated is listed as `outdated well`. The reply ends with the `min max` that was searched for. |
 | `LIST SPECIES` | `name youngest oldest` |
 | `LIST WELLS` | `name total-depth finds revision finds-at-that-revision` |
 | `LIST SAMPLES well` | `name depth kind species…` |
 | `LIST MARKS well [COMMITTED]` | `fault depth` and `displaced sample species` |
+
+A commit is *outdated* while a species that sets one of its bounds has a revised range that would
+set a looser one. `MATCH … COMMITTED` rules nothing out by such a commit, so commit the well again.
 
 `FETCH cursor n` replies `OK count rows-left`, and then `count` rows. A cursor's rows are fixed when
 it opens. It closes when a fetch leaves no rows, or by `CLOSE cursor`.
@@ -111,6 +114,7 @@ it opens. It closes when a fetch leaves no rows, or by `CLOSE cursor`.
 | `exists` | It would change a sample, or shorten a well. |
 | `contradiction` | `COMMIT` or `MATCH` needs that stretch to be consistent. |
 | `conflict` | Another session committed the well since this one began to mark it. List your marks, `ROLLBACK`, and make them again. |
+| `outdated` | `MATCH … COMMITTED` can't start from an outdated commit. |
 | `full` | A specialist can have 100,000 species, 1,000 wells, 200,000 samples and 1,000,000 finds, and a well 50,000 finds and 100 faults. A session can have 16 cursors, with 250,000 unread rows. |
 | `down` | The server couldn't save it, or is too busy. The message says if it may have been saved. |
 

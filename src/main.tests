@@ -513,6 +513,24 @@ test "a search of what's committed doesn't rule rock out by a range that has bee
   })
 }
 
+test "a commit is outdated only while a revised range loosens one of its bounds" {
+  with_server(() => {
+    run_all("ann", ["SPECIES x 10 20", "SPECIES long 5 50", "WELL a 10", "WELL b 10"])
+    run_all("ann", ["SAMPLE b s 5 core x long"])
+    expect send("ann", "COMMIT a") == "OK 1" and send("ann", "COMMIT b") == "OK 1"
+    for (revision, row) in [
+      ("long 0 99", "match b 0.00 10.00 - -"),
+      ("x 11 19", "match b 0.00 10.00 - -"),
+      ("x 9.999999 20", "outdated b"),
+      ("x 10 20.000001", "outdated b"),
+      ("x 10 20", "match b 0.00 10.00 - -"),
+    ] {
+      expect send("ann", "SPECIES {revision}") == "OK"
+      expect rows("ann", "MATCH a 0 10 COMMITTED") == [row]
+    }
+  })
+}
+
 // ## Crashes
 
 test "what was confirmed survives a power failure" {

@@ -150,6 +150,14 @@ fn Reader.window_over(self, well: Name, span: Span, view: View) -> Window {
     fail Rejection(:bad, "that crosses the fault at {stretch.span.top}")
   }
 
+  proof if view is :draft {
+    state.new_chart_is_upheld(@state, @owner, well, @marks(well, :draft), chart)
+  }
+
+  if view is :committed and @state.is_outdated(@owner, chart) {
+    fail Rejection(:outdated, "a range has been revised since {well} was committed")
+  }
+
   stretch.check_consistent()
   stretch.window_over(span)
 }
@@ -246,6 +254,11 @@ fn Reader.hits_in(self, name: Name, well: Well, wanted: Window, view: View) -> L
   }
 
   chart = @chart_of(name, well, view) else return [(name, :never_committed)]
+  proof if view is :draft and @state.loaded_well(@owner, name) == well {
+    state.new_chart_is_upheld(@state, @owner, name, @marks(name, :draft), chart)
+  }
+
+  if view is :committed and @state.is_outdated(@owner, chart) { return [(name, :outdated)] }
   searches.hits_in(chart, well.total_depth, wanted).map(hit => (name, hit))
 }
 
@@ -277,6 +290,7 @@ fn hit_text(well: Name, hit: Hit) -> Text {
     :contradictory(span) => "contradictory {well} {span_text(span)}"
     :drilled_since(span) => "uncommitted {well} {span_text(span)}"
     :never_committed => "uncommitted {well}"
+    :outdated => "outdated {well}"
   }
 }
 

@@ -75,6 +75,7 @@ pub fn searches_are_private(a: Reader, b: Reader, well: Name, span: Span, view: 
   if windows.0 is :answered(wanted) {
     wells = a.state.all_wells(a.owner).filter(((name, _)) => name != well)
     proof state.wells_are_private(a.state, b.state, a.owner)
+    proof hit_lists_agree(a, b, wells, wanted, view)
     proof all_hits_agree(a, b, wells, wanted, view)
     proof all_hits_agree(b, a, wells, wanted, view)
     (in_a, in_b) = (
@@ -153,6 +154,28 @@ proof fn all_contradictions_agree(a: Reader, b: Reader, wells: [(Name, Well)]) {
   }
 }
 
+proof fn hit_lists_agree(a: Reader, b: Reader, wells: [(Name, Well)], wanted: Window, view: View) {
+  require a.is_twin_of(b)
+
+  claim if a.hits_among(wells, wanted, view) is some(x)
+      and b.hits_among(wells, wanted, view) is some(y) {
+    identical(x, y)
+  } by {
+    prove every (name, well) in wells {
+      identical(a.hits_in(name, well, wanted, view), b.hits_in(name, well, wanted, view))
+    } by {
+      hits_agree(a, b, name, well, wanted, view)
+    }
+
+    flat_map_same(
+      wells,
+      ((name, well)) => a.hits_in(name, well, wanted, view),
+      wells,
+      ((name, well)) => b.hits_in(name, well, wanted, view),
+    )
+  }
+}
+
 proof fn all_hits_agree(a: Reader, b: Reader, wells: [(Name, Well)], wanted: Window, view: View) {
   require a.is_twin_of(b)
 
@@ -162,17 +185,6 @@ proof fn all_hits_agree(a: Reader, b: Reader, wells: [(Name, Well)], wanted: Win
       first.is_prefix_of(all)
     }
   } by {
-    prove every (name, well) in wells[..n] {
-      identical(a.hits_in(name, well, wanted, view), b.hits_in(name, well, wanted, view))
-    } by {
-      hits_agree(a, b, name, well, wanted, view)
-    }
-
-    flat_map_same(
-      wells[..n],
-      ((name, well)) => a.hits_in(name, well, wanted, view),
-      wells[..n],
-      ((name, well)) => b.hits_in(name, well, wanted, view),
-    )
+    hit_lists_agree(a, b, wells[..n], wanted, view)
   }
 }

@@ -9,11 +9,12 @@ pub type Hit =
   | contradictory(span: Span)
   | drilled_since(span: Span)  // The well was deepened after its last commit.
   | never_committed
+  | outdated  // A revised range no longer upholds one of the commit's bounds.
 
 pub spec fn Hit.covers(self, depth: Depth) -> Bool {
   match self {
     :matching(span, _) | :contradictory(span) | :drilled_since(span) => span.has(depth)
-    :never_committed => true
+    :never_committed | :outdated => true
   }
 }
 

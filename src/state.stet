@@ -8,7 +8,7 @@ import ./fossils { Depth, Find, Name, Range, Sample }
 import ./interpretations { Interpretation }
 import ./marks { Mark, Marks }
 import ./rejection { outcome, Outcome, Rejection }
-import ./stretches { Window }
+import ./stretches { Stretch, Window }
 
 // Each specialist's quotas.
 const max_species = 100_000
@@ -93,14 +93,8 @@ pub fn State.all_species(self, owner: Specialist) -> List<(Name, Range)> {
   @species.all().under(owner).to_list().map(((key, range)) => (key.1, range))
 }
 
-// Whether the species' ranges, as they are now, still exclude every age that the window does.
-pub spec fn State.upholds(self, owner: Specialist, window: Window) -> Bool {
-  (if window.min is some(min) {
-    @species.row((owner, min.species)) is some(now) and now.youngest >= min.range.youngest
-  })
-    and if window.max is some(max) {
-      @species.row((owner, max.species)) is some(now) and now.oldest <= max.range.oldest
-    }
+fn State.range_of(self, owner: Specialist, species: Name) -> Range {
+  @species.get((owner, species)) else panic("a species is never removed")
 }
 
 // Adds a species, or revises its range.
@@ -206,7 +200,7 @@ pub fn State.finds_in(self, owner: Specialist, well: Name) -> List<Find> {
 
 fn State.finds_of(self, owner: Specialist, name: Name, sample: Sample) -> List<Find> {
   sample.species.map(species => {
-    range = @species.get((owner, species)) else panic("a species is never removed")
+    range = @range_of(owner, species)
     Find { sample: name, species, depth: sample.depth, kind: sample.kind, range }
   })
 }
@@ -329,4 +323,65 @@ fn State.commit(edit self, owner: Specialist, well: Name, draft: Draft) -> Size 
   interpretation = Interpretation(latest + 1, @finds_in(owner, well), draft.marks, total_depth)
   @interpretations.put((owner, well), interpretation)
   latest + 1
+}
+
+// ## Revised ranges
+
+// Whether the species' ranges, as they are now, still exclude every age that the window does.
+pub spec fn State.upholds(self, owner: Specialist, window: Window) -> Bool {
+  (if window.min is some(min) {
+    @species.row((owner, min.species)) is some(now) and now.youngest >= min.range.youngest
+  })
+    and if window.max is some(max) {
+      @species.row((owner, max.species)) is some(now) and now.oldest <= max.range.oldest
+    }
+}
+
+pub spec fn State.upholds_stretch(self, owner: Specialist, stretch: Stretch) -> Bool {
+  every depth: Depth {
+    if stretch.span.has(depth) { @upholds(owner, stretch.window_at(depth)) }
+  }
+}
+
+// Whether a species that sets one of the bounds has been revised, and would now set a looser one.
+pub fn State.is_outdated(self, owner: Specialist, chart: Chart) -> Bool {
+  claim result or every stretch in chart.stretches { @upholds_stretch(owner, stretch) }
+
+  chart.stretches.any(stretch => @has_loosened_bound(owner, stretch))
+}
+
+fn State.has_loosened_bound(self, owner: Specialist, stretch: Stretch) -> Bool {
+  claim result or @upholds_stretch(owner, stretch)
+
+  parts = stretch.intervals()
+  prove every part in parts {
+    every depth: Depth {
+      if part.has(depth) { stretch.window_at(depth) == stretch.window_at(part.top) }
+    }
+  } by {
+    if part.has(depth) { stretch.intervals_have_one_window(part, depth) }
+  }
+
+  parts.any(part => {
+    Window { min, max } = stretch.window_at(part.top)
+    (min is some(it) and @range_of(owner, it.species).youngest < it.range.youngest)
+      or (max is some(it) and @range_of(owner, it.species).oldest > it.range.oldest)
+  })
+}
+
+// A chart that's made from all that's loaded now is never outdated.
+pub proof fn new_chart_is_upheld(
+  state: State,
+  owner: Specialist,
+  well: Name,
+  marks: Marks,
+  chart: Chart,
+) {
+  require state.is_chart_of(owner, well, marks, chart)
+
+  claim every stretch in chart.stretches { state.upholds_stretch(owner, stretch) } by {
+    prove every depth: Depth { state.upholds(owner, stretch.window_at(depth)) } by {
+      stretch.gives_tightest_bounds(marks.in_place(state.finds_in(owner, well)), depth)
+    }
+  }
 }
