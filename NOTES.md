@@ -15,6 +15,10 @@
   compare ages from different ranges. `AGE` and `PROFILE` show an outdated commit with no warning.
 - **Are samples shared between specialists?** We read "their own" as no. Each specialist has their
   own species, wells and samples, as well as their own interpretation.
+- **How much memory may one specialist's sessions hold?** There's no limit on their number, and each
+  one's cursors can hold tens of megabytes, so one specialist can use it all up. Everyone's queries
+  and writes then get `down`, and a session whose own cursors or drafts need more can be closed,
+  which loses its marks. A limit on each specialist's sessions or unread rows would prevent that.
 
 ## Rules that must always hold
 1. Between two faults, what I've committed always leaves room for ages that increase with depth.

@@ -116,7 +116,7 @@ it opens. It closes when a fetch leaves no rows, or by `CLOSE cursor`.
 | `conflict` | Another session committed the well since this one began to mark it. List your marks, `ROLLBACK`, and make them again. |
 | `outdated` | `MATCH … COMMITTED` can't start from an outdated commit. |
 | `full` | A specialist can have 100,000 species, 1,000 wells, 200,000 samples and 1,000,000 finds, and a well 50,000 finds and 100 faults. A session can have 16 cursors, with 250,000 unread rows. |
-| `down` | The server couldn't save it, or is too busy. The message says if it may have been saved. |
+| `down` | The server couldn't save it, or is too busy or short of memory. The message says if it may have been saved. |
 
 ## What's proved
 
@@ -173,3 +173,5 @@ marks from another, the quotas, and surviving a crash are only tested.
 - src/main.tests runs the real server with races and disk faults. It compares three sessions with the
   plain model in src/model.tests, and Bob's replies with those that he gets if Ann does nothing.
 - test/largest.py runs the built server with a million finds.
+- test/short_of_memory.py checks that a query or a commit that runs out of memory is refused, and
+  that its session keeps its marks.

@@ -2,6 +2,7 @@
 // read sees only what's on disk.
 import cores
 import error
+import tasks
 import server/rules
 import ./cursors { Cursors, Page }
 import ./fossils { Name }
@@ -105,20 +106,36 @@ fn page_reply(page: Page) -> Text {
   reply
 }
 
-// Runs a query on the data as it is now. Other sessions are served while a long one runs.
+// Runs a query on the data as it is now. Other sessions are served while a long one runs. It's
+// isolated, so that if it's stopped for want of memory, the session keeps its marks.
 fn Session.read<T: Copy + Owned>(self, query: pure fn(Reader) -> T fails Rejection) -> T {
   reader = Reader { state: database.state(), owner: @owner, drafts: @drafts }
-  cores.compute(() => query(reader)) else fail Rejection(:down, "the server is busy or stopping")
+  answer = tasks.isolated(() => cores.compute(() => query(reader))) catch tasks.StopReport(_) {
+    none
+  }
+
+  answer else fail Rejection(:down, "the server is busy or stopping")
 }
 
-// Makes the change, and waits until it's on disk. If it's refused, its edits are discarded.
+// Makes the change, and waits until it's on disk. If it's refused, its edits are discarded. It's
+// isolated, as a query is.
 fn save(owner: Specialist, change: Change) -> Size? {
-  database.change(
-    rules.no_caller(),
-    (state, _) => state.apply(owner, change),
-  ) catch error.Error(failure) {
-    Log.line("can't save a change: {failure}")
-    if failure.had_no_effect() { fail Rejection(:down, "nothing was saved") }
-    fail Rejection(:down, "it may or may not have been saved")
+  tasks.isolated(() => {
+    database.change(
+      rules.no_caller(),
+      (state, _) => state.apply(owner, change),
+    ) catch error.Error(failure) {
+      Log.line("can't save a change: {failure}")
+      fail not_saved(failure.had_no_effect())
+    }
+  }) catch tasks.StopReport(report) {
+    fail not_saved(not report.had_side_effect)
   }
+}
+
+fn not_saved(is_certain: Bool) -> Rejection {
+  Rejection(
+    :down,
+    if is_certain { "nothing was saved" } else { "it may or may not have been saved" },
+  )
 }
