@@ -149,8 +149,8 @@ and of every write, but isn't checked again when the data is opened.
 - No write changes or removes a sample, removes a species, or shortens or removes a well.
 - Only a commit of a well changes its committed interpretation, and it adds one to the revision.
 - A draft is saved only if it's of the latest revision, and is refused only for that or for a
-  contradiction, unless the store is down. That a new draft starts from the latest commit is only
-  tested.
+  contradiction, unless the store is down. That a session's new draft starts from the latest commit
+  is only tested.
 
 The store also checks the first of those, and the order of revisions, at every write.
 

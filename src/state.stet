@@ -59,6 +59,19 @@ pub fn State.apply(edit self, owner: Specialist, change: Change) -> Size? {
       or (succeeds and change is :commit(committed, _) and committed == well)
   }
 
+  // A commit saves the draft that it's given, and only if that's of the latest revision. With no
+  // draft, it keeps the last commit's marks.
+  claim if succeeds and change is :commit(well, draft) {
+    @last_commit(owner, well) is some(saved)
+      and (old self).is_chart_of(owner, well, saved.marks, saved.chart)
+      and match (draft, (old self).last_commit(owner, well)) {
+        (some(given), last) =>
+          identical(saved.marks, given.marks) and given.base_revision == (last?.revision else 0)
+        (none, some(last)) => identical(saved.marks, last.marks)
+        (none, none) => saved.marks.displaced.is_empty() and saved.marks.faults.is_empty()
+      }
+  }
+
   // What's loaded is saved as it was sent.
   claim if succeeds {
     match change {
