@@ -4,6 +4,8 @@
 - **Can a fossil in cuttings have fallen across a fault?** The spec speaks only of *younger* fossils
   falling, so a find in cuttings always sets a minimum age in its own stretch. Under a thrust, an
   *older* fossil could fall from above the fault. The specialist has to mark that find as displaced.
+  Nothing warns them: the stretch can be `consistent` though its minimum is too old, and `MATCH` then
+  leaves that rock out of a search for its true age.
 - **Does "increase" allow equal ages?** We took the stricter reading. A species' range includes its
   youngest age and leaves out its oldest, so a species that died out at 66 Ma never lived beside one
   that appeared at 66 Ma, and ranges that only touch don't match.
@@ -45,6 +47,7 @@
   from above and from below, so every find that's involved is named.
 - `MATCH` refuses depths that cross a fault, and doesn't search the well that it starts from. Rock
   with no bounds matches everything.
-- A line can have 65,536 bytes, and a fetch can ask for 10,000 rows.
+- A line can have 65,536 bytes, and a fetch can ask for 10,000 rows. A first line of over 1,024 bytes
+  closes the connection with no reply.
 - A connection is closed after 30 seconds of silence before it signs in, or 8 hours after, or if one
   request takes over a minute to arrive. Its uncommitted marks are lost, as they are at a restart.

@@ -120,9 +120,9 @@ it opens. It closes when a fetch leaves no rows, or by `CLOSE cursor`.
 
 ## What's proved
 
-The proofs take the store's library on trust, and say nothing of a request that panics. They rely on
-each sample lying within its well and each commit covering its depths. That's proved of a new server
-and of every write, but isn't checked again when the data is opened.
+The proofs take the store's library on trust, and say nothing of a request that panics or runs out of
+memory. They rely on each sample lying within its well and each commit covering its depths. That's
+proved of a new server and of every write, but isn't checked again when the data is opened.
 
 **Ages** (src/promises.stet, and the claims in src/state.stet and src/queries.stet)
 
@@ -141,8 +141,12 @@ and of every write, but isn't checked again when the data is opened.
 
 - A `MATCH` that's answered has a row for every depth of every other well, except where a consistent
   stretch shows the rock to be too young or too old. That never excludes a depth that could share an
-  age with the depths that were asked about. When a search is refused is only tested.
+  age with the depths that were asked about.
+- Rock is left out only by bounds that the species' ranges, as they are now, still support.
 - A stretch's match has only depths that could have an age in the range that's searched for.
+
+It's only tested that a search isn't refused, and a well isn't listed as `outdated` or
+`uncommitted`, without cause.
 
 **Writes** (`State.apply`, which every write goes through, and src/state_rules.stet)
 
@@ -166,8 +170,9 @@ of room, and the limits on connections and wrong tokens can all show that someon
 
 ## What's only tested
 
-Signing in, parsing, cursors, turning ages into replies, dropping a draft, keeping one session's
-marks from another, the quotas, and surviving a crash are only tested.
+Signing in, parsing, cursors, turning ages into replies, handing a write to `State.apply`, adding a
+mark to the session's draft, dropping a draft, keeping one session's marks from another, the quotas,
+and surviving a crash are only tested.
 
 - src/queries.tests compares the answers with a model that tries every history of a few tiny wells.
 - src/main.tests runs the real server with races and disk faults. It compares three sessions with the

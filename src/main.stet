@@ -15,7 +15,7 @@ import ./session
 import ./state { database }
 import ./talk
 
-// Every write goes through `State.apply`.
+// Every write is made by `session.save`, which hands it to `State.apply`.
 claim never uses saved_state.Database.change except [session.save]
 
 data Options is cli.Cli {
