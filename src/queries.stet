@@ -203,6 +203,7 @@ fn Reader.hits_in_all(
 
   var hits = List<(Name, Hit)>()
   for at, (name, well) in wells {
+    // The hits so far are those of the wells that have been searched, and they fit in a cursor.
     invariant identical(@hits_among(wells[..at], wanted, view), some(hits))
       and hits.size <= max_unread_rows
 

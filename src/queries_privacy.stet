@@ -166,13 +166,6 @@ proof fn hit_lists_agree(a: Reader, b: Reader, wells: [(Name, Well)], wanted: Wi
     } by {
       hits_agree(a, b, name, well, wanted, view)
     }
-
-    flat_map_same(
-      wells,
-      ((name, well)) => a.hits_in(name, well, wanted, view),
-      wells,
-      ((name, well)) => b.hits_in(name, well, wanted, view),
-    )
   }
 }
 

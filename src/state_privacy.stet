@@ -113,7 +113,6 @@ pub fn changes_are_private(
   counts_agree(a, b, owner)
   _ = (a.all_wells(owner), b.all_wells(owner))
   proof wells_are_private(a, b, owner)
-  prove identical(a.wells.all().under(owner).values(), b.wells.all().under(owner).values())
   if change is :commit(well, _) {
     proof finds_are_private(a, b, owner, well)
   }
