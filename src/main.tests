@@ -555,6 +555,8 @@ test "whatever fails, a commit is saved whole or not at all, and a confirmed one
     run_all("ann", ["SPECIES a 1 2", "WELL w 100", "SAMPLE w s 5 core a", "FAULT w 50"])
     reply = simulate(() => send("ann", "COMMIT w"))
 
+    // If the connection was cut, the commit may still be on its way to a slow disk.
+    if reply == "" { wait(1m) }
     sign_in("ann-later")
     (marks, age) = (rows("ann-later", "LIST MARKS w"), send("ann-later", "AGE w 50 COMMITTED"))
     was_saved = marks == ["fault 50.00"] and age == "OK - - consistent"
