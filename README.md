@@ -63,6 +63,10 @@ in one sample. Unless it's marked as displaced:
 - **a find in a core** also makes the rock from its depth up younger than the species' oldest age.
   One in cuttings doesn't, since it may have fallen from higher in the hole.
 
+A find in cuttings sets its minimum even under a fault. Under a thrust, an *older* fossil may have
+fallen from above the fault, and the finds can't show that, so you must displace it. Until you do,
+the stretch can be `consistent` with a minimum that's too old, and `MATCH` can leave that rock out.
+
 A bound is written `age:sample:species`, or `-` if there's none. If a minimum reaches a maximum
 anywhere in a stretch, the whole stretch is `contradictory`. Otherwise it's `consistent`.
 
@@ -141,7 +145,7 @@ proved of a new server and of every write, but isn't checked again when the data
 
 - A `MATCH` that's answered has a row for every depth of every other well, except where a consistent
   stretch shows the rock to be too young or too old. That never excludes a depth that could share an
-  age with the depths that were asked about.
+  age with the depths that were asked about, taking the finds that aren't displaced on trust.
 - Rock is left out only by bounds that the species' ranges, as they are now, still support.
 - A stretch's match has only depths that could have an age in the range that's searched for.
 

@@ -238,6 +238,17 @@ test "no bound reaches across a fault, and the rock at its depth is below it" {
   })
 }
 
+test "cuttings under a fault set a minimum, until the fossil that fell across it is displaced" {
+  with_server(() => {
+    run_all("ann", ["SPECIES Old 60 70", "SPECIES Young 10 20", "WELL a 2000"])
+    run_all("ann", ["SAMPLE a a1 900 cuttings Old", "SAMPLE a a2 1100 cuttings Young Old"])
+    run_all("ann", ["FAULT a 1000"])
+    expect send("ann", "AGE a 1100") == "OK 60:a2:Old - consistent"
+    run_all("ann", ["DISPLACE a a2 Old"])
+    expect send("ann", "AGE a 1100") == "OK 10:a2:Young - consistent"
+  })
+}
+
 test "a mark has to refer to something in the well" {
   with_server(() => {
     load_north_well()
