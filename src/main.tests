@@ -394,6 +394,20 @@ test "a commit takes in what's been loaded since the last one" {
   })
 }
 
+test "a query below a commit says where the commit ends, and not that the well does" {
+  with_server(() => {
+    run_all("ann", ["WELL c 100"])
+    expect send("ann", "COMMIT c") == "OK 1"
+    run_all("ann", ["WELL c 200"])
+    for query in ["AGE c 150", "AGE c 250", "MATCH c 50 150"] {
+      expect send("ann", "{query} COMMITTED") == "ERR bad the last commit ends at 100.00"
+    }
+
+    expect send("ann", "AGE c 100 COMMITTED") == "OK - - consistent"
+    expect send("ann", "AGE c 250") == "ERR bad the well ends at 200.00"
+  })
+}
+
 test "marks are lost with their connection, and a refused one starts no draft" {
   with_server(() => {
     load_north_well()
