@@ -635,10 +635,15 @@ const opening: List<(Seat, Action)> = [
   (:bob, :well(:a, 3)),
 ]
 
+// Returns the reply as the model gives it, which has the words of an error only if that's `bad`.
+fn ask(seat: Seat, request: Str) -> Text {
+  reply = send(seat.connection, request)
+  if reply.words().list() is ["ERR", code, _, ..] and code != "bad" { code } else { reply }
+}
+
 fn take_step(edit expected: Model, step: Step) {
   match step {
-    :act(seat, action) =>
-      expect error_code(seat.connection, action.request()) == expected.respond(seat, action)
+    :act(seat, action) => expect ask(seat, action.request()) == expected.respond(seat, action)
     :reconnect(seat) => {
       close(seat.connection)
       sign_in(seat.connection)
@@ -656,10 +661,13 @@ fn expect_same_view(expected: Model, seat: Seat) {
   expect rows(seat.connection, "LIST WELLS") == expected.well_rows(seat)
   for well in Word.all {
     for depth in 0..=3 {
-      request = "AGE {well.name} {depth}"
-      expect error_code(seat.connection, request) == expected.age(seat, well, depth, false)
-      expect error_code(seat.connection, "{request} COMMITTED")
-        == expected.age(seat, well, depth, true)
+      for (view, is_committed) in [("", false), (" COMMITTED", true)] {
+        expect ask(seat, "AGE {well.name} {depth}{view}")
+          == expected.age(seat, well, depth, is_committed)
+        if expected.too_deep(seat, well, depth, is_committed) is some(refusal) {
+          expect ask(seat, "MATCH {well.name} 0 {depth}{view}") == refusal
+        }
+      }
     }
   }
 }

@@ -68,8 +68,6 @@ fn Picture.is_consistent_at(self, depth: Int) -> Bool {
 }
 
 fn Picture.age(self, depth: Int) -> Text {
-  if depth > @total_depth { return "bad" }
-
   finds = @evidence_at(depth)
   above = finds.filter(it => it.depth <= depth)
   below = finds.filter(it => it.depth >= depth and it.kind is :core)
@@ -114,7 +112,20 @@ fn Model.picture(self, seat: Seat, name: Word, is_committed: Bool) -> Picture? {
   }
 }
 
-// Returns the reply, or just its code if it's an error.
+fn below_well(well: Well) -> Text { "ERR bad the well ends at {well.total_depth}.00" }
+
+// Returns the refusal that any query gets for a depth that's too deep, or none if it isn't.
+pub fn Model.too_deep(self, seat: Seat, name: Word, depth: Int, is_committed: Bool) -> Text? {
+  well = try @work[seat.specialist].wells.get(name)
+  if not is_committed {
+    return if depth > well.total_depth { below_well(well) } else { none }
+  }
+
+  end = (try well.commits.last()).total_depth
+  if depth > end { "ERR bad the last commit ends at {end}.00" } else { none }
+}
+
+// Returns the reply, or just its code if it's an error other than `bad`.
 pub fn Model.respond(edit self, seat: Seat, action: Action) -> Text {
   match action {
     :species(name, youngest, length) =>
@@ -135,13 +146,13 @@ pub fn Model.respond(edit self, seat: Seat, action: Action) -> Text {
         return if loaded == finds { "OK" } else { "exists" }
       }
 
-      if depth > well.total_depth { return "bad" }
+      if depth > well.total_depth { return below_well(well) }
       if not (work.ranges.has(x) and work.ranges.has(y)) { return "missing" }
       well.finds.append(finds)
     }
     :mark(name, mark) | :unmark(name, mark) => {
       well = @work[seat.specialist].wells.get(name) else return "missing"
-      if mark is :fault(depth) and depth > well.total_depth { return "bad" }
+      if mark is :fault(depth) and depth > well.total_depth { return below_well(well) }
       if mark is :displaced(sample, species)
           and not well.finds.any(it => it.sample == sample and it.species == species) {
         return "missing"
@@ -177,8 +188,9 @@ pub fn Model.respond(edit self, seat: Seat, action: Action) -> Text {
   "OK"
 }
 
-// Returns the reply to AGE, or just its code if it's an error.
+// Returns the reply to AGE, or just its code if it's an error other than `bad`.
 pub fn Model.age(self, seat: Seat, well: Word, depth: Int, is_committed: Bool) -> Text {
+  if @too_deep(seat, well, depth, is_committed) is some(refusal) { return refusal }
   @picture(seat, well, is_committed)?.age(depth) else "missing"
 }
 
