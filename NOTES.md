@@ -25,6 +25,8 @@
   never lived beside one that appeared at 66 Ma, and ranges that only touch don't match.
 - A commit stays as it was made, whatever is loaded or revised later. A search refuses to start from
   an outdated one, and `AGE` and `PROFILE` still show it, with no warning.
+- A `COMMITTED` query for a depth below the commit's gets `ERR bad the last commit ends at` that
+  commit's depth, whether or not the well has been drilled deeper.
 - Specialists share no species, wells or samples.
 - A sample may have no finds, and a species that's named twice in one counts once. Its species have
   to be loaded first.

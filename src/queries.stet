@@ -52,13 +52,16 @@ fn Reader.chart(self, well: Name, view: View) -> Chart {
     else fail Rejection(:missing, "{well} has never been committed")
 }
 
-fn stretch_at(chart: Chart, depth: Depth) -> read Stretch {
-  chart.stretch_at(depth) else fail Rejection(:bad, "the well ends at {chart.total_depth}")
+fn stretch_at(chart: Chart, depth: Depth, view: View) -> read Stretch {
+  chart.stretch_at(depth) else fail Rejection(:bad, match view {
+    :draft => "the well ends at {chart.total_depth}"
+    :committed => "the last commit ends at {chart.total_depth}"
+  })
 }
 
 pub fn Reader.age(self, well: Name, depth: Depth, view: View) -> Text {
   chart = @chart(well, view)
-  stretch = stretch_at(chart, depth)
+  stretch = stretch_at(chart, depth, view)
   "{window_text(stretch.window_at(depth))} {status_text(stretch)}"
 }
 
@@ -145,7 +148,7 @@ fn Reader.window_over(self, well: Name, span: Span, view: View) -> Window {
   }
 
   chart = @chart(well, view)
-  stretch = stretch_at(chart, span.base)
+  stretch = stretch_at(chart, span.base, view)
   if span.top < stretch.span.top {
     fail Rejection(:bad, "that crosses the fault at {stretch.span.top}")
   }
