@@ -1,5 +1,5 @@
 // Helpers for the tests that run the real main on a simulated network, disk and clock.
-import server/scenarios { write_bytes }
+import server/scenarios { write_bytes, write_bytes_until }
 
 pub const server_settings: List<Text> = [
   "--listen",
@@ -29,6 +29,18 @@ pub fn error_code(connection: Str, request: Str) -> Text {
 pub fn run_all(connection: Str, requests: [Str]) {
   for request in requests {
     expect (request, send(connection, request)[..]) == (request, "OK")
+  }
+}
+
+// Does the same as `run_all`, but sends them without waiting for each reply.
+pub fn run_batch(connection: Str, requests: [Text]) {
+  for batch in requests.chunks(500) {
+    expected = "OK\n".repeat(batch.size)
+    reply = write_bytes_until(connection, "{batch.join("\n")}\n", 1m, so_far => {
+      so_far.bytes().size >= expected.size
+    })
+
+    expect reply.bytes() == expected.bytes
   }
 }
 

@@ -3,7 +3,7 @@ import tasks
 import server/scenarios {
   checkpoint, close, power_loss, send_sigterm, set_disk_fault, start, wait, write_bytes,
 }
-import ./client { error_code, rows, run_all, send, sign_in }
+import ./client { error_code, rows, run_all, run_batch, send, sign_in }
 import ./model { Action, Model, Seat, Word }
 
 with scenarios
@@ -149,6 +149,54 @@ test "samples are listed by depth" {
     run_all("ann", ["WELL w 100", "WELL w2 100", "SAMPLE w2 other 1 core"])
     run_all("ann", ["SAMPLE w a 90 core", "SAMPLE w c 9 cuttings", "SAMPLE w b 9 core"])
     expect rows("ann", "LIST SAMPLES w") == ["b 9.00 core", "c 9.00 cuttings", "a 90.00 core"]
+  })
+}
+
+// ## A specialist's limits
+
+fn expect_no_more_sessions() {
+  reply = write_bytes("extra", "AUTH ann-0123456789abcdef\nLIST WELLS\n", 1s)
+  expect reply.bytes() == "ERR full a specialist can have 32 sessions\n".bytes and reply.is_closed()
+  close("extra")
+}
+
+test "a specialist can have 32 sessions" {
+  with_server(() => {
+    for i in 2..=32 { sign_in("ann-{i}") }
+    expect_no_more_sessions()
+    expect error_code("stranger", "AUTH wrong") == "auth"
+    sign_in("bob")
+
+    close("ann")
+    sign_in("ann-33")
+    expect_no_more_sessions()
+    for i in 2..=33 { expect send("ann-{i}", "LIST WELLS") == "OK 1 0" }
+  })
+}
+
+// A row of LIST SPECIES then has 68 bytes, and each of the 100 rows of LIST SAMPLES w has 32,515.
+fn load_long_rows(connection: Str, species_count: Size) {
+  names = List.filled_by(species_count, n => "x{n}".pad_end(64, '_'))
+  run_batch(connection, names.map(name => "SPECIES {name} 1 2"))
+  run_all(connection, ["WELL w 1000"])
+  finds = names[..500].join(" ")
+  for n in 0..100 {
+    run_all(connection, ["SAMPLE w s{n.zero_pad(2)} {100 + n} core {finds}"])
+  }
+}
+
+test "a specialist's cursors can hold 50,000,000 bytes, and a closed one's stop counting" {
+  with_server(() => {
+    load_long_rows("ann", 500)
+    sign_in("ann-laptop")
+    for (connection, count) in [("ann", 8), ("ann-laptop", 7)] {
+      for id in 1..=count { expect send(connection, "LIST SAMPLES w") == "OK {id} 100" }
+    }
+
+    expect send("ann-laptop", "LIST SAMPLES w")
+      == "ERR full a specialist's cursors can hold 50000000 bytes"
+    run_all("ann", ["CLOSE 1"])
+    expect send("ann-laptop", "LIST SAMPLES w") == "OK 8 100"
   })
 }
 

@@ -1,0 +1,74 @@
+#!/usr/bin/env python3
+# Ann takes all that her limits allow from the built server, and Bob's work goes on.
+import time
+
+from small_server import Session, load_species, load_well, running
+
+TOO_MANY_ROWS = "ERR full a specialist's cursors can hold 500000 rows"
+
+
+# Leaves 500,000 rows unread.
+def fill(a, b, c):
+    for session, count in [(a, 12), (b, 12), (c, 1)]:
+        for cursor in range(1, count + 1):
+            session.expect("LIST SPECIES", f"OK {cursor} 20000")
+
+
+def fetched_rows_stop_counting(a):
+    b, c = Session("ann"), Session("ann")
+    fill(a, b, c)
+    for _ in range(2):
+        c.expect("LIST SPECIES", TOO_MANY_ROWS)
+        assert len(a.fetch(1, 10_000)) == 10_000
+    c.expect("LIST SPECIES", "OK 2 20000")
+
+
+def work_goes_on_and_a_lost_session_stops_counting(a):
+    b, c = Session("ann"), Session("ann")
+    fill(a, b, c)
+    c.run_all(["FAULT w 50", "WELL other 10", "SAMPLE other s 5 core"])
+    c.expect("LIST SPECIES", TOO_MANY_ROWS)
+    c.expect("AGE w 60", "OK - - consistent")
+    c.expect("COMMIT w", "OK 1")
+
+    b.reset()
+    deadline = time.monotonic() + 30
+    while (reply := c.send("LIST MARKS w COMMITTED")) == TOO_MANY_ROWS:
+        assert time.monotonic() < deadline
+        time.sleep(0.1)
+    assert reply == "OK 2 1", reply
+    assert c.fetch(2, 1) == ["fault 50.00"]
+
+
+def start_bob():
+    bob = Session("bob")
+    load_well(bob)
+    bob.run_all(["FAULT w 50"])
+    return bob
+
+
+def check_work_goes_on(bob):
+    for request in ["AGE w 5", "PROFILE w", "CONTRADICTIONS", "MATCH w 5 5"]:
+        reply = bob.send(request)
+        assert reply.startswith("OK "), (request, reply)
+    bob.expect("COMMIT w", "OK 1")
+
+
+def unread_rows_leave_room_for_bob(ann):
+    bob = start_bob()
+    sessions = [ann] + [Session("ann") for _ in range(31)]
+    replies = [session.send("LIST SPECIES") for session in sessions]
+    assert replies == ["OK 1 20000"] * 25 + [TOO_MANY_ROWS] * 7, replies
+    check_work_goes_on(bob)
+
+
+for case in [
+    fetched_rows_stop_counting,
+    work_goes_on_and_a_lost_session_stops_counting,
+    unread_rows_leave_room_for_bob,
+]:
+    with running(["ann", "bob"]):
+        ann = Session("ann")
+        load_species(ann)
+        ann.run_all(["WELL w 1000"])
+        case(ann)

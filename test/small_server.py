@@ -1,0 +1,81 @@
+# Helpers for the scripts that run the built server with little memory. The test runner sets PROGRAM
+# and PORT.
+import contextlib
+import os
+import socket
+import struct
+import subprocess
+import tempfile
+
+PORT = int(os.environ["PORT"])
+SAMPLES, FINDS = 100, 500  # per well and per sample
+
+
+def name(prefix, number):
+    return f"{prefix}{number:05}".ljust(64, "_")
+
+
+class Session:
+    def __init__(self, specialist):
+        self.socket = socket.create_connection(("127.0.0.1", PORT), timeout=120)
+        self.file = self.socket.makefile("rw")
+        assert self.send(f"AUTH {specialist}-0123456789abcdef") == f"OK {specialist}"
+
+    def send(self, request):
+        print(request, file=self.file, flush=True)
+        return self.file.readline().rstrip("\n")
+
+    def expect(self, request, expected):
+        reply = self.send(request)
+        assert reply == expected, (request, reply)
+
+    def fetch(self, cursor, size):
+        reply = self.send(f"FETCH {cursor} {size}")
+        assert reply.startswith("OK "), reply
+        return [self.file.readline().rstrip("\n") for _ in range(int(reply.split()[1]))]
+
+    def run_all(self, requests):
+        print("\n".join(requests), file=self.file, flush=True)
+        assert all(self.file.readline() == "OK\n" for _ in requests)
+
+    def close(self):
+        self.file.close()
+        self.socket.close()
+
+    def reset(self):
+        self.socket.setsockopt(socket.SOL_SOCKET, socket.SO_LINGER, struct.pack("ii", 1, 0))
+        self.close()
+
+
+# Each find has an older range than the one before, so the well's ages take a lot of memory.
+def load_well(session):
+    session.run_all(["WELL w 1000"])
+    for sample in range(SAMPLES):
+        numbers = range(sample * FINDS, (sample + 1) * FINDS)
+        session.run_all([f"SPECIES {name('x', n)} {n / 100:.2f} 4600" for n in numbers])
+        finds = " ".join(name("x", n) for n in numbers)
+        session.run_all([f"SAMPLE w {name('s', sample)} {sample} core {finds}"])
+
+
+# A row of LIST SPECIES then has 68 bytes.
+def load_species(session):
+    for first in range(0, 20_000, 500):
+        session.run_all([f"SPECIES {name('x', n)} 1 2" for n in range(first, first + 500)])
+
+
+# Each server starts with no data.
+@contextlib.contextmanager
+def running(specialists):
+    tokens = ",".join(f"{each}:{each}-0123456789abcdef" for each in specialists)
+    folder = tempfile.mkdtemp(dir=".")
+    server = subprocess.Popen(
+        [os.environ["PROGRAM"], "--listen", f"127.0.0.1:{PORT}", "--data", folder],
+        env={**os.environ, "TOKENS": tokens, "STET_MEMORY": "200M"},
+        stdout=subprocess.PIPE,
+    )
+    try:
+        assert server.stdout.readline().startswith(b"listening on ")
+        yield
+    finally:
+        server.kill()
+        server.wait()
