@@ -1,9 +1,11 @@
 // These tests run the real main on a simulated network, disk and clock.
+import random
 import tasks
 import server/scenarios {
   checkpoint, close, power_loss, send_sigterm, set_disk_fault, start, wait, write_bytes,
 }
 import ./client { error_code, rows, run_all, run_batch, send, sign_in }
+import ./limits_model { LimitsModel, Rows }
 import ./model { Action, Model, Seat, Word }
 
 with scenarios
@@ -197,6 +199,73 @@ test "a specialist's cursors can hold 50,000,000 bytes, and a closed one's stop 
       == "ERR full a specialist's cursors can hold 50000000 bytes"
     run_all("ann", ["CLOSE 1"])
     expect send("ann-laptop", "LIST SAMPLES w") == "OK 8 100"
+  })
+}
+
+test "when several connections ask for the last session at once, one gets it" {
+  with_server(() => {
+    for i in 2..=31 { sign_in("ann-{i}") }
+    codes = simulate(only: [], () => {
+      tasks.map_index(3, i => error_code("rival-{i}", "AUTH ann-0123456789abcdef"))
+    })
+
+    expect codes.sorted() == ["OK ann", "full", "full"]
+  })
+}
+
+// Returns the first line of the reply to a step that's drawn at random. Most steps open a cursor,
+// so that a long run reaches the limits.
+fn take_random_step(edit expected: LimitsModel, edit rng: random.Rng, large: (Str, Rows)) -> Text {
+  seat = rng.below(40)
+  specialist = if seat < 36 { "ann" } else { "bob" }
+  connection = "{specialist}-{seat}"
+  if not expected.is_signed_in(connection) {
+    reply = send(connection, "AUTH {specialist}-0123456789abcdef")
+    expect reply == expected.sign_in(connection, specialist)
+    if reply.starts_with("OK ") { run_all(connection, ["FAULT w 50"]) } else { close(connection) }
+    return reply
+  }
+
+  (request, wanted) = match (rng.below(100), rng.choice(expected.cursor_ids(connection))) {
+    (0, _) => {
+      close(connection)
+      expected.disconnect(connection)
+      return ""
+    }
+    (1..=5, some(id)) => ("CLOSE {id}", expected.close(connection, id))
+    (6..=20, some(id)) => {
+      size = [1, 60, 1_000, 10_000][rng.below(4)]
+      ("FETCH {id} {size}", expected.fetch(connection, id, size))
+    }
+    // This shows that the session still has its mark.
+    (21..=25, _) => ("LIST MARKS w", expected.open(connection, Rows { count: 1, size: 11 }))
+    else => (Text(large.0), expected.open(connection, large.1))
+  }
+
+  expect (connection, request, send(connection, request).lines()[0])
+    == (connection, request, wanted[..])
+  wanted
+}
+
+test "whatever their sessions do, specialists are refused just when they'd hold too much" {
+  set_time_limit(120s)
+  (large, limit) = each(
+    (("LIST SPECIES", Rows { count: 2_000, size: 68 }), "500000 rows"),
+    (("LIST SAMPLES w", Rows { count: 100, size: 32_515 }), "50000000 bytes"),
+  )
+  with_server(() => {
+    sign_in("bob")
+    for connection in ["ann", "bob"] {
+      load_long_rows(connection, 2_000)
+      close(connection)
+    }
+
+    var expected = LimitsModel(), rng = random.new(1), replies = List<Text>()
+    for _ in 0..1_000 {
+      replies.push(take_random_step(edit expected, edit rng, large))
+    }
+
+    for met in ["32 sessions", limit] { expect replies.count(reply => reply.ends_with(met)) >= 20 }
   })
 }
 

@@ -62,10 +62,22 @@ def unread_rows_leave_room_for_bob(ann):
     check_work_goes_on(bob)
 
 
+def sessions_that_ask_at_once_share_the_limit(ann):
+    bob = start_bob()
+    sessions = [ann] + [Session("ann") for _ in range(31)]
+    for session in sessions:
+        session.write("LIST SPECIES\nLIST SPECIES")
+    replies = [session.read() for session in sessions for _ in range(2)]
+    opened = [reply for reply in replies if reply != TOO_MANY_ROWS]
+    assert len(opened) == 25 and set(opened) <= {"OK 1 20000", "OK 2 20000"}, replies
+    check_work_goes_on(bob)
+
+
 for case in [
     fetched_rows_stop_counting,
     work_goes_on_and_a_lost_session_stops_counting,
     unread_rows_leave_room_for_bob,
+    sessions_that_ask_at_once_share_the_limit,
 ]:
     with running(["ann", "bob"]):
         ann = Session("ann")

@@ -21,9 +21,15 @@ class Session:
         self.file = self.socket.makefile("rw")
         assert self.send(f"AUTH {specialist}-0123456789abcdef") == f"OK {specialist}"
 
-    def send(self, request):
+    def write(self, request):
         print(request, file=self.file, flush=True)
+
+    def read(self):
         return self.file.readline().rstrip("\n")
+
+    def send(self, request):
+        self.write(request)
+        return self.read()
 
     def expect(self, request, expected):
         reply = self.send(request)
@@ -32,11 +38,11 @@ class Session:
     def fetch(self, cursor, size):
         reply = self.send(f"FETCH {cursor} {size}")
         assert reply.startswith("OK "), reply
-        return [self.file.readline().rstrip("\n") for _ in range(int(reply.split()[1]))]
+        return [self.read() for _ in range(int(reply.split()[1]))]
 
     def run_all(self, requests):
-        print("\n".join(requests), file=self.file, flush=True)
-        assert all(self.file.readline() == "OK\n" for _ in requests)
+        self.write("\n".join(requests))
+        assert all(self.read() == "OK" for _ in requests)
 
     def close(self):
         self.file.close()
