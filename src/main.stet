@@ -10,6 +10,7 @@ import tasks
 import server/config
 import server/listener
 import server/saved_state
+import ./holdings { Holdings, Ledger }
 import ./promises
 import ./session
 import ./state { database }
@@ -42,7 +43,7 @@ fn main() {
   options = cli.read<Options>("fossil-ages")
   tokens = config.tokens_from_env("TOKENS")
   folder: Path = options.data?.path() else "data"
-  with saved_state.Store = database.open_in(folder) {
+  with saved_state.Store = database.open_in(folder), Holdings = Ledger() {
     database.upkeep().run(() => run_listener(options.listen, tokens))
   }
 }

@@ -6,6 +6,7 @@ import tasks
 import server/rules
 import ./cursors { Cursors, Page }
 import ./fossils { Name }
+import ./holdings { Seat }
 import ./marks { Mark }
 import ./protocol { Request }
 import ./queries { Reader }
@@ -13,12 +14,14 @@ import ./rejection { Rejection }
 import ./state { Change, database, Draft, Specialist, State }
 
 pub type Session {
-  owner: Specialist,
+  pub readonly owner: Specialist,
+  seat: Seat,
   drafts: Map<Name, Draft> = Map(),  // One for each well that has uncommitted marks.
   cursors: Cursors = Cursors(),
 }
 
-pub fn Session.new(take owner: Specialist) -> Session { Session { owner } }
+// Fails if the specialist has all the sessions that they may.
+pub fn Session.new(take owner: Specialist) -> Session { Session { owner, seat: Seat(owner) } }
 
 // Returns the reply, without its last newline.
 pub fn Session.respond(edit self, line: [u8]) -> Text {

@@ -23,13 +23,13 @@ pub const options: listener.Options = listener.Options {
 
 pub fn handle_connection(edit connection: listener.Connection, tokens: config.Tokens) {
   // Anything but a good token closes the connection, as the client may speak some other protocol.
-  name = sign_in(edit connection, tokens) catch Rejection(rejection) {
+  // So does asking for one session too many.
+  var session = Session(sign_in(edit connection, tokens)) catch Rejection(rejection) {
     return connection.send("{rejection.reply()}\n")
   }
 
   connection.idle_timeout = signed_in_idle_timeout
-  connection.send("OK {name}\n")
-  var session = Session(Specialist(name))
+  connection.send("OK {session.owner}\n")
   loop {
     connection.mark_idle()  // A shutdown doesn't wait for a connection that is between requests.
     line = connection.read_line(max_line_size) catch :too_long {
@@ -42,13 +42,12 @@ pub fn handle_connection(edit connection: listener.Connection, tokens: config.To
   }
 }
 
-// Returns the specialist's name.
-fn sign_in(edit connection: listener.Connection, tokens: config.Tokens) -> Text {
+fn sign_in(edit connection: listener.Connection, tokens: config.Tokens) -> Specialist {
   connection.mark_idle()
   token = protocol.parse_sign_in(connection.read_line(max_sign_in_size))
     else fail Rejection(:auth, "begin with AUTH and your token")
   match auth_throttle.verify_token_text(connection.socket, token, tokens) {
-    :valid(name) => name
+    :valid(name) => Specialist(name)
     :invalid => fail Rejection(:auth, "wrong token")
     :try_later => fail Rejection(:auth, "too many wrong tokens, so try later")
   }

@@ -58,12 +58,12 @@ class Session:
 # Each find in a well has a range of its own, which is older than those in the samples above. The
 # first three wells are upside down.
 def load(session):
-    loaders = [Session() for _ in range(SAMPLES)]  # Writes that overlap share a sync of the disk.
-    for offset in range(FINDS):
-        for sample, loader in enumerate(loaders):
+    loaders = [Session() for _ in range(25)]  # Writes that overlap share a sync of the disk.
+    for first in range(0, SAMPLES * FINDS, len(loaders)):
+        for number, loader in enumerate(loaders, first):
+            sample, offset = divmod(number, FINDS)
             youngest = sample * 10 + offset / 1000
-            species = name("x", sample * FINDS + offset)
-            loader.write(f"SPECIES {species} {youngest:.3f} {youngest + 5:.3f}")
+            loader.write(f"SPECIES {name('x', number)} {youngest:.3f} {youngest + 5:.3f}")
         assert all(loader.file.readline() == "OK\n" for loader in loaders)
 
     for well in range(WELLS):

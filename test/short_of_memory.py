@@ -1,16 +1,20 @@
 #!/usr/bin/env python3
-# Ann's cursors use up the built server's memory while Bob has uncommitted marks. His requests may be
-# refused then, but he mustn't lose his session.
+# The built server is too small for its specialists. Each keeps within their limits, but together
+# their cursors use up its memory while Bob has uncommitted marks. His requests may be refused then,
+# but he mustn't lose his session.
 import time
 
 from small_server import Session, load_species, load_well, running
+
+HOARDERS = ["ann", "cat", "dan", "eve"]
+CURSORS = 25  # as many as one specialist may leave unread
 
 
 # Opens cursors on new sessions until one is refused.
 def use_up_memory():
     sessions = []
-    while len(sessions) < 500:
-        sessions.append(Session("ann"))
+    for specialist in HOARDERS * CURSORS:
+        sessions.append(Session(specialist))
         reply = sessions[-1].send("LIST SPECIES")
         if not reply.startswith("OK "):
             assert reply.startswith("ERR down "), reply
@@ -18,9 +22,10 @@ def use_up_memory():
     raise AssertionError("the memory never ran short")
 
 
-with running(["ann", "bob"]):
-    ann, bob = Session("ann"), Session("bob")
-    load_species(ann)
+with running(HOARDERS + ["bob"]):
+    for specialist in HOARDERS:
+        load_species(Session(specialist))
+    bob = Session("bob")
     load_well(bob)
     bob.run_all(["FAULT w 50"])
 
@@ -36,4 +41,4 @@ with running(["ann", "bob"]):
         time.sleep(0.1)
     assert reply == "OK 1", reply
     assert bob.send("LIST MARKS w COMMITTED") == "OK 1 1"
-    assert bob.send("FETCH 1 1") == "OK 1 0" and bob.file.readline() == "fault 50.00\n"
+    assert bob.send("FETCH 1 1") == "OK 1 0" and bob.read() == "fault 50.00"
