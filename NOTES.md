@@ -1,10 +1,7 @@
 # Notes
 
 ## Open questions about the spec
-- **How much memory may one specialist's sessions hold?** There's no limit on their number, and each
-  one's cursors can hold tens of megabytes, so one specialist can use it all up. Everyone's queries
-  and writes then get `down`, and a session whose own cursors or drafts need more can be closed,
-  which loses its marks. A limit on each specialist's sessions or unread rows would prevent that.
+None.
 
 ## Rules that must always hold
 1. Between two faults, what I've committed always leaves room for ages that increase with depth.
@@ -17,6 +14,11 @@
 6. Nobody else sees or changes my work, and no other session sees my marks until I commit them.
 7. What the server confirmed as saved survives a crash, and one commit never silently overwrites
    another. What's committed changes only by a commit of that well, made from its latest revision.
+8. I never hold more sessions or unread rows than my limits, even when my sessions ask at the same
+   moment.
+9. Whether I get `ERR full` from those limits depends only on what my own sessions hold now. What
+   I've given back, I can use again.
+10. Such a refusal costs me no mark, cursor or session that I had.
 
 ## Other rules
 - A find in cuttings sets a minimum in its own stretch, even under a fault. The finds can't show
@@ -41,6 +43,9 @@
   from above and from below, so every find that's involved is named.
 - `MATCH` refuses depths that cross a fault, and doesn't search the well that it starts from. Rock
   with no bounds matches everything.
+- A query that would pass several limits is told of the first: the session's cursors, the session's
+  rows, the specialist's rows, and then the specialist's bytes. A cursor with no rows can be opened
+  at any limit but the first.
 - A line can have 65,536 bytes, and a fetch can ask for 10,000 rows. A first line of over 1,024 bytes
   closes the connection with no reply.
 - A connection is closed after 30 seconds of silence before it signs in, or 8 hours after, or if one

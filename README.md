@@ -110,6 +110,17 @@ set a looser one. `MATCH … COMMITTED` rules nothing out by such a commit, so c
 `FETCH cursor n` replies `OK count rows-left`, and then `count` rows. A cursor's rows are fixed when
 it opens. It closes when a fetch leaves no rows, or by `CLOSE cursor`.
 
+So that nobody can crowd out the others, these limits get `ERR full`, which says which one was met:
+
+- A specialist can have 32 sessions. A further `AUTH` is refused, and that connection is closed.
+- A session can have 16 cursors, with 250,000 unread rows.
+- All of a specialist's cursors can hold 500,000 unread rows, and 50,000,000 bytes of them, counted
+  as they'd be sent, without line ends.
+
+A query that's refused opens nothing, and uses no cursor number. Loading, marking, `AGE`, `FETCH`,
+`CLOSE` and `COMMIT` still work at these limits. Rows stop counting once they're fetched or their
+cursor is closed, and a session and its rows stop counting when its connection ends.
+
 | Error | Meaning |
 |-|-|
 | `auth` | The first line wasn't a good `AUTH`. The server closes the connection. |
@@ -119,7 +130,7 @@ it opens. It closes when a fetch leaves no rows, or by `CLOSE cursor`.
 | `contradiction` | `COMMIT` or `MATCH` needs that stretch to be consistent. |
 | `conflict` | Another session committed the well since this one began to mark it. List your marks, `ROLLBACK`, and make them again. |
 | `outdated` | `MATCH … COMMITTED` can't start from an outdated commit. |
-| `full` | A specialist can have 100,000 species, 1,000 wells, 200,000 samples and 1,000,000 finds, and a well 50,000 finds and 100 faults. A session can have 16 cursors, with 250,000 unread rows. |
+| `full` | A specialist can have 100,000 species, 1,000 wells, 200,000 samples and 1,000,000 finds, and a well 50,000 finds and 100 faults. Sessions and cursors have the limits above. |
 | `down` | The server couldn't save it, or is too busy or short of memory. The message says if it may have been saved. |
 
 ## What's proved

@@ -1,4 +1,5 @@
 // A session's open cursors. Each holds its rows as they were when it was opened.
+import ./holdings { Seat, Unread }
 import ./rejection { Rejection }
 
 const max_open = 16
@@ -9,19 +10,36 @@ pub type PageSize = Int where 1 <= it <= 10_000
 pub data Page { rows: List<Text>, rows_left: Size }
 
 // A cursor's rows are kept in reverse, so that the next one is at the end.
-pub type Cursors { unread: Map<CursorId, List<Text>> = Map(), last_id: CursorId = 0 }
+data Cursor { rows: List<Text>, bytes: Size }
 
-pub fn Cursors.new() -> Cursors { Cursors {} }
+// The seat is told of each change in what the cursors hold.
+pub type Cursors { seat: Seat, by_id: Map<CursorId, Cursor> = Map(), last_id: CursorId = 0 }
+
+pub fn Cursors.new(take seat: Seat) -> Cursors { Cursors { seat } }
+
+fn Cursors.unread(self) -> Unread {
+  Unread {
+    rows: @by_id.map((_, cursor) => cursor.rows.size).sum(),
+    bytes: @by_id.map((_, cursor) => cursor.bytes).sum(),
+  }
+}
 
 pub fn Cursors.open(edit self, take rows: List<Text>) -> CursorId {
-  if @unread.size >= max_open {
+  // A refusal costs no cursor, and uses no number.
+  claim if fails { identical(@by_id, old @by_id) and @last_id == old @last_id }
+
+  if @by_id.size >= max_open {
     fail Rejection(:full, "a session can have {max_open} cursors")
   }
 
-  check_row_count(rows.size + @unread.map((_, held) => held.size).sum())
+  held = @unread()
+  bytes = rows.sum(row => row.size)
+  check_row_count(held.rows + rows.size)
+  @seat.hold(Unread { rows: held.rows + rows.size, bytes: held.bytes + bytes })
+
   rows.reverse()
   @last_id += 1
-  @unread[@last_id] = rows
+  @by_id[@last_id] = Cursor { rows, bytes }
   @last_id
 }
 
@@ -35,16 +53,18 @@ pub fn too_many_rows() -> Rejection {
 
 // The cursor closes once it has no rows left.
 pub fn Cursors.fetch(edit self, id: CursorId, size: PageSize) -> Page {
-  edit unread = @unread.get(id) else fail no_cursor(id)
-  var rows = unread.split_off(max(unread.size - size, 0))
+  edit cursor = @by_id.get(id) else fail no_cursor(id)
+  var rows = cursor.rows.split_off(max(cursor.rows.size - size, 0))
   rows.reverse()
-  rows_left = unread.size
-  if rows_left == 0 { @close(id) }
+  cursor.bytes -= rows.sum(row => row.size)
+  rows_left = cursor.rows.size
+  if rows_left == 0 { @close(id) } else { @seat.hold(@unread()) }
   Page { rows, rows_left }
 }
 
 pub fn Cursors.close(edit self, id: CursorId) {
-  if @unread.swap_remove(id) is none { fail no_cursor(id) }
+  if @by_id.swap_remove(id) is none { fail no_cursor(id) }
+  @seat.hold(@unread())
 }
 
 fn no_cursor(id: CursorId) -> Rejection { Rejection(:missing, "no cursor {id}") }

@@ -15,13 +15,14 @@ import ./state { Change, database, Draft, Specialist, State }
 
 pub type Session {
   pub readonly owner: Specialist,
-  seat: Seat,
   drafts: Map<Name, Draft> = Map(),  // One for each well that has uncommitted marks.
-  cursors: Cursors = Cursors(),
+  cursors: Cursors,
 }
 
 // Fails if the specialist has all the sessions that they may.
-pub fn Session.new(take owner: Specialist) -> Session { Session { owner, seat: Seat(owner) } }
+pub fn Session.new(take owner: Specialist) -> Session {
+  Session { owner, cursors: Cursors(Seat(owner)) }
+}
 
 // Returns the reply, without its last newline.
 pub fn Session.respond(edit self, line: [u8]) -> Text {
