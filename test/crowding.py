@@ -73,11 +73,24 @@ def sessions_that_ask_at_once_share_the_limit(ann):
     check_work_goes_on(bob)
 
 
+# Each session in turn holds all that it may, and then fetches all but one row of each cursor.
+def fetched_rows_give_their_memory_back(ann):
+    bob = start_bob()
+    sessions = [ann] + [Session("ann") for _ in range(31)]
+    for session in sessions:
+        for cursor in range(1, 13):
+            session.expect("LIST SPECIES", f"OK {cursor} 20000")
+        for cursor in range(1, 13):
+            assert len(session.fetch(cursor, 10_000) + session.fetch(cursor, 9_999)) == 19_999
+    check_work_goes_on(bob)
+
+
 for case in [
     fetched_rows_stop_counting,
     work_goes_on_and_a_lost_session_stops_counting,
     unread_rows_leave_room_for_bob,
     sessions_that_ask_at_once_share_the_limit,
+    fetched_rows_give_their_memory_back,
 ]:
     with running(["ann", "bob"]):
         ann = Session("ann")
