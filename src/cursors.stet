@@ -10,7 +10,21 @@ pub type PageSize = Int where 1 <= it <= 10_000
 pub data Page { rows: List<Text>, rows_left: Size }
 
 // A cursor's rows are kept in reverse, so that the next one is at the end.
-data Cursor { rows: List<Text>, bytes: Size }
+data Cursor { rows: List<Text>, bytes: Size, capacity: Size }
+
+fn Cursor.take_rows(edit self, size: PageSize) -> List<Text> {
+  var rows = @rows.split_off(max(@rows.size - size, 0))
+  rows.reverse()
+  @bytes -= rows.sum(row => row.size)
+
+  // Fetched rows count toward no limit, so the list mustn't keep their room.
+  if @rows.size <= @capacity / 2 {
+    @rows.shrink_to_fit()
+    @capacity = @rows.size
+  }
+
+  rows
+}
 
 // The seat is told of each change in what the cursors hold.
 pub type Cursors { seat: Seat, by_id: Map<CursorId, Cursor> = Map(), last_id: CursorId = 0 }
@@ -39,7 +53,7 @@ pub fn Cursors.open(edit self, take rows: List<Text>) -> CursorId {
 
   rows.reverse()
   @last_id += 1
-  @by_id[@last_id] = Cursor { rows, bytes }
+  @by_id[@last_id] = Cursor { capacity: rows.size, rows, bytes }
   @last_id
 }
 
@@ -54,9 +68,7 @@ pub fn too_many_rows() -> Rejection {
 // The cursor closes once it has no rows left.
 pub fn Cursors.fetch(edit self, id: CursorId, size: PageSize) -> Page {
   edit cursor = @by_id.get(id) else fail no_cursor(id)
-  var rows = cursor.rows.split_off(max(cursor.rows.size - size, 0))
-  rows.reverse()
-  cursor.bytes -= rows.sum(row => row.size)
+  rows = cursor.take_rows(size)
   rows_left = cursor.rows.size
   if rows_left == 0 { @close(id) } else { @seat.hold(@unread()) }
   Page { rows, rows_left }

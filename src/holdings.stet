@@ -13,103 +13,103 @@ const max_bytes = 50_000_000
 pub data Unread { rows: Size = 0, bytes: Size = 0 }
 
 type SeatId = Size
+data Holding { owner: Specialist, unread: Unread = Unread {} }
 
-// ## One specialist
-
-// What each of a specialist's sessions holds.
-type Account { seats: Map<SeatId, Unread> = Map(), last_id: SeatId = 0 }
-  claim @seats.size <= 32
-  claim @seats.values().sum(held => held.rows) <= 500_000
-  claim @seats.values().sum(held => held.bytes) <= 50_000_000
+// What each session holds. No specialist is ever over a limit.
+pub type Ledger { seats: Map<SeatId, Holding> = Map(), last_id: SeatId = 0 }
+  claim every owner: Specialist { @sessions_of(owner) <= 32 }
+  claim every owner: Specialist { @rows_of(owner) <= 500_000 }
+  claim every owner: Specialist { @bytes_of(owner) <= 50_000_000 }
   claim every id, _ in @seats { id <= @last_id }
 
-// Whether the account is within its limits if this seat holds `unread` in place of what it does.
-spec fn Account.has_room(self, id: SeatId, unread: Unread) -> Bool {
-  @seats.get(id) is some(now)
-    and @seats.values().sum(held => held.rows) - now.rows + unread.rows <= 500_000
-    and @seats.values().sum(held => held.bytes) - now.bytes + unread.bytes <= 50_000_000
+pub fn Ledger.new() -> Ledger { Ledger {} }
+
+spec fn Ledger.sessions_of(self, owner: Specialist) -> Int {
+  @seats.values().count(it => it.owner == owner)
 }
 
-spec fn Account.differs_only_at(self, id: SeatId, was: Account) -> Bool {
+spec fn Ledger.rows_of(self, owner: Specialist) -> Int {
+  @seats.values().sum(it => if it.owner == owner { it.unread.rows } else { 0 })
+}
+
+spec fn Ledger.bytes_of(self, owner: Specialist) -> Int {
+  @seats.values().sum(it => if it.owner == owner { it.unread.bytes } else { 0 })
+}
+
+spec fn Ledger.differs_only_at(self, id: SeatId, was: Ledger) -> Bool {
   every other: SeatId { other == id or @seats.get(other) == was.seats.get(other) }
 }
 
-fn Account.join(edit self) -> SeatId {
-  claim fails == (old @seats.size == 32)
+fn Ledger.join(edit self, owner: Specialist) -> SeatId fails Rejection {
+  claim succeeds == ((old self).sessions_of(owner) < 32)
   claim if fails { identical(self, old self) }
   claim if succeeds {
     not (old @seats).has(result)
-      and @seats.get(result) == Unread {}
+      and @seats.get(result) == Holding { owner }
       and @differs_only_at(result, old self)
   }
 
-  if @seats.size >= max_sessions {
+  if @seats.count((_, it) => it.owner == owner) >= max_sessions {
     fail Rejection(:full, "a specialist can have {max_sessions} sessions")
   }
 
   @last_id += 1
-  @seats[@last_id] = Unread {}
+  @seats[@last_id] = Holding { owner }
   @last_id
 }
 
-fn Account.hold(edit self, id: SeatId, unread: Unread) {
-  claim succeeds == (old self).has_room(id, unread)
+fn Ledger.hold(edit self, id: SeatId, unread: Unread) fails Rejection {
   claim if fails { identical(self, old self) }
-  claim if succeeds { @seats.get(id) == unread and @differs_only_at(id, old self) }
+  claim if (old @seats).get(id) is some(was) {
+    if (old self).rows_of(was.owner) - was.unread.rows + unread.rows <= 500_000
+        and (old self).bytes_of(was.owner) - was.unread.bytes + unread.bytes <= 50_000_000 {
+      succeeds and @seats.get(id) == Holding { ..was, unread } and @differs_only_at(id, old self)
+    } else {
+      fails
+    }
+  }
 
   // Giving rows back is never refused.
   claim if (old @seats).get(id) is some(was) {
-    if unread.rows <= was.rows and unread.bytes <= was.bytes { succeeds }
+    if unread.rows <= was.unread.rows and unread.bytes <= was.unread.bytes { succeeds }
   }
 
   now = @seats.get(id) else panic("a seat is in the ledger until it's dropped")
-  if unread.rows - now.rows > max_rows - @seats.values().sum(held => held.rows) {
+  total = @unread_by(now.owner)
+  if total.rows - now.unread.rows + unread.rows > max_rows {
     fail Rejection(:full, "a specialist's cursors can hold {max_rows} rows")
   }
 
-  if unread.bytes - now.bytes > max_bytes - @seats.values().sum(held => held.bytes) {
+  if total.bytes - now.unread.bytes + unread.bytes > max_bytes {
     fail Rejection(:full, "a specialist's cursors can hold {max_bytes} bytes")
   }
 
-  @seats[id] = unread
+  @seats[id] = Holding { ..now, unread }
 }
 
-fn Account.leave(edit self, id: SeatId) {
+fn Ledger.unread_by(self, owner: Specialist) -> Unread {
+  claim result.rows == @rows_of(owner) and result.bytes == @bytes_of(owner)
+
+  held = @seats.map((_, it) => if it.owner == owner { it.unread } else { Unread {} })
+  Unread { rows: held.sum(it => it.rows), bytes: held.sum(it => it.bytes) }
+}
+
+fn Ledger.leave(edit self, id: SeatId) {
   claim not @seats.has(id) and @differs_only_at(id, old self)
 
   @seats.swap_remove(id)
 }
 
-// ## Everyone
-
-pub type Ledger { accounts: Map<Specialist, Account> = Map() }
-
 // Each operation checks and counts in one step, which no other session can interrupt.
+//
+// Keep the arguments of `hold` and `leave` plain. To pass even a short Text, a session needs as
+// much memory to spare as it's already using, and it's stopped if the server hasn't got that.
 pub shared port Holdings = Ledger { join, hold, leave }
 
-pub fn Ledger.new() -> Ledger { Ledger {} }
-
-fn Ledger.account(edit self, owner: Specialist) -> edit Account {
-  @accounts.get_or_insert(owner, Account {})
-}
-
-fn Ledger.join(edit self, owner: Specialist) -> SeatId fails Rejection { @account(owner).join() }
-
-fn Ledger.hold(edit self, owner: Specialist, id: SeatId, unread: Unread) fails Rejection {
-  @account(owner).hold(id, unread)
-}
-
-fn Ledger.leave(edit self, owner: Specialist, id: SeatId) { @account(owner).leave(id) }
-
-// ## One session
-
 // A session's place in the ledger. It's given back when the session ends, however that happens.
-pub unique type Seat { owner: Specialist, id: SeatId } cleanup Holdings.leave(owner, id)
+pub unique type Seat { id: SeatId } cleanup Holdings.leave(id)
 
-pub fn Seat.new(take owner: Specialist) -> Seat {
-  id = Holdings.join(owner)
-  Seat { owner, id }
-}
+pub fn Seat.new(owner: Specialist) -> Seat { Seat { id: Holdings.join(owner) } }
 
 // Records all that the session is to hold, or fails if the specialist has no room for that.
-pub fn Seat.hold(self, unread: Unread) { Holdings.hold(@owner, @id, unread) }
+pub fn Seat.hold(self, unread: Unread) { Holdings.hold(@id, unread) }

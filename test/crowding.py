@@ -2,16 +2,7 @@
 # Ann takes all that her limits allow from the built server, and Bob's work goes on.
 import time
 
-from small_server import Session, load_species, load_well, running
-
-TOO_MANY_ROWS = "ERR full a specialist's cursors can hold 500000 rows"
-
-
-# Leaves 500,000 rows unread.
-def fill(a, b, c):
-    for session, count in [(a, 12), (b, 12), (c, 1)]:
-        for cursor in range(1, count + 1):
-            session.expect("LIST SPECIES", f"OK {cursor} 20000")
+from small_server import TOO_MANY_ROWS, Session, fill, load_species, load_well, running
 
 
 def fetched_rows_stop_counting(a):

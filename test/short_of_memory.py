@@ -1,12 +1,12 @@
 #!/usr/bin/env python3
 # The built server is too small for its specialists. Each keeps within their limits, but together
 # their cursors use up its memory while Bob has uncommitted marks. His requests may be refused then,
-# but he mustn't lose his session.
+# but he mustn't lose his session. Nor must Ann, who is at her limit, and needs to give rows back.
 import time
 
-from small_server import Session, load_species, load_well, running
+from small_server import TOO_MANY_ROWS, Session, fill, load_species, load_well, running
 
-HOARDERS = ["ann", "cat", "dan", "eve"]
+HOARDERS = ["cat", "dan", "eve"]
 CURSORS = 25  # as many as one specialist may leave unread
 
 
@@ -22,19 +22,26 @@ def use_up_memory():
     raise AssertionError("the memory never ran short")
 
 
-with running(HOARDERS + ["bob"]):
-    for specialist in HOARDERS:
+with running(HOARDERS + ["ann", "bob"]):
+    for specialist in HOARDERS + ["ann"]:
         load_species(Session(specialist))
     bob = Session("bob")
     load_well(bob)
     bob.run_all(["FAULT w 50"])
+    anns = [Session("ann") for _ in range(3)]
+    anns[0].run_all(["WELL w 1000"])
+    fill(*anns)
 
     hoarders = use_up_memory()
     for request in ["AGE w 5", "PROFILE w", "CONTRADICTIONS", "MATCH w 5 5", "COMMIT w"]:
         reply = bob.send(request)
         assert reply.startswith("ERR down "), (request, reply)
 
-    for session in hoarders:
+    anns[0].expect("LIST WELLS", TOO_MANY_ROWS)
+    assert len(anns[0].fetch(1, 10_000)) == 10_000
+    anns[0].expect("CLOSE 2", "OK")
+
+    for session in hoarders + anns:
         session.close()
     deadline = time.monotonic() + 30
     while (reply := bob.send("COMMIT w")).startswith("ERR down ") and time.monotonic() < deadline:

@@ -9,6 +9,7 @@ import tempfile
 
 PORT = int(os.environ["PORT"])
 SAMPLES, FINDS = 100, 500  # per well and per sample
+TOO_MANY_ROWS = "ERR full a specialist's cursors can hold 500000 rows"
 
 
 def name(prefix, number):
@@ -67,6 +68,13 @@ def load_well(session):
 def load_species(session):
     for first in range(0, 20_000, 500):
         session.run_all([f"SPECIES {name('x', n)} 1 2" for n in range(first, first + 500)])
+
+
+# Leaves 500,000 rows unread.
+def fill(a, b, c):
+    for session, count in [(a, 12), (b, 12), (c, 1)]:
+        for cursor in range(1, count + 1):
+            session.expect("LIST SPECIES", f"OK {cursor} 20000")
 
 
 # Each server starts with no data.
