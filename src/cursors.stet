@@ -10,7 +10,8 @@ pub type PageSize = Int where 1 <= it <= 10_000
 pub data Page { rows: List<Text>, rows_left: Size }
 
 // A cursor's rows are kept in reverse, so that the next one is at the end.
-data Cursor { rows: List<Text>, bytes: Size, capacity: Size }
+type Cursor { rows: List<Text>, bytes: Size, capacity: Size }
+  claim @bytes == @rows.sum(row => row.size)
 
 fn Cursor.take_rows(edit self, size: PageSize) -> List<Text> {
   var rows = @rows.split_off(max(@rows.size - size, 0))
@@ -26,12 +27,19 @@ fn Cursor.take_rows(edit self, size: PageSize) -> List<Text> {
   rows
 }
 
-// The seat is told of each change in what the cursors hold.
 pub type Cursors { seat: Seat, by_id: Map<CursorId, Cursor> = Map(), last_id: CursorId = 0 }
+  claim every id, _ in @by_id { id <= @last_id }
 
 pub fn Cursors.new(take seat: Seat) -> Cursors { Cursors { seat } }
 
+spec fn Cursors.hold_exactly(self, unread: Unread) -> Bool {
+  unread.rows == @by_id.values().sum(cursor => cursor.rows.size)
+    and unread.bytes == @by_id.values().sum(cursor => cursor.bytes)
+}
+
 fn Cursors.unread(self) -> Unread {
+  claim @hold_exactly(result)
+
   Unread {
     rows: @by_id.map((_, cursor) => cursor.rows.size).sum(),
     bytes: @by_id.map((_, cursor) => cursor.bytes).sum(),
@@ -39,6 +47,11 @@ fn Cursors.unread(self) -> Unread {
 }
 
 pub fn Cursors.open(edit self, take rows: List<Text>) -> CursorId {
+  // The ledger has agreed to all that the cursors now hold. The same goes for `fetch` and `close`.
+  claim if succeeds {
+    last Seat.hold(_, unread) returned _ and @hold_exactly(unread)
+  }
+
   // A refusal costs no cursor, and uses no number.
   claim if fails { identical(@by_id, old @by_id) and @last_id == old @last_id }
 
@@ -67,6 +80,10 @@ pub fn too_many_rows() -> Rejection {
 
 // The cursor closes once it has no rows left.
 pub fn Cursors.fetch(edit self, id: CursorId, size: PageSize) -> Page {
+  claim if succeeds {
+    last Seat.hold(_, unread) returned _ and @hold_exactly(unread)
+  }
+
   edit cursor = @by_id.get(id) else fail no_cursor(id)
   rows = cursor.take_rows(size)
   rows_left = cursor.rows.size
@@ -75,6 +92,10 @@ pub fn Cursors.fetch(edit self, id: CursorId, size: PageSize) -> Page {
 }
 
 pub fn Cursors.close(edit self, id: CursorId) {
+  claim if succeeds {
+    last Seat.hold(_, unread) returned _ and @hold_exactly(unread)
+  }
+
   if @by_id.swap_remove(id) is none { fail no_cursor(id) }
   @seat.hold(@unread())
 }

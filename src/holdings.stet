@@ -91,6 +91,8 @@ fn Ledger.unread_by(self, owner: Specialist) -> Unread {
   claim result.rows == @rows_of(owner) and result.bytes == @bytes_of(owner)
 
   held = @seats.map((_, it) => if it.owner == owner { it.unread } else { Unread {} })
+  prove held.sum(it => it.rows) == @rows_of(owner) and held.sum(it => it.bytes) == @bytes_of(owner)
+  prove 0 <= held.sum(it => it.rows) <= max_rows and 0 <= held.sum(it => it.bytes) <= max_bytes
   Unread { rows: held.sum(it => it.rows), bytes: held.sum(it => it.bytes) }
 }
 
