@@ -202,6 +202,25 @@ test "a specialist's cursors can hold 50,000,000 bytes, and a closed one's stop 
   })
 }
 
+test "a session that the server cuts off stops counting, and so do its rows" {
+  // It falls silent, leaves a request unfinished, or stops reading its replies.
+  (last_words, patience) = each(("", 4h), ("LIST", 2m), ("FETCH 1 50\n", 2m))
+  with_server(() => {
+    load_long_rows("ann", 500)
+    for id in 1..=15 { expect send("ann", "LIST SAMPLES w") == "OK {id} 100" }
+    wait(5h)
+    for i in 2..=32 { sign_in("ann-{i}") }
+    expect_no_more_sessions()
+    expect error_code("ann-2", "LIST SAMPLES w") == "full"
+
+    _ = write_bytes("ann", last_words, 0s)
+    wait(patience)
+    sign_in("ann-33")
+    expect_no_more_sessions()
+    for id in 1..=15 { expect send("ann-2", "LIST SAMPLES w") == "OK {id} 100" }
+  })
+}
+
 test "when several connections ask for the last session at once, one gets it" {
   with_server(() => {
     for i in 2..=31 { sign_in("ann-{i}") }
