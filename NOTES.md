@@ -46,7 +46,9 @@ None.
 - A query that would pass several limits is told of the first: the session's cursors, the session's
   rows, the specialist's rows, and then the specialist's bytes. A cursor with no rows can be opened
   at any limit but the first.
+- Rows stop counting as soon as their `FETCH` is carried out, even if its reply hasn't been read.
 - A line can have 65,536 bytes, and a fetch can ask for 10,000 rows. A first line of over 1,024 bytes
   closes the connection with no reply.
 - A connection is closed after 30 seconds of silence before it signs in, or 8 hours after, or if one
-  request takes over a minute to arrive. Its uncommitted marks are lost, as they are at a restart.
+  request takes over a minute to arrive, or it reads none of a reply for a minute. Its uncommitted
+  marks are lost, as they are at a restart.

@@ -133,6 +133,18 @@ cursor is closed, and a session and its rows stop counting when its connection e
 | `full` | A specialist can have 100,000 species, 1,000 wells, 200,000 samples and 1,000,000 finds, and a well 50,000 finds and 100 faults. Sessions and cursors have the limits above. |
 | `down` | The server couldn't save it, or is too busy or short of memory. The message says if it may have been saved. |
 
+## When memory runs out
+
+The limits reserve no memory, so a server that's too small for its data and its specialists can still
+run out. Its limit is `STET_MEMORY`, as in `STET_MEMORY=2G`, or else the container's or the machine's.
+Anyone's queries and writes can then get `ERR down`. Their sessions keep their marks and cursors, and
+can try again once rows have been fetched or closed. But a session that can't get the memory for its
+own marks, rows or reply is closed, and loses its uncommitted marks. What was saved stays saved.
+
+Besides the data and each specialist's unread rows, leave room for what no limit above counts: the
+queries that are running, uncommitted marks, and replies that are on their way. A reply can have
+megabytes of fetched rows, and is held until its client reads it, or has read nothing for a minute.
+
 ## What's proved
 
 The proofs take the store's library on trust, and say nothing of a request that panics or runs out of
@@ -173,6 +185,18 @@ It's only tested that a search isn't refused, and a well isn't listed as `outdat
 
 The store also checks the first of those, and the order of revisions, at every write.
 
+**A specialist's limits** (src/holdings.stet and src/cursors.stet)
+
+- One ledger counts what each session holds. It never has more than 32 sessions, 500,000 rows or
+  50,000,000 bytes for one specialist.
+- It refuses a session or more rows exactly when that specialist's own total would pass a limit. A
+  refusal changes nothing in it, and giving rows back is never refused.
+- Whenever a cursor is opened, fetched from or closed, the ledger has accepted exactly the rows and
+  bytes that the session's cursors then hold. A cursor that's refused costs no other, and no number.
+
+It's only tested that each connection is counted, under its own specialist, that it stops counting
+when it ends, and that a refusal costs no mark or session.
+
 **Privacy** (src/state_privacy.stet, src/queries_privacy.stet and src/session.stet)
 
 - A write leaves every other specialist's data as it was.
@@ -185,13 +209,15 @@ of room, and the limits on connections and wrong tokens can all show that someon
 
 ## What's only tested
 
-Signing in, parsing, cursors, turning ages into replies, handing a write to `State.apply`, adding a
-mark to the session's draft, dropping a draft, keeping one session's marks from another, the quotas,
-and surviving a crash are only tested.
+Signing in, parsing, paging through cursors, turning ages into replies, handing a write to
+`State.apply`, adding a mark to the session's draft, dropping a draft, keeping one session's marks
+from another, the other quotas, and surviving a crash are only tested.
 
 - src/queries.tests compares the answers with a model that tries every history of a few tiny wells.
 - src/main.tests runs the real server with races and disk faults. It compares three sessions with the
   plain model in src/model.tests, and Bob's replies with those that he gets if Ann does nothing.
+  It also compares forty connections at the limits with the model in src/limits_model.tests.
 - test/largest.py runs the built server with a million finds.
-- test/short_of_memory.py checks that a query or a commit that runs out of memory is refused, and
-  that its session keeps its marks.
+- test/crowding.py checks that Bob can work in 200 MB while Ann is at her limits on sessions and rows.
+- test/short_of_memory.py has several specialists use up the memory. It checks that a query or a
+  commit is then refused, that its session keeps its marks, and that rows can still be given back.
