@@ -5,12 +5,14 @@ None.
 
 ## Rules that must always hold
 1. Between two faults, what I've committed always leaves room for ages that increase with depth.
-2. A find that I marked as displaced never constrains an age.
+2. A find that I marked as displaced never constrains an age, and no find is ever both picked and
+   displaced.
 3. Every age bound names the sample and species that set it, and is as tight as my finds allow.
-   Cuttings never set a maximum age, and no bound reaches across a fault.
+   Cuttings set a maximum age only through a find that I've picked, and no bound reaches across a
+   fault.
 4. The finds that I loaded never change.
 5. A search never leaves out a depth that could be as old as the one I asked about. It takes the
-   finds that I haven't displaced on trust.
+   finds that I haven't displaced, and my picks, on trust.
 6. Nobody else sees or changes my work, and no other session sees my marks until I commit them.
 7. What the server confirmed as saved survives a crash, and one commit never silently overwrites
    another. What's committed changes only by a commit of that well, made from its latest revision.
@@ -19,6 +21,9 @@ None.
 9. Whether I get `ERR full` from those limits depends only on what my own sessions hold now. What
    I've given back, I can use again.
 10. Such a refusal costs me no mark, cursor or session that I had.
+11. `PICKTOPS` picks exactly the tops that `LIST TOPS` would call `open` between those depths, and
+    changes no other mark.
+12. `PICKTOPS` never makes a consistent stretch contradictory.
 
 ## Other rules
 - A find in cuttings sets a minimum in its own stretch, even under a fault. The finds can't show
@@ -39,6 +44,10 @@ None.
 - If several finds give the same bound, a minimum names the shallowest and a maximum the deepest. If
   those are at one depth, a minimum names the first and a maximum the last, in the ASCII order of
   their samples' names and then their species'. The order of loading doesn't matter.
+- A picked find ties for a bound as one in a core does. But a pick never decides which find is a
+  species' top, even among the samples at one depth.
+- Making a mark that's already there, such as a second `PICK`, still counts as beginning to mark the
+  well, so it can lead to `ERR conflict`. A `PICKTOPS` that picks nothing doesn't.
 - `CONTRADICTIONS` doesn't list every pair. It pairs each find with the one that contradicts it most
   from above and from below, so every find that's involved is named.
 - `MATCH` refuses depths that cross a fault, and doesn't search the well that it starts from. Rock
