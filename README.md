@@ -61,7 +61,9 @@ in one sample. Unless it's marked as displaced:
 
 - **any find** makes the rock from its depth down at least as old as the species' youngest age
 - **a find in a core** also makes the rock from its depth up younger than the species' oldest age.
-  One in cuttings doesn't, since it may have fallen from higher in the hole.
+  One in cuttings doesn't, since it may have fallen from higher in the hole
+- **a picked find** is one in cuttings that you vouch is in place. It counts exactly as one in a core
+  does, and searches take it on trust: if it did fall, `MATCH` can leave out rock that would match.
 
 A find in cuttings sets its minimum even under a fault. Under a thrust, an *older* fossil may have
 fallen from above the fault, and the finds can't show that, so you must displace it. Until you do,
@@ -86,6 +88,7 @@ matters everywhere.
 | Interpreting, which stays in the session until `COMMIT` | |
 |-|-|
 | `DISPLACE well sample species`, `RESTORE well sample species` | Marks a find as displaced, or takes that back. |
+| `PICK well sample species`, `UNPICK well sample species` | Picks a find in cuttings, or takes that back. The pick may make a contradiction, and stays on its find whatever is loaded, revised or faulted later. `DISPLACE` removes it, and `RESTORE` doesn't bring it back. |
 | `FAULT well depth`, `UNFAULT well depth` | Declares a fault, or takes that back. Its depth is the top of a new stretch. |
 | `COMMIT well` | Saves the well's marks and ages. The reply is `OK revision`. |
 | `ROLLBACK well` | Goes back to the well's committed marks. So does disconnecting. |
@@ -102,7 +105,7 @@ and reply `OK cursor row-count`:
 | `LIST SPECIES` | `name youngest oldest` |
 | `LIST WELLS` | `name total-depth finds revision finds-at-that-revision` |
 | `LIST SAMPLES well` | `name depth kind species…` |
-| `LIST MARKS well [COMMITTED]` | `fault depth` and `displaced sample species` |
+| `LIST MARKS well [COMMITTED]` | `fault depth`, then `displaced sample species`, and then `picked sample species` |
 
 A commit is *outdated* while a species that sets one of its bounds has a revised range that would
 set a looser one. `MATCH … COMMITTED` rules nothing out by such a commit, so commit the well again.
@@ -124,7 +127,7 @@ cursor is closed, and a session and its rows stop counting when its connection e
 | Error | Meaning |
 |-|-|
 | `auth` | The first line wasn't a good `AUTH`. The server closes the connection. |
-| `bad` | There's no such command, or an argument is malformed or out of range. |
+| `bad` | There's no such command, or an argument is malformed or out of range, or `PICK` names a find that's displaced or in a core. |
 | `missing` | There's no such well, sample, species, mark, commit or cursor. |
 | `exists` | It would change a sample, or shorten a well. |
 | `contradiction` | `COMMIT` or `MATCH` needs that stretch to be consistent. |

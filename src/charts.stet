@@ -13,15 +13,15 @@ pub Chart is Equal
 pub fn Chart.new(finds: [Find], marks: Marks, total_depth: Depth) -> Chart {
   claim result.total_depth == total_depth and result.is_made_from(finds, marks)
 
-  in_place = marks.in_place(finds)
-  Chart { total_depth, stretches: marks.spans(total_depth).map(span => Stretch(in_place, span)) }
+  evidence = marks.evidence(finds)
+  Chart { total_depth, stretches: marks.spans(total_depth).map(span => Stretch(evidence, span)) }
 }
 
 // promises.stet says what follows from this.
 pub spec fn Chart.is_made_from(self, finds: [Find], marks: Marks) -> Bool {
   whole_well = Span { top: 0, base: @total_depth }
   @is_whole() and every stretch in @stretches {
-    whole_well.is_part(stretch.span, marks.faults) and stretch.is_made_from(marks.in_place(finds))
+    whole_well.is_part(stretch.span, marks.faults) and stretch.is_made_from(marks.evidence(finds))
   }
 }
 
@@ -45,14 +45,14 @@ pub fn Chart.stretch_at(self, depth: Depth) -> read Stretch? {
 pub fn contradictions(finds: [Find], marks: Marks, total_depth: Depth) -> List<Contradiction> {
   // Each is a real one, of two finds that aren't displaced and have no fault between them.
   claim every pair in result {
-    pair.is_among(marks.in_place(finds))
+    pair.is_among(marks.evidence(finds))
       and every fault in marks.faults { not (pair.upper.depth < fault <= pair.lower.depth) }
   }
 
-  in_place = marks.in_place(finds)
+  evidence = marks.evidence(finds)
   var found = List<Contradiction>()
   for span in marks.spans(total_depth) {
-    found.append(Stretch(in_place, span).contradictions(in_place))
+    found.append(Stretch(evidence, span).contradictions(evidence))
   }
 
   found.sorted_by(each => (each.upper.depth, each.lower.depth))

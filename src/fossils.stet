@@ -25,7 +25,8 @@ pub type Kind = core | cuttings
 // The species are sorted, and each comes once.
 pub data Sample { depth: Depth, kind: Kind, species: List<Name> }
 
-// One species in one sample, with all that's needed to date the rock by it.
+// One species in one sample, with all that's needed to date the rock by it. It has its sample's
+// kind, except that `Marks.evidence`, and so a chart, gives a picked one the kind `core`.
 pub data Find { sample: Name, species: Name, depth: Depth, kind: Kind, range: Range }
 
 // The depths from `top` to `base`, including both.

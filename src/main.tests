@@ -692,6 +692,84 @@ test "a commit is outdated only while a revised range loosens one of its bounds"
   })
 }
 
+// ## Picks
+
+fn load_cuttings_well() {
+  run_all("ann", [
+    "SPECIES A 10 20",
+    "SPECIES B 18 30",
+    "SPECIES C 28 40",
+    "SPECIES D 38 50",
+    "SPECIES E 21 25",
+    "SPECIES Y 2 18",
+    "WELL w 1000",
+    "SAMPLE w w1 200 cuttings A",
+    "SAMPLE w w2 400 cuttings A B Y",
+    "SAMPLE w w3 600 cuttings A B C",
+    "SAMPLE w w4 800 cuttings C D",
+    "SAMPLE w w5 800 core D",
+    "WELL v 500",
+    "SAMPLE v v1 100 core E",
+  ])
+}
+
+test "a picked find sets a maximum, in its own session, until it's unpicked" {
+  with_server(() => {
+    load_cuttings_well()
+    unpicked = "OK 10:w1:A 50:w5:D consistent"
+    expect send("ann", "AGE w 300") == unpicked
+    run_all("ann", ["PICK w w2 B", "PICK w w2 B"])
+    expect send("ann", "AGE w 300") == "OK 10:w1:A 30:w2:B consistent"
+    expect send("ann", "AGE w 400.01") == "OK 18:w2:B 50:w5:D consistent"
+    expect rows("ann", "LIST SAMPLES w")[1] == "w2 400.00 cuttings A B Y"
+
+    sign_in("ann-laptop")
+    expect send("ann-laptop", "AGE w 300") == unpicked
+
+    run_all("ann", ["UNPICK w w2 B"])
+    expect error_code("ann", "UNPICK w w2 B") == "missing"
+    expect send("ann", "AGE w 300") == unpicked
+  })
+}
+
+test "a pick has to be of a find in cuttings" {
+  with_server(() => {
+    load_cuttings_well()
+    expect error_code("ann", "PICK w w5 D") == "bad"
+    for request in ["PICK w w1 B", "PICK w w5 A", "PICK w w6 A", "PICK x w1 A", "UNPICK w w5 D"] {
+      expect error_code("ann", request) == "missing"
+    }
+
+    expect rows("ann", "LIST MARKS w") == []
+  })
+}
+
+test "a pick can make a contradiction, and displacing its find removes it for good" {
+  with_server(() => {
+    load_cuttings_well()
+    run_all("ann", ["PICK w w3 A"])
+    expect rows("ann", "CONTRADICTIONS w") == ["w 600.00 28:w3:C 600.00 20:w3:A"]
+    expect error_code("ann", "COMMIT w") == "contradiction"
+
+    run_all("ann", ["DISPLACE w w3 A"])
+    expect rows("ann", "LIST MARKS w") == ["displaced w3 A"]
+    expect error_code("ann", "PICK w w3 A") == "bad"
+
+    run_all("ann", ["RESTORE w w3 A"])
+    expect rows("ann", "LIST MARKS w") == []
+    expect send("ann", "COMMIT w") == "OK 1"
+  })
+}
+
+test "picks are listed after the other marks, by sample and then species" {
+  with_server(() => {
+    load_cuttings_well()
+    run_all("ann", ["PICK w w3 A", "PICK w w2 Y", "PICK w w2 B", "DISPLACE w w4 C", "FAULT w 500"])
+    expect rows("ann", "LIST MARKS w")
+      == ["fault 500.00", "displaced w4 C", "picked w2 B", "picked w2 Y", "picked w3 A"]
+  })
+}
+
 // ## Crashes
 
 test "what was confirmed survives a power failure" {

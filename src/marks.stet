@@ -7,21 +7,35 @@ const max_faults = 100
 
 pub data FindId is Ordered { sample: Name, species: Name }
 
+pub fn FindId.of(find: Find) -> FindId { FindId { sample: find.sample, species: find.species } }
+
 // The rock at a fault's own depth is below the fault, so none can be at the surface.
 pub type Fault = Depth where it > 0
 
 pub type Marks {
   pub readonly displaced: Set<FindId> = Set(),
   pub readonly faults: Set<Depth> = Set(),
+  pub readonly picked: Set<FindId> = Set(),  // Finds in cuttings that are vouched to be in place.
 }
   claim every depth in @faults { depth > 0 }
+  claim every find in @picked { not @displaced.has(find) }
 
 pub Marks is Bytes
 pub Marks is Equal
 
-pub type Mark = displace(FindId) | restore(FindId) | fault(Fault) | unfault(Fault)
+pub type Mark =
+  | displace(FindId)
+  | restore(FindId)
+  | pick(FindId)
+  | unpick(FindId)
+  | fault(Fault)
+  | unfault(Fault)
 
 pub fn Marks.new() -> Marks { Marks {} }
+
+pub spec fn Marks.is_empty(self) -> Bool {
+  @displaced.is_empty() and @faults.is_empty() and @picked.is_empty()
+}
 
 pub fn Marks.apply(edit self, mark: Mark) {
   claim if fails { identical(self, old self) }
@@ -33,6 +47,14 @@ pub fn Marks.apply(edit self, mark: Mark) {
   }
 
   claim if succeeds {
+    every find: FindId {
+      @picked.has(find)
+        == (mark == :pick(find)
+          or ((old @picked).has(find) and mark != :unpick(find) and mark != :displace(find)))
+    }
+  }
+
+  claim if succeeds {
     every depth: Fault {
       @faults.has(depth)
         == (mark == :fault(depth) or ((old @faults).has(depth) and mark != :unfault(depth)))
@@ -40,10 +62,21 @@ pub fn Marks.apply(edit self, mark: Mark) {
   }
 
   match mark {
-    :displace(find) => _ = @displaced.add(find)
+    :displace(find) => {
+      @picked.swap_remove(find)
+      @displaced.add(find)
+    }
     :restore(find) => {
       if not @displaced.has(find) { fail Rejection(:missing, "that find isn't displaced") }
       @displaced.swap_remove(find)
+    }
+    :pick(find) => {
+      if @displaced.has(find) { fail Rejection(:bad, "that find is displaced") }
+      @picked.add(find)
+    }
+    :unpick(find) => {
+      if not @picked.has(find) { fail Rejection(:missing, "that find isn't picked") }
+      @picked.swap_remove(find)
     }
     :fault(depth) => {
       if @faults.size >= max_faults and not @faults.has(depth) {
@@ -59,9 +92,14 @@ pub fn Marks.apply(edit self, mark: Mark) {
   }
 }
 
-// Returns the finds that aren't displaced.
-pub fn Marks.in_place(self, finds: [Find]) -> List<Find> {
-  finds.filter(find => not @displaced.has(FindId { sample: find.sample, species: find.species }))
+// Returns the finds as they count toward ages. One that's displaced is left out, and one that's
+// picked counts as a core's.
+pub fn Marks.evidence(self, finds: [Find]) -> List<Find> {
+  finds.filter_map(find => {
+    id = FindId.of(find)
+    if @displaced.has(id) { return none }
+    Find { ..find, kind: if @picked.has(id) { :core } else { find.kind } }
+  })
 }
 
 // Divides a well at its faults, and returns the parts from the top down.

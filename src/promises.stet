@@ -17,9 +17,15 @@ spec fn is_displaced(marks: Marks, find: Find) -> Bool {
   marks.displaced.has(FindId { sample: find.sample, species: find.species })
 }
 
-// The finds that may constrain the age at a depth.
+spec fn is_picked(marks: Marks, find: Find) -> Bool {
+  marks.picked.has(FindId { sample: find.sample, species: find.species })
+}
+
+// The finds that may constrain the age at a depth. A picked one counts as a core's.
 spec fn evidence_at(depth: Depth, finds: [Find], marks: Marks) -> [Find] {
-  finds.filter(find => not is_displaced(marks, find) and is_unfaulted(marks, find.depth, depth))
+  finds
+    .filter(find => not is_displaced(marks, find) and is_unfaulted(marks, find.depth, depth))
+    .map(find => if is_picked(marks, find) { Find { ..find, kind: :core } } else { find })
 }
 
 proof fn evidence_is_in_span(
@@ -34,7 +40,7 @@ proof fn evidence_is_in_span(
 
   claim identical(
     evidence_at(depth, finds, marks),
-    marks.in_place(finds).filter(find => span.has(find.depth)),
+    marks.evidence(finds).filter(find => span.has(find.depth)),
   )
 }
 
@@ -52,7 +58,7 @@ pub proof fn bounds_are_tightest(chart: Chart, finds: [Find], marks: Marks, dept
 
   if chart.stretch_at(depth) is some(stretch) {
     evidence_is_in_span(chart.total_depth, stretch.span, finds, marks, depth)
-    stretch.gives_tightest_bounds(marks.in_place(finds), depth)
+    stretch.gives_tightest_bounds(marks.evidence(finds), depth)
   }
 }
 
@@ -66,7 +72,7 @@ pub proof fn contradictions_are_noticed(chart: Chart, finds: [Find], marks: Mark
 
   if chart.stretch_at(depth) is some(stretch) {
     evidence_is_in_span(chart.total_depth, stretch.span, finds, marks, depth)
-    stretch.is_consistent_unless_contradicted(marks.in_place(finds))
+    stretch.is_consistent_unless_contradicted(marks.evidence(finds))
   }
 }
 

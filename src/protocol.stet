@@ -47,6 +47,9 @@ pub fn parse(line: [u8]) -> Request {
       :mark(parse_name(well), :displace(parse_find(sample, species)))
     ["RESTORE", well, sample, species] =>
       :mark(parse_name(well), :restore(parse_find(sample, species)))
+    ["PICK", well, sample, species] => :mark(parse_name(well), :pick(parse_find(sample, species)))
+    ["UNPICK", well, sample, species] =>
+      :mark(parse_name(well), :unpick(parse_find(sample, species)))
     ["FAULT", well, depth] => :mark(parse_name(well), :fault(parse_fault(depth)))
     ["UNFAULT", well, depth] => :mark(parse_name(well), :unfault(parse_fault(depth)))
     ["COMMIT", well] => :commit(parse_name(well))

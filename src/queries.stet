@@ -18,7 +18,7 @@ fn Reader.marks(self, well: Name, view: View) -> Marks {
   claim match (view, @drafts.get(well), @state.last_commit(@owner, well)) {
     (:draft, some(draft), _) => identical(result, draft.marks)
     (_, _, some(committed)) => identical(result, committed.marks)
-    else => result.displaced.is_empty() and result.faults.is_empty()
+    else => result.is_empty()
   }
 
   if view is :draft and @drafts.get(well) is some(draft) { return draft.marks }
@@ -277,6 +277,7 @@ fn sample_text(name: Name, sample: Sample) -> Text {
 fn mark_rows(marks: Marks) -> List<Text> {
   marks.faults.keys().sorted().map(depth => "fault {depth}")
     + marks.displaced.keys().sorted().map(find => "displaced {find.sample} {find.species}")
+    + marks.picked.keys().sorted().map(find => "picked {find.sample} {find.species}")
 }
 
 fn profile_rows(stretch: Stretch) -> List<Text> {

@@ -68,7 +68,7 @@ pub fn State.apply(edit self, owner: Specialist, change: Change) -> Size? {
         (some(given), last) =>
           identical(saved.marks, given.marks) and given.base_revision == (last?.revision else 0)
         (none, some(last)) => identical(saved.marks, last.marks)
-        (none, none) => saved.marks.displaced.is_empty() and saved.marks.faults.is_empty()
+        (none, none) => saved.marks.is_empty()
       }
   }
 
@@ -252,16 +252,20 @@ fn State.check_room(self, owner: Specialist, well: Well, new_finds: Size) {
 
 // ## Marks
 
-// Checks that a mark refers to something in the well. That stays true, since samples are never
-// removed and wells only get deeper.
+// Checks that a mark refers to something in the well, and a pick to cuttings. That stays true,
+// since samples are never changed or removed, and wells only get deeper.
 pub fn State.check_mark(self, owner: Specialist, well_name: Name, mark: Mark) {
   well = @well(owner, well_name)
   match mark {
-    :displace(find) | :restore(find) => {
+    :displace(find) | :restore(find) | :pick(find) | :unpick(find) => {
       sample = @samples.get((owner, well_name, find.sample))
         else fail Rejection(:missing, "no sample {find.sample}")
       if not sample.species.has(find.species) {
         fail Rejection(:missing, "no {find.species} in {find.sample}")
+      }
+
+      if mark is :pick(_) and sample.kind is :core {
+        fail Rejection(:bad, "{find.sample} is a core, so its finds need no pick")
       }
     }
     :fault(depth) | :unfault(depth) => well.check_reaches(depth)
@@ -394,7 +398,7 @@ pub proof fn new_chart_is_upheld(
 
   claim every stretch in chart.stretches { state.upholds_stretch(owner, stretch) } by {
     prove every depth: Depth { state.upholds(owner, stretch.window_at(depth)) } by {
-      stretch.gives_tightest_bounds(marks.in_place(state.finds_in(owner, well)), depth)
+      stretch.gives_tightest_bounds(marks.evidence(state.finds_in(owner, well)), depth)
     }
   }
 }

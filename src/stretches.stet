@@ -2,7 +2,8 @@
 //
 // A fossil was buried at its sample's depth, or in cuttings perhaps higher up. Either way, the rock
 // from that sample down is at least as old as the species' youngest age. Only a core also shows
-// that the rock from that sample up is younger than the species' oldest age.
+// that the rock from that sample up is younger than the species' oldest age. A picked find comes
+// here as a core's.
 import bytes { Bytes }
 import ./fossils { Depth, Find, Metres, Span }
 import ./rejection { Rejection }
