@@ -849,6 +849,13 @@ const opening: List<(Seat, Action)> = [
   (:bob, :well(:a, 3)),
 ]
 
+// These give each specialist some finds to pick.
+const cuttings: List<(Seat, Action)> = [
+  (:desk, :well(:b, 3)),
+  (:desk, :sample(:b, :b, 2, :cuttings, (:a, :b))),
+  (:bob, :sample(:a, :b, 2, :cuttings, (:a, :a))),
+]
+
 // Returns the reply as the model gives it, which has the words of an error only if that's `bad`.
 fn ask(seat: Seat, request: Str) -> Text {
   reply = send(seat.connection, request)
@@ -874,6 +881,10 @@ fn take_step(edit expected: Model, step: Step) {
 fn expect_same_view(expected: Model, seat: Seat) {
   expect rows(seat.connection, "LIST WELLS") == expected.well_rows(seat)
   for well in Word.all {
+    if expected.mark_rows(seat, well) is some(marks) {
+      expect rows(seat.connection, "LIST MARKS {well.name}") == marks
+    }
+
     for depth in 0..=3 {
       for (view, is_committed) in [("", false), (" COMMITTED", true)] {
         expect ask(seat, "AGE {well.name} {depth}{view}")
@@ -888,16 +899,24 @@ fn expect_same_view(expected: Model, seat: Seat) {
 
 test "three sessions of two specialists get the model's replies, through power failures" (
   steps: Steps,
+  has_cuttings: Bool,
 ) {
   with_server(() => {
     for connection in ["ann-laptop", "bob"] { sign_in(connection) }
     var expected = Model()
     for (seat, action) in opening { take_step(edit expected, :act(seat, action)) }
+    if has_cuttings {
+      for (seat, action) in cuttings { take_step(edit expected, :act(seat, action)) }
+    }
+
     for step in steps { take_step(edit expected, step) }
     for seat in Seat.all { expect_same_view(expected, seat) }
 
     // This shows whose drafts are out of date.
-    for seat in Seat.all { take_step(edit expected, :act(seat, :commit(:a))) }
+    for seat in Seat.all {
+      for well in Word.all { take_step(edit expected, :act(seat, :commit(well))) }
+    }
+
     for seat in Seat.all { expect_same_view(expected, seat) }
   })
 }
@@ -936,7 +955,12 @@ fn replies_to_bob(steps: [(Seat, Action)]) -> List<Text> {
 
 type Actions = List<(Seat, Action)> where it.size <= 24
 
-test "Bob is sent the same, word for word, whether or not Ann does anything" (actions: Actions) {
-  steps = opening + [(:desk, :commit(:a))] + actions
+test "Bob is sent the same, word for word, whether or not Ann does anything" (
+  actions: Actions,
+  has_cuttings: Bool,
+) {
+  var steps = opening + [(:desk, :commit(:a))]
+  if has_cuttings { steps.extend(cuttings) }
+  steps.extend(actions)
   expect replies_to_bob(steps) == replies_to_bob(steps.filter(((seat, _)) => seat is :bob))
 }

@@ -20,7 +20,10 @@ pub type Action =
   | commit(well: Word)
   | rollback(well: Word)
 
-pub type Mark = fault(depth: Level) | displaced(sample: Word, species: Word)
+pub type Mark =
+  | fault(depth: Level)
+  | displaced(sample: Word, species: Word)
+  | picked(sample: Word, species: Word)
 
 pub fn Action.request(self) -> Text {
   match self {
@@ -32,6 +35,8 @@ pub fn Action.request(self) -> Text {
     :unmark(well, :fault(depth)) => "UNFAULT {well.name} {depth}"
     :mark(well, :displaced(sample, x)) => "DISPLACE {well.name} {sample.name} {x.name}"
     :unmark(well, :displaced(sample, x)) => "RESTORE {well.name} {sample.name} {x.name}"
+    :mark(well, :picked(sample, x)) => "PICK {well.name} {sample.name} {x.name}"
+    :unmark(well, :picked(sample, x)) => "UNPICK {well.name} {sample.name} {x.name}"
     :commit(well) => "COMMIT {well.name}"
     :rollback(well) => "ROLLBACK {well.name}"
   }
@@ -57,20 +62,25 @@ fn Picture.evidence_at(self, depth: Int) -> List<Find> {
   @finds.filter(find => @marks.all(mark => match mark {
     :fault(fault) => (fault <= depth) == (fault <= find.depth)
     :displaced(sample, species) => (sample, species) != (find.sample, find.species)
+    :picked(_, _) => true
   }))
+}
+
+fn Picture.sets_maximum(self, find: Find) -> Bool {
+  find.kind is :core or @marks.has(:picked(find.sample, find.species))
 }
 
 fn Picture.is_consistent_at(self, depth: Int) -> Bool {
   finds = @evidence_at(depth)
   finds.all(upper => finds.all(lower => {
-    lower.kind is :cuttings or upper.depth > lower.depth or @range(upper).0 < @range(lower).1
+    not @sets_maximum(lower) or upper.depth > lower.depth or @range(upper).0 < @range(lower).1
   }))
 }
 
 fn Picture.age(self, depth: Int) -> Text {
   finds = @evidence_at(depth)
   above = finds.filter(it => it.depth <= depth)
-  below = finds.filter(it => it.depth >= depth and it.kind is :core)
+  below = finds.filter(it => it.depth >= depth and @sets_maximum(it))
   min = above
     .min_by(it => (-@range(it).0, it.depth, Int(it.sample), Int(it.species)))
     .map(it => "{@range(it).0}:{it.sample.name}:{it.species.name}")
@@ -153,13 +163,23 @@ pub fn Model.respond(edit self, seat: Seat, action: Action) -> Text {
     :mark(name, mark) | :unmark(name, mark) => {
       well = @work[seat.specialist].wells.get(name) else return "missing"
       if mark is :fault(depth) and depth > well.total_depth { return below_well(well) }
-      if mark is :displaced(sample, species)
-          and not well.finds.any(it => it.sample == sample and it.species == species) {
-        return "missing"
+      var draft = @draft(seat, name) else return "missing"
+      if mark is :displaced(sample, species) | :picked(sample, species) {
+        find = well.finds.first_where(it => it.sample == sample and it.species == species)
+          else return "missing"
+        if action is :mark(_, :picked(_, _)) {
+          if find.kind is :core {
+            return "ERR bad {sample.name} is a core, so its finds need no pick"
+          }
+
+          if draft.marks.has(:displaced(sample, species)) {
+            return "ERR bad that find is displaced"
+          }
+        }
       }
 
-      var draft = @draft(seat, name) else return "missing"
       if action is :mark(_, _) {
+        if mark is :displaced(sample, x) { draft.marks.retain(it => it != :picked(sample, x)) }
         draft.marks.push_unique(mark)
       } else {
         draft.marks.remove(draft.marks.find(mark) else return "missing")
@@ -192,6 +212,18 @@ pub fn Model.respond(edit self, seat: Seat, action: Action) -> Text {
 pub fn Model.age(self, seat: Seat, well: Word, depth: Int, is_committed: Bool) -> Text {
   if @too_deep(seat, well, depth, is_committed) is some(refusal) { return refusal }
   @picture(seat, well, is_committed)?.age(depth) else "missing"
+}
+
+// Returns the rows of LIST MARKS, or none if there's no such well.
+pub fn Model.mark_rows(self, seat: Seat, well: Word) -> List<Text>? {
+  (try @draft(seat, well)).marks
+    .map(mark => match mark {
+      :fault(depth) => (0, "fault {depth}.00")
+      :displaced(sample, species) => (1, "displaced {sample.name} {species.name}")
+      :picked(sample, species) => (2, "picked {sample.name} {species.name}")
+    })
+    .sorted()
+    .map(((_, row)) => row)
 }
 
 // Returns the rows of LIST WELLS.

@@ -11,7 +11,14 @@ const ages = 6  // No species lives at 0 or 5, so those are possible only where 
 type Level = Int where 0 <= it < levels
 type LivedAge = Int where 1 <= it <= 4
 
-data Fossil { level: Level, is_core: Bool, lived: (LivedAge, LivedAge), is_displaced: Bool }
+// A fossil that's picked and displaced is marked in that order. One in a core is never picked.
+data Fossil {
+  level: Level,
+  is_core: Bool,
+  lived: (LivedAge, LivedAge),
+  is_picked: Bool,
+  is_displaced: Bool,
+}
 
 data TinyWell { fossils: List<Fossil>, faults: List<Level> }
   where fossils.size <= 7 and faults.size <= 2
@@ -19,8 +26,10 @@ data TinyWell { fossils: List<Fossil>, faults: List<Level> }
 fn Fossil.youngest(self) -> Int { min(@lived.0, @lived.1) }
 fn Fossil.oldest(self) -> Int { max(@lived.0, @lived.1) + 1 }
 
+fn Fossil.could_have_fallen(self) -> Bool { not @is_core and not @is_picked }
+
 fn Fossil.allows(self, age: Int) -> Bool {
-  @is_displaced or (age >= @youngest() and (age < @oldest() or not @is_core))
+  @is_displaced or (age >= @youngest() and (age < @oldest() or @could_have_fallen()))
 }
 
 fn Fossil.species(self) -> Name { "{@youngest()}-{@oldest()}" }
@@ -90,9 +99,9 @@ fn World.load(edit self, name: Name, well: TinyWell) {
     kind: Kind = if fossil.is_core { :core } else { :cuttings }
     sample = Sample { depth: depth_of(fossil.level), kind, species: [species] }
     _ = @state.apply(ann, :sample(name, "{i}", sample))
-    if fossil.is_displaced {
-      draft.marks.apply(:displace(FindId { sample: "{i}", species }))
-    }
+    find = FindId { sample: "{i}", species }
+    if fossil.is_picked and not fossil.is_core { draft.marks.apply(:pick(find)) }
+    if fossil.is_displaced { draft.marks.apply(:displace(find)) }
   }
 
   for fault in well.faults {
@@ -184,10 +193,10 @@ test "the bounds allow just the possible ages, and name the fossils that set the
 
     if read_bound(max) is some((age, i)) {
       fossil = well.fossils[i]
-      expect age == fossil.oldest() and fossil.level >= level and fossil.is_core
+      expect age == fossil.oldest() and fossil.level >= level and not fossil.could_have_fallen()
       expect not fossil.is_displaced and well.is_unfaulted(fossil.level, level)
-      cores = well.evidence_at(level).filter(each => well.fossils[each].is_core)
-      expect cores.last_where(tied => well.fossils[tied].oldest() == age) == i
+      trusted = well.evidence_at(level).filter(each => not well.fossils[each].could_have_fallen())
+      expect trusted.last_where(tied => well.fossils[tied].oldest() == age) == i
     }
 
     covering =
