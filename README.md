@@ -106,6 +106,18 @@ and reply `OK cursor row-count`:
 | `LIST WELLS` | `name total-depth finds revision finds-at-that-revision` |
 | `LIST SAMPLES well` | `name depth kind species…` |
 | `LIST MARKS well [COMMITTED]` | `fault depth`, then `displaced sample species`, and then `picked sample species` |
+| `LIST TOPS well` | `depth sample species state` for each top, by depth and then species |
+
+In each stretch, a species' *top* is its shallowest find that isn't displaced. At one depth a core
+comes first, and then the first sample by name. Names go in ASCII order. A top's state is the first
+of these that fits:
+
+1. `core`: it's in a core.
+2. `picked`: it's picked.
+3. `clash`: the minimum at its depth is at least the species' oldest age.
+4. `above`: the species has a find that isn't displaced in a higher stretch, so this one may have
+   fallen across a fault.
+5. `open`.
 
 A commit is *outdated* while a species that sets one of its bounds has a revised range that would
 set a looser one. `MATCH … COMMITTED` rules nothing out by such a commit, so commit the well again.

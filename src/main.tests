@@ -770,6 +770,47 @@ test "picks are listed after the other marks, by sample and then species" {
   })
 }
 
+// ## Tops
+
+test "each species' top is listed with its state" {
+  with_server(() => {
+    load_cuttings_well()
+    expect rows("ann", "LIST TOPS w") == [
+      "200.00 w1 A open",
+      "400.00 w2 B open",
+      "400.00 w2 Y clash",
+      "600.00 w3 C open",
+      "800.00 w5 D core",
+    ]
+    expect error_code("ann", "LIST TOPS w COMMITTED") == "bad"
+    expect error_code("ann", "LIST TOPS x") == "missing"
+  })
+}
+
+test "each stretch has its own tops, and one under a fault may have fallen across it" {
+  with_server(() => {
+    load_cuttings_well()
+    run_all("ann", ["FAULT w 500"])
+    expect rows("ann", "LIST TOPS w") == [
+      "200.00 w1 A open",
+      "400.00 w2 B open",
+      "400.00 w2 Y clash",
+      "600.00 w3 A clash",
+      "600.00 w3 B above",
+      "600.00 w3 C open",
+      "800.00 w5 D core",
+    ]
+  })
+}
+
+test "tops at one depth go by the ASCII order of names, and a pick doesn't make a find the top" {
+  with_server(() => {
+    run_all("ann", ["SPECIES a 1 2", "SPECIES B 1 2", "WELL w 100"])
+    run_all("ann", ["SAMPLE w s9 10 cuttings a B", "SAMPLE w s10 10 cuttings a", "PICK w s9 a"])
+    expect rows("ann", "LIST TOPS w") == ["10.00 s9 B open", "10.00 s10 a open"]
+  })
+}
+
 // ## Crashes
 
 test "what was confirmed survives a power failure" {
@@ -817,6 +858,7 @@ test "a specialist can't see or change what another loaded" {
     for request in [
       "FETCH 1 1", "LIST SAMPLES w", "AGE w 5 COMMITTED", "LIST MARKS w", "PROFILE w",
       "MATCH w 5 5", "COMMIT w", "AGE w 5", "CONTRADICTIONS w", "FAULT w 5", "SAMPLE w t 5 core",
+      "PICK w s a", "LIST TOPS w",
     ] {
       expect error_code("bob", request) == "missing"
     }
@@ -935,7 +977,7 @@ fn replies_to_bob(steps: [(Seat, Action)]) -> List<Text> {
 
     var queries: List<Text> = ["LIST SPECIES", "LIST WELLS", "CONTRADICTIONS"]
     for well in ["a", "b"] {
-      queries.extend(["LIST SAMPLES {well}", "CONTRADICTIONS {well}"])
+      queries.extend(["LIST SAMPLES {well}", "LIST TOPS {well}", "CONTRADICTIONS {well}"])
       for query in ["AGE {well} 2", "PROFILE {well}", "MATCH {well} 1 1", "LIST MARKS {well}"] {
         queries.extend([query, "{query} COMMITTED"])
       }

@@ -23,6 +23,7 @@ pub type Listing =
   | wells
   | samples(well: Name)
   | marks(well: Name, view: View)
+  | tops(well: Name)
   | profile(well: Name, view: View)
   | contradictions(well: Name?)
 
@@ -64,6 +65,7 @@ pub fn parse(line: [u8]) -> Request {
     ["LIST", "WELLS"] => :open(:wells)
     ["LIST", "SAMPLES", well] => :open(:samples(parse_name(well)))
     ["LIST", "MARKS", well, ..] => :open(:marks(parse_name(well), parse_view(words[3..])))
+    ["LIST", "TOPS", well] => :open(:tops(parse_name(well)))
     ["FETCH", id, size] => :fetch(parse_cursor_id(id), parse_page_size(size))
     ["CLOSE", id] => :close(parse_cursor_id(id))
     else => fail Rejection(:bad, "no such command, or the wrong arguments for it")

@@ -10,6 +10,7 @@ import ./rejection { outcome, Rejection }
 import ./searches { Hit, rules_out }
 import ./state { Draft, Specialist, State, Well }
 import ./stretches { Contradiction, Stretch, Window }
+import ./tops { Top, tops_of }
 
 // All that one session can see.
 pub data Reader { state: Frozen<State>, owner: Specialist, drafts: read Map<Name, Draft> }
@@ -82,10 +83,16 @@ pub fn Reader.rows(self, listing: Listing) -> List<Text> {
       _ = @state.well(@owner, well)
       mark_rows(@marks(well, view))
     }
+    :tops(well) => @tops(well).map(top => top_text(top))
     :profile(well, view) => @chart(well, view).stretches.flat_map(stretch => profile_rows(stretch))
     :contradictions(some(well)) => @contradiction_rows(well, @state.well(@owner, well))
     :contradictions(none) => @all_contradiction_rows(@state.all_wells(@owner))
   }
+}
+
+fn Reader.tops(self, well: Name) -> List<Top> {
+  total_depth = @state.well(@owner, well).total_depth
+  tops_of(@state.finds_in(@owner, well), @marks(well, :draft), total_depth)
 }
 
 fn Reader.all_contradiction_rows(self, wells: [(Name, Well)]) -> List<Text> {
@@ -278,6 +285,10 @@ fn mark_rows(marks: Marks) -> List<Text> {
   marks.faults.keys().sorted().map(depth => "fault {depth}")
     + marks.displaced.keys().sorted().map(find => "displaced {find.sample} {find.species}")
     + marks.picked.keys().sorted().map(find => "picked {find.sample} {find.species}")
+}
+
+fn top_text(top: Top) -> Text {
+  "{top.find.depth} {top.find.sample} {top.find.species} {top.state.name}"
 }
 
 fn profile_rows(stretch: Stretch) -> List<Text> {

@@ -81,6 +81,28 @@ fn TinyWell.evidence_at(self, level: Int) -> List<Int> {
     .sorted_by(i => (@fossils[i].level, i))
 }
 
+// Returns the state of the fossil at this position, or none if it isn't a top.
+fn TinyWell.top_state(self, i: Int) -> Str? {
+  fossil = @fossils[i]
+  evidence = @evidence_at(fossil.level)
+  top = evidence
+    .filter(each => @fossils[each].species() == fossil.species())
+    .min_by(each => (@fossils[each].level, not @fossils[each].is_core, each))
+  if top != i { return none }
+  if fossil.is_core { return "core" }
+  if fossil.is_picked { return "picked" }
+
+  overlying = evidence.map(each => @fossils[each]).filter(it => it.level <= fossil.level)
+  if overlying.any(it => it.youngest() >= fossil.oldest()) { return "clash" }
+
+  kin = @fossils.filter(it => it.species() == fossil.species() and not it.is_displaced)
+  if kin.any(it => it.level < fossil.level and not @is_unfaulted(it.level, fossil.level)) {
+    return "above"
+  }
+
+  "open"
+}
+
 // ## The real thing
 
 const ann = Specialist("ann")
@@ -294,6 +316,33 @@ test "a search finds just the depths that could share an age, in every other wel
     below = kinds_at(rows, others[i], levels)
     if view is :committed { expect below == ["uncommitted"] } else { expect below == [] }
   }
+}
+
+// ## Tops
+
+// Each fossil may be of one of the first two fossils' species, so that species often recur.
+fn TinyWell.with_repeats(self, repeats: [Bool; 7]) -> TinyWell {
+  fossils = List.filled_by(@fossils.size, i => {
+    Fossil { ..@fossils[i], lived: @fossils[if repeats[i] { i % 2 } else { i }].lived }
+  })
+
+  TinyWell { fossils, faults: @faults }
+}
+
+test "the tops are each species' highest fossil between two faults" (
+  drawn: TinyWell,
+  repeats: [Bool; 7],
+) {
+  well = drawn.with_repeats(repeats)
+  var world = World {}, expected = List<(Int, Name, Text)>()
+  world.load("w", well)
+  for i, fossil in well.fossils {
+    state = well.top_state(i) else continue
+    row = "{depth_of(fossil.level)} {i} {fossil.species()} {state}"
+    expected.push((fossil.level, fossil.species(), row))
+  }
+
+  expect world.reader().rows(:tops("w")) == expected.sorted().map(each => each.2)
 }
 
 // ## Revised ranges

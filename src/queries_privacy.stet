@@ -32,6 +32,9 @@ pub fn listings_are_private(a: Reader, b: Reader, listing: Listing) -> Bool fail
       proof state.samples_are_private(a.state, b.state, a.owner, well)
     }
     :marks(_, _) => {}
+    :tops(well) => {
+      proof state.finds_are_private(a.state, b.state, a.owner, well)
+    }
     :profile(well, view) => {
       proof charts_agree(a, b, well, view)
     }
@@ -56,6 +59,7 @@ pub fn listings_are_private(a: Reader, b: Reader, listing: Listing) -> Bool fail
   prove if listing is :species { in_a == in_b }
   prove if listing is :samples(_) { in_a == in_b }
   prove if listing is :marks(_, _) { in_a == in_b }
+  prove if listing is :tops(_) { in_a == in_b }
   prove if listing is :profile(_, _) { in_a == in_b }
   prove if listing is :contradictions(some(_)) { in_a == in_b }
   prove if listing is :contradictions(none) { in_a == in_b }
