@@ -89,6 +89,7 @@ matters everywhere.
 |-|-|
 | `DISPLACE well sample species`, `RESTORE well sample species` | Marks a find as displaced, or takes that back. |
 | `PICK well sample species`, `UNPICK well sample species` | Picks a find in cuttings, or takes that back. The pick may make a contradiction, and stays on its find whatever is loaded, revised or faulted later. `DISPLACE` removes it, and `RESTORE` doesn't bring it back. |
+| `PICKTOPS well top base` | Picks each top that `LIST TOPS` would call `open` between those depths, including both. They may cross faults and contradictory stretches. The reply is `OK picked passed-over`, whose second number counts the `clash` and `above` tops between them. If it picks nothing, the session is as it was. |
 | `FAULT well depth`, `UNFAULT well depth` | Declares a fault, or takes that back. Its depth is the top of a new stretch. |
 | `COMMIT well` | Saves the well's marks and ages. The reply is `OK revision`. |
 | `ROLLBACK well` | Goes back to the well's committed marks. So does disconnecting. |

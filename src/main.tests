@@ -800,6 +800,19 @@ test "each stretch has its own tops, and one under a fault may have fallen acros
       "600.00 w3 C open",
       "800.00 w5 D core",
     ]
+    expect send("ann", "PICKTOPS w 0 1000") == "OK 3 3"
+    expect send("ann", "AGE w 450") == "OK 18:w2:B - consistent"
+    expect send("ann", "AGE w 500") == "OK - 40:w3:C consistent"
+
+    run_all("ann", ["DISPLACE w w2 B"])
+    expect rows("ann", "LIST TOPS w") == [
+      "200.00 w1 A picked",
+      "400.00 w2 Y open",
+      "600.00 w3 A clash",
+      "600.00 w3 B open",
+      "600.00 w3 C picked",
+      "800.00 w5 D core",
+    ]
   })
 }
 
@@ -808,6 +821,91 @@ test "tops at one depth go by the ASCII order of names, and a pick doesn't make 
     run_all("ann", ["SPECIES a 1 2", "SPECIES B 1 2", "WELL w 100"])
     run_all("ann", ["SAMPLE w s9 10 cuttings a B", "SAMPLE w s10 10 cuttings a", "PICK w s9 a"])
     expect rows("ann", "LIST TOPS w") == ["10.00 s9 B open", "10.00 s10 a open"]
+  })
+}
+
+test "the open tops between two depths are picked, and those passed over are counted" {
+  with_server(() => {
+    load_cuttings_well()
+    expect send("ann", "PICKTOPS w 400 600") == "OK 2 1"
+    expect rows("ann", "LIST MARKS w") == ["picked w2 B", "picked w3 C"]
+    expect send("ann", "PICKTOPS w 0 1000") == "OK 1 1"
+    expect send("ann", "PICKTOPS w 0 1000") == "OK 0 1"
+    for depths in ["600 400", "0 1000.01", "1000.01 1000.01", "0", "0 1000 COMMITTED"] {
+      expect error_code("ann", "PICKTOPS w {depths}") == "bad"
+    }
+
+    expect error_code("ann", "PICKTOPS x 0 1000") == "missing"
+  })
+}
+
+test "picked tops narrow a search, until they're rolled back" {
+  with_server(() => {
+    load_cuttings_well()
+    expect rows("ann", "MATCH v 100 100") == ["match w 0.00 599.99 - 50:w5:D"]
+    expect send("ann", "PICKTOPS w 0 1000") == "OK 3 1"
+    expect rows("ann", "MATCH v 100 100") == ["match w 200.01 599.99 10:w1:A 40:w3:C"]
+    run_all("ann", ["ROLLBACK w"])
+    expect rows("ann", "MATCH v 100 100") == ["match w 0.00 599.99 - 50:w5:D"]
+  })
+}
+
+test "committed picks survive a restart, stay on their finds, and can outdate their commit" {
+  with_server(() => {
+    load_cuttings_well()
+    expect send("ann", "PICKTOPS w 0 1000") == "OK 3 1"
+    expect send("ann", "COMMIT w") == "OK 1"
+
+    power_loss()
+    start([])
+    sign_in("ann-later")
+    expect send("ann-later", "AGE w 300 COMMITTED") == "OK 10:w1:A 30:w2:B consistent"
+
+    run_all("ann-later", ["SAMPLE w w0 350 cuttings B"])
+    expect rows("ann-later", "LIST TOPS w").filter(row => row.contains(" B "))
+      == ["350.00 w0 B open"]
+    expect rows("ann-later", "LIST MARKS w") == ["picked w1 A", "picked w2 B", "picked w3 C"]
+
+    expect send("ann-later", "COMMIT v") == "OK 1"
+    run_all("ann-later", ["SPECIES B 18 31"])
+    expect rows("ann-later", "MATCH v 100 100 COMMITTED") == ["outdated w"]
+  })
+}
+
+test "picking tops can lead to a conflict only if it picked some" {
+  with_server(() => {
+    load_cuttings_well()
+    for i in 1..=3 { sign_in("ann-{i}") }
+    (request, reply) =
+      each(("PICKTOPS w 0 100", "OK 0 0"), ("PICKTOPS w 0 1000.01", "bad"), ("PICK w w5 D", "bad"))
+    expect error_code("ann-1", request) == reply
+    expect send("ann-2", "PICKTOPS w 200 200") == "OK 1 0"
+    run_all("ann-3", ["PICK w w3 C"])
+    expect send("ann-3", "COMMIT w") == "OK 1"
+
+    expect error_code("ann-2", "COMMIT w") == "conflict"
+    expect send("ann-1", "COMMIT w") == "OK 2"
+    expect rows("ann-1", "LIST MARKS w COMMITTED") == ["picked w3 C"]
+  })
+}
+
+test "picking tops while another session commits either builds on that commit or conflicts" {
+  with_server(() => {
+    load_cuttings_well()
+    sign_in("ann-laptop")
+    run_all("ann-laptop", ["DISPLACE w w2 B"])
+    (picking, commit) = simulate(
+      only: [],
+      () => tasks.all(() => send("ann", "PICKTOPS w 0 1000"), () => send("ann-laptop", "COMMIT w")),
+    )
+    expect commit == "OK 1"
+
+    marks = rows("ann", "LIST MARKS w").join(", ")
+    expect (picking[..], marks[..], error_code("ann", "COMMIT w")[..]) is (
+      "OK 3 1",
+      "picked w1 A, picked w2 B, picked w3 C",
+      "conflict",
+    ) | ("OK 4 0", "displaced w2 B, picked w1 A, picked w2 Y, picked w3 B, picked w3 C", "OK 2")
   })
 }
 
@@ -858,7 +956,7 @@ test "a specialist can't see or change what another loaded" {
     for request in [
       "FETCH 1 1", "LIST SAMPLES w", "AGE w 5 COMMITTED", "LIST MARKS w", "PROFILE w",
       "MATCH w 5 5", "COMMIT w", "AGE w 5", "CONTRADICTIONS w", "FAULT w 5", "SAMPLE w t 5 core",
-      "PICK w s a", "LIST TOPS w",
+      "PICK w s a", "PICKTOPS w 0 5", "LIST TOPS w",
     ] {
       expect error_code("bob", request) == "missing"
     }

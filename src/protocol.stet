@@ -9,6 +9,7 @@ pub type Request =
   | well(name: Name, total_depth: Depth)
   | sample(well: Name, name: Name, sample: Sample)
   | mark(well: Name, mark: Mark)
+  | pick_tops(well: Name, span: Span)
   | commit(well: Name)
   | rollback(well: Name)
   | age(well: Name, depth: Depth, view: View)
@@ -51,6 +52,7 @@ pub fn parse(line: [u8]) -> Request {
     ["PICK", well, sample, species] => :mark(parse_name(well), :pick(parse_find(sample, species)))
     ["UNPICK", well, sample, species] =>
       :mark(parse_name(well), :unpick(parse_find(sample, species)))
+    ["PICKTOPS", well, top, base] => :pick_tops(parse_name(well), parse_span(top, base))
     ["FAULT", well, depth] => :mark(parse_name(well), :fault(parse_fault(depth)))
     ["UNFAULT", well, depth] => :mark(parse_name(well), :unfault(parse_fault(depth)))
     ["COMMIT", well] => :commit(parse_name(well))

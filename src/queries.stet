@@ -10,7 +10,7 @@ import ./rejection { outcome, Rejection }
 import ./searches { Hit, rules_out }
 import ./state { Draft, Specialist, State, Well }
 import ./stretches { Contradiction, Stretch, Window }
-import ./tops { Top, tops_of }
+import ./tops { pick_open, Tally, Top, tops_of }
 
 // All that one session can see.
 pub data Reader { state: Frozen<State>, owner: Specialist, drafts: read Map<Name, Draft> }
@@ -93,6 +93,15 @@ pub fn Reader.rows(self, listing: Listing) -> List<Text> {
 fn Reader.tops(self, well: Name) -> List<Top> {
   total_depth = @state.well(@owner, well).total_depth
   tops_of(@state.finds_in(@owner, well), @marks(well, :draft), total_depth)
+}
+
+// Returns the session's draft of the well as it would be with the span's open tops picked. A new
+// draft starts from the commit whose marks gave those tops, even if there's a later one by now.
+pub fn Reader.with_tops_picked(self, well: Name, span: Span) -> (Draft, Tally) {
+  @state.well(@owner, well).check_reaches(span.base)
+  var draft = @drafts.get(well) else @state.new_draft(@owner, well)
+  tally = pick_open(edit draft.marks, @tops(well), span)
+  (draft, tally)
 }
 
 fn Reader.all_contradiction_rows(self, wells: [(Name, Well)]) -> List<Text> {

@@ -5,7 +5,7 @@ import error
 import tasks
 import server/rules
 import ./cursors { Cursors, Page }
-import ./fossils { Name }
+import ./fossils { Name, Span }
 import ./holdings { Seat }
 import ./marks { Mark }
 import ./protocol { Request }
@@ -38,6 +38,7 @@ fn Session.run(edit self, request: Request) -> Text {
   claim before Reader.age(reader, _, _, _) { (old self).is_behind(reader) }
   claim before Reader.search(reader, _, _, _) { (old self).is_behind(reader) }
   claim before Reader.rows(reader, _) { (old self).is_behind(reader) }
+  claim before Reader.with_tops_picked(reader, _, _) { (old self).is_behind(reader) }
 
   // Marks leave the session only when it asks to commit their well.
   claim before save(_, change) {
@@ -51,6 +52,7 @@ fn Session.run(edit self, request: Request) -> Text {
     :well(name, total_depth) => _ = save(@owner, :well(name, total_depth))
     :sample(well, name, sample) => _ = save(@owner, :sample(well, name, sample))
     :mark(well, mark) => @mark(well, mark)
+    :pick_tops(well, span) => return "OK {@pick_tops(well, span)}"
     :commit(well) => return "OK {@commit(well)}"
     :rollback(well) => {
       _ = database.state().well(@owner, well)
@@ -89,6 +91,15 @@ fn Session.mark(edit self, well: Name, mark: Mark) {
   var draft = state.new_draft(@owner, well)
   draft.marks.apply(mark)
   @drafts[well] = draft
+}
+
+// Returns the two counts for the reply.
+fn Session.pick_tops(edit self, well: Name, span: Span) -> Text {
+  (draft, tally) = @read(reader => reader.with_tops_picked(well, span))
+
+  // Picking nothing mustn't start a draft, any more than a refused mark does.
+  if tally.picked > 0 { @drafts[well] = draft }
+  "{tally.picked} {tally.passed_over}"
 }
 
 // If the commit is refused, the session keeps its draft.

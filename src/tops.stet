@@ -1,7 +1,7 @@
 // A species' top is its highest find in a stretch. That's seldom one that fell down the hole, so
 // it's the find to pick.
 import ./charts { Chart }
-import ./fossils { Depth, Find, Name }
+import ./fossils { Depth, Find, Name, Span }
 import ./marks { FindId, Marks }
 import ./stretches { Stretch }
 
@@ -56,4 +56,27 @@ fn state_of(
 
   if highest_in_well.get(top.species) is some(it) and it.depth < stretch.span.top { return :above }
   :open
+}
+
+// ## Picking them all
+
+// How many tops were picked, and how many were left for being `clash` or `above`.
+pub data Tally { picked: Size = 0, passed_over: Size = 0 }
+
+// Picks the open tops in the span.
+pub fn pick_open(edit marks: Marks, tops: [Top], span: Span) -> Tally {
+  var tally = Tally {}
+  for top in tops {
+    if not span.has(top.find.depth) { continue }
+    match top.state {
+      :open => {
+        marks.apply(:pick(FindId.of(top.find)))
+        tally.picked += 1
+      }
+      :clash | :above => tally.passed_over += 1
+      :core | :picked => {}
+    }
+  }
+
+  tally
 }
