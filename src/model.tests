@@ -17,6 +17,7 @@ pub type Action =
   | sample(well: Word, name: Word, depth: Level, kind: Kind, species: (Word, Word))
   | mark(well: Word, mark: Mark)
   | unmark(well: Word, mark: Mark)
+  | pick_tops(well: Word, top: Level, base: Level)
   | commit(well: Word)
   | rollback(well: Word)
 
@@ -37,6 +38,7 @@ pub fn Action.request(self) -> Text {
     :unmark(well, :displaced(sample, x)) => "RESTORE {well.name} {sample.name} {x.name}"
     :mark(well, :picked(sample, x)) => "PICK {well.name} {sample.name} {x.name}"
     :unmark(well, :picked(sample, x)) => "UNPICK {well.name} {sample.name} {x.name}"
+    :pick_tops(well, top, base) => "PICKTOPS {well.name} {top} {base}"
     :commit(well) => "COMMIT {well.name}"
     :rollback(well) => "ROLLBACK {well.name}"
   }
@@ -89,6 +91,22 @@ fn Picture.age(self, depth: Int) -> Text {
     .map(it => "{@range(it).1}:{it.sample.name}:{it.species.name}")
   status = if @is_consistent_at(depth) { "consistent" } else { "contradictory" }
   "OK {min else "-"} {max else "-"} {status}"
+}
+
+// Returns the find's state as a top, or none if it isn't one.
+fn Picture.top_state(self, find: Find) -> Str? {
+  finds = @evidence_at(find.depth)
+  top = finds
+    .filter(it => it.species == find.species)
+    .min_by(it => (it.depth, it.kind is :cuttings, Int(it.sample)))
+  if top != find { return none }
+  if find.kind is :core { return "core" }
+  if @marks.has(:picked(find.sample, find.species)) { return "picked" }
+  if finds.any(it => it.depth <= find.depth and @range(it).0 >= @range(find).1) { return "clash" }
+
+  // No find in its own stretch is above a top.
+  higher = @finds.filter(it => it.species == find.species and it.depth < find.depth)
+  if higher.any(it => not @marks.has(:displaced(it.sample, it.species))) { "above" } else { "open" }
 }
 
 // ## The server
@@ -186,6 +204,19 @@ pub fn Model.respond(edit self, seat: Seat, action: Action) -> Text {
       }
 
       @drafts[(seat, name)] = draft
+    }
+    :pick_tops(name, top, base) => {
+      if top > base { return "ERR bad the top can't be deeper than the base" }
+      if @too_deep(seat, name, base, false) is some(refusal) { return refusal }
+      picture = @picture(seat, name, false) else return "missing"
+      between = picture.finds.filter(find => top <= find.depth <= base)
+      open = between.filter(find => picture.top_state(find) is some("open"))
+      for find in open {
+        _ = @respond(seat, :mark(name, :picked(find.sample, find.species)))
+      }
+
+      passed_over = between.count(find => picture.top_state(find) is some("clash" | "above"))
+      return "OK {open.size} {passed_over}"
     }
     :commit(name) => {
       picture = @picture(seat, name, false) else return "missing"

@@ -345,6 +345,36 @@ test "the tops are each species' highest fossil between two faults" (
   expect world.reader().rows(:tops("w")) == expected.sorted().map(each => each.2)
 }
 
+test "picking tops adds just the open ones between the depths, and leaves each stretch a history" (
+  drawn: TinyWell,
+  repeats: [Bool; 7],
+  a: Level,
+  b: Level,
+) {
+  well = drawn.with_repeats(repeats)
+  (top, base) = (min(a, b), max(a, b))
+  var fossils = copy well.fossils, expected = Tally {}
+  for i, fossil in well.fossils {
+    if not (top <= fossil.level <= base) { continue }
+    if well.top_state(i) is some("clash" | "above") { expected.passed_over += 1 }
+    if well.top_state(i) is some("open") {
+      fossils[i].is_picked = true
+      expected.picked += 1
+    }
+  }
+
+  picked = TinyWell { fossils, faults: well.faults }
+  var world = World {}
+  world.load("w", well)
+  world.load("singly", picked)
+  span = Span { top: depth_of(top), base: depth_of(base) }
+  (draft, tally) = world.reader().with_tops_picked("w", span)
+  expect tally == expected and world.drafts.get("singly") == draft
+  for level in 0..levels {
+    expect picked.possible_ages(level).is_empty() == well.possible_ages(level).is_empty()
+  }
+}
+
 // ## Revised ranges
 
 // A new range for every species, by the youngest and the oldest age that it first lived at.
