@@ -202,6 +202,19 @@ test "a specialist's cursors can hold 50,000,000 bytes, and a closed one's stop 
   })
 }
 
+test "fetched rows stop counting, even while their reply is unread" {
+  with_server(() => {
+    load_long_rows("ann", 500)
+    for id in 1..=15 { expect send("ann", "LIST SAMPLES w") == "OK {id} 100" }
+    sign_in("ann-laptop")
+    expect error_code("ann-laptop", "LIST SAMPLES w") == "full"
+
+    _ = write_bytes("ann", "FETCH 1 99\n", 0s)
+    wait(1s)
+    expect send("ann-laptop", "LIST SAMPLES w") == "OK 1 100"
+  })
+}
+
 test "a session that the server cuts off stops counting, and so do its rows" {
   // It falls silent, leaves a request unfinished, or stops reading its replies.
   (last_words, patience) = each(("", 4h), ("LIST", 2m), ("FETCH 1 50\n", 2m))
