@@ -234,6 +234,7 @@ from another, the other quotas, and surviving a crash are only tested.
   plain model in src/model.tests, and Bob's replies with those that he gets if Ann does nothing.
   It also compares forty connections at the limits with the model in src/limits_model.tests.
 - test/largest.py runs the built server with a million finds.
+- test/most_tops.py times `LIST TOPS` and `PICKTOPS` on 50,000 tops, and commits them all.
 - test/crowding.py checks that Bob can work in 200 MB while Ann is at her limits on sessions and rows.
 - test/short_of_memory.py has several specialists use up the memory. It checks that a query or a
   commit is then refused, that its session keeps its marks, and that rows can still be given back.

@@ -79,12 +79,12 @@ def fill(a, b, c):
 
 # Each server starts with no data.
 @contextlib.contextmanager
-def running(specialists):
+def running(specialists, memory="200M"):
     tokens = ",".join(f"{each}:{each}-0123456789abcdef" for each in specialists)
     folder = tempfile.mkdtemp(dir=".")
     server = subprocess.Popen(
         [os.environ["PROGRAM"], "--listen", f"127.0.0.1:{PORT}", "--data", folder],
-        env={**os.environ, "TOKENS": tokens, "STET_MEMORY": "200M"},
+        env={**os.environ, "TOKENS": tokens, "STET_MEMORY": memory},
         stdout=subprocess.PIPE,
     )
     try:
