@@ -62,6 +62,21 @@ pub proof fn bounds_are_tightest(chart: Chart, finds: [Find], marks: Marks, dept
   }
 }
 
+// Cuttings set a maximum only through a find that's picked.
+pub proof fn maximum_is_cored_or_picked(chart: Chart, finds: [Find], marks: Marks, depth: Depth) {
+  require chart.is_made_from(finds, marks)
+
+  claim if chart.stretch_at(depth) is some(stretch) and stretch.window_at(depth).max is some(max) {
+    any find in finds {
+      Find { ..find, kind: max.kind } == max and (find.kind is :core or is_picked(marks, find))
+    }
+  }
+
+  if chart.stretch_at(depth) is some(stretch) {
+    stretch.gives_tightest_bounds(marks.evidence(finds), depth)
+  }
+}
+
 // A stretch is contradictory exactly when two of its finds that aren't displaced contradict.
 pub proof fn contradictions_are_noticed(chart: Chart, finds: [Find], marks: Marks, depth: Depth) {
   require chart.is_made_from(finds, marks), every find in finds { find.depth <= chart.total_depth }

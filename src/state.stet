@@ -255,6 +255,12 @@ fn State.check_room(self, owner: Specialist, well: Well, new_finds: Size) {
 // Checks that a mark refers to something in the well, and a pick to cuttings. That stays true,
 // since samples are never changed or removed, and wells only get deeper.
 pub fn State.check_mark(self, owner: Specialist, well_name: Name, mark: Mark) {
+  claim if succeeds and mark is :pick(find) {
+    @samples.row((owner, well_name, find.sample)) is some(it)
+      and it.kind is :cuttings
+      and it.species.has(find.species)
+  }
+
   well = @well(owner, well_name)
   match mark {
     :displace(find) | :restore(find) | :pick(find) | :unpick(find) => {
