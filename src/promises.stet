@@ -9,15 +9,15 @@ import ./stretches {
   has_contradiction, is_below, is_tightest_max, is_tightest_min, Stretch, Window,
 }
 
-spec fn is_unfaulted(marks: Marks, a: Depth, b: Depth) -> Bool {
+pub spec fn is_unfaulted(marks: Marks, a: Depth, b: Depth) -> Bool {
   every fault in marks.faults { (fault <= a) == (fault <= b) }
 }
 
-spec fn is_displaced(marks: Marks, find: Find) -> Bool {
+pub spec fn is_displaced(marks: Marks, find: Find) -> Bool {
   marks.displaced.has(FindId { sample: find.sample, species: find.species })
 }
 
-spec fn is_picked(marks: Marks, find: Find) -> Bool {
+pub spec fn is_picked(marks: Marks, find: Find) -> Bool {
   marks.picked.has(FindId { sample: find.sample, species: find.species })
 }
 

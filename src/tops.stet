@@ -1,8 +1,11 @@
 // A species' top is its highest find in a stretch. That's seldom one that fell down the hole, so
 // it's the find to pick.
+part tops_promises
+
 import ./charts { Chart }
 import ./fossils { Depth, Find, Name, Span }
 import ./marks { FindId, Marks }
+import ./promises { is_displaced, is_picked, is_unfaulted }
 import ./stretches { Stretch }
 
 // A top has the first of these that fits.
@@ -17,17 +20,62 @@ pub data Top { find: Find, state: TopState }
 
 // Returns the tops of every stretch, by depth and then by species.
 pub fn tops_of(finds: [Find], marks: Marks, total_depth: Depth) -> List<Top> {
+  claim every top in result { is_right(top, finds, marks) }
+  claim every find in finds {
+    if find.depth <= total_depth and not is_displaced(marks, find) {
+      has_top_for(result, find, marks)
+    }
+  }
+
+  chart = Chart(finds, marks, total_depth)
   in_place = finds.filter(find => not marks.displaced.has(FindId.of(find)))
   highest_in_well = highest_by_species(in_place)
-  Chart(finds, marks, total_depth).stretches
-    .flat_map(stretch => {
-      highest_by_species(in_place.filter(find => stretch.span.has(find.depth)))
-        .map((_, find) => Top { find, state: state_of(find, stretch, marks, highest_in_well) })
-    })
-    .sorted_by(top => (top.find.depth, top.find.species[..]))
+  tops = chart.stretches.flat_map(stretch => tops_in(stretch, in_place, marks, highest_in_well))
+  prove every stretch in chart.stretches {
+    every top in tops_in(stretch, in_place, marks, highest_in_well) { is_right(top, finds, marks) }
+  } by {
+    state_is_right(top.find, stretch, chart, finds, marks)
+  }
+
+  prove every find in in_place {
+    if find.depth <= total_depth { has_top_for(tops, find, marks) }
+  } by {
+    prove if find.depth <= total_depth { chart.reaches(find.depth) }
+    if chart.stretch_at(find.depth) is some(stretch) {
+      spec found = tops_in(stretch, in_place, marks, highest_in_well)
+      prove has_top_for(found, find, marks)
+      prove every top in found { tops.has(top) }
+    }
+  }
+
+  tops.sorted_by(top => (top.find.depth, top.find.species[..]))
+}
+
+fn tops_in(
+  stretch: Stretch,
+  in_place: [Find],
+  marks: Marks,
+  highest_in_well: Map<Name, Find>,
+) -> List<Top> {
+  claim every find in in_place {
+    if stretch.span.has(find.depth) {
+      any top in result {
+        top.find.species == find.species and stretch.span.has(top.find.depth)
+      }
+    }
+  }
+
+  highest_by_species(in_place.filter(find => stretch.span.has(find.depth)))
+    .values()
+    .map(find => Top { find, state: state_of(find, stretch, marks, highest_in_well) })
 }
 
 fn highest_by_species(finds: [Find]) -> Map<Name, Find> {
+  claim every species, find in result { finds.has(find) and find.species == species }
+  claim every find in finds {
+    result.get(find.species) is some(it) and is_as_high(it, find)
+  }
+
   var highest = Map<Name, Find>()
   for find in finds {
     if highest.get(find.species) is some(so_far) and not comes_before(find, so_far) { continue }
@@ -39,6 +87,8 @@ fn highest_by_species(finds: [Find]) -> Map<Name, Find> {
 
 // At one depth a core comes first, and then the first sample by name.
 fn comes_before(a: Find, b: Find) -> Bool {
+  claim result == not is_as_high(b, a)
+
   (a.depth, a.kind is :cuttings, a.sample[..]) < (b.depth, b.kind is :cuttings, b.sample[..])
 }
 
