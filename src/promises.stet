@@ -22,7 +22,7 @@ pub spec fn is_picked(marks: Marks, find: Find) -> Bool {
 }
 
 // The finds that may constrain the age at a depth. A picked one counts as a core's.
-spec fn evidence_at(depth: Depth, finds: [Find], marks: Marks) -> [Find] {
+pub spec fn evidence_at(depth: Depth, finds: [Find], marks: Marks) -> [Find] {
   finds
     .filter(find => not is_displaced(marks, find) and is_unfaulted(marks, find.depth, depth))
     .map(find => if is_picked(marks, find) { Find { ..find, kind: :core } } else { find })

@@ -10,7 +10,7 @@ import ./rejection { outcome, Rejection }
 import ./searches { Hit, rules_out }
 import ./state { Draft, Specialist, State, Well }
 import ./stretches { Contradiction, Stretch, Window }
-import ./tops { pick_open, Tally, Top, tops_of }
+import ./tops { adds_open_tops, pick_open, stays_consistent, Tally, Top, tops_of }
 
 // All that one session can see.
 pub data Reader { state: Frozen<State>, owner: Specialist, drafts: read Map<Name, Draft> }
@@ -68,6 +68,8 @@ pub fn Reader.age(self, well: Name, depth: Depth, view: View) -> Text {
 
 // Returns the rows of a new cursor.
 pub fn Reader.rows(self, listing: Listing) -> List<Text> {
+  claim if succeeds and listing is :tops(well) { result == @tops(well).map(top => top_text(top)) }
+
   match listing {
     :species => @state.all_species(@owner)
       .map(((name, range)) => "{name} {age_text(range.youngest)} {age_text(range.oldest)}")
@@ -91,6 +93,15 @@ pub fn Reader.rows(self, listing: Listing) -> List<Text> {
 }
 
 fn Reader.tops(self, well: Name) -> List<Top> {
+  claim succeeds == (@state.loaded_well(@owner, well) is not none)
+  claim if succeeds {
+    @state.loaded_well(@owner, well) is some(it)
+      and identical(
+        result,
+        tops_of(@state.finds_in(@owner, well), @marks(well, :draft), it.total_depth),
+      )
+  }
+
   total_depth = @state.well(@owner, well).total_depth
   tops_of(@state.finds_in(@owner, well), @marks(well, :draft), total_depth)
 }
@@ -98,9 +109,31 @@ fn Reader.tops(self, well: Name) -> List<Top> {
 // Returns the session's draft of the well as it would be with the span's open tops picked. A new
 // draft starts from the commit whose marks gave those tops, even if there's a later one by now.
 pub fn Reader.with_tops_picked(self, well: Name, span: Span) -> (Draft, Tally) {
+  claim succeeds == (@state.loaded_well(@owner, well) is some(it) and span.base <= it.total_depth)
+  claim if succeeds {
+    adds_open_tops(@marks(well, :draft), result.0.marks, @tops(well), span)
+  }
+
+  claim if succeeds {
+    stays_consistent(@state.finds_in(@owner, well), @marks(well, :draft), result.0.marks)
+  }
+
+  claim if succeeds {
+    result.0.base_revision
+      == (@drafts.get(well)?.base_revision else @state.last_commit(@owner, well)?.revision else 0)
+  }
+
   @state.well(@owner, well).check_reaches(span.base)
   var draft = @drafts.get(well) else @state.new_draft(@owner, well)
-  tally = pick_open(edit draft.marks, @tops(well), span)
+  listed = @tops(well)
+  tally = pick_open(edit draft.marks, listed, span)
+  proof tops.open_tops_contradict_nothing(
+    @state.finds_in(@owner, well),
+    @marks(well, :draft),
+    draft.marks,
+    listed,
+    span,
+  )
   (draft, tally)
 }
 

@@ -97,6 +97,17 @@ pub fn searches_are_private(a: Reader, b: Reader, well: Name, span: Span, view: 
   outcome(() => a.search(well, span, view)) == outcome(() => b.search(well, span, view))
 }
 
+pub fn picking_tops_is_private(a: Reader, b: Reader, well: Name, span: Span) -> ProofOnly<Bool>
+    fails nothing {
+  proved require a.is_twin_of(b)
+  claim result
+
+  proof state.finds_are_private(a.state, b.state, a.owner, well)
+  in_a = outcome(() => a.with_tops_picked(well, span))
+  in_b = outcome(() => b.with_tops_picked(well, span))
+  proof_only(in_a == in_b)
+}
+
 // ## Lemmas
 
 proof fn charts_agree(a: Reader, b: Reader, name: Name, view: View) {

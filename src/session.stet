@@ -95,6 +95,8 @@ fn Session.mark(edit self, well: Name, mark: Mark) {
 
 // Returns the two counts for the reply.
 fn Session.pick_tops(edit self, well: Name, span: Span) -> Text {
+  claim if fails { identical(@drafts, old @drafts) }
+
   (draft, tally) = @read(reader => reader.with_tops_picked(well, span))
 
   // Picking nothing mustn't start a draft, any more than a refused mark does.

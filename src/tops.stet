@@ -5,8 +5,8 @@ part tops_promises
 import ./charts { Chart }
 import ./fossils { Depth, Find, Name, Span }
 import ./marks { FindId, Marks }
-import ./promises { is_displaced, is_picked, is_unfaulted }
-import ./stretches { Stretch }
+import ./promises { evidence_at, is_displaced, is_picked, is_unfaulted }
+import ./stretches { contradicts, has_contradiction, Stretch }
 
 // A top has the first of these that fits.
 pub type TopState =
@@ -115,8 +115,21 @@ pub data Tally { picked: Size = 0, passed_over: Size = 0 }
 
 // Picks the open tops in the span.
 pub fn pick_open(edit marks: Marks, tops: [Top], span: Span) -> Tally {
+  claim if succeeds { adds_open_tops(old marks, marks, tops, span) }
+  claim if succeeds {
+    result.picked == tops.count(top => span.has(top.find.depth) and top.state is :open)
+      and result.passed_over
+        == tops.count(top => span.has(top.find.depth) and top.state is :clash | :above)
+  }
+
+  claim if fails {
+    any top in tops { is_displaced(old marks, top.find) }
+  }
+
   var tally = Tally {}
-  for top in tops {
+  for at, top in tops {
+    invariant adds_open_tops(old marks, marks, tops[..at], span)
+
     if not span.has(top.find.depth) { continue }
     match top.state {
       :open => {

@@ -1,4 +1,5 @@
-// What a top is, in terms of a well's finds and marks. Nothing here runs.
+// What a top is, and what picking the open ones does, in terms of a well's finds and marks. Nothing
+// here runs.
 part of tops
 
 // Whether it's a find of the species that isn't displaced.
@@ -68,4 +69,50 @@ proof fn state_is_right(top: Find, stretch: Stretch, chart: Chart, finds: [Find]
   stretch.gives_tightest_bounds(marks.evidence(finds), top.depth)
   prove (stretch.window_at(top.depth).min is some(min) and min.range.youngest >= top.range.oldest)
     == clashes(top, finds, marks)
+}
+
+// ## Picking them all
+
+// Whether the only change is that each open top in the span is picked.
+pub spec fn adds_open_tops(before: Marks, after: Marks, tops: [Top], span: Span) -> Bool {
+  identical(after.displaced, before.displaced)
+    and identical(after.faults, before.faults)
+    and every id: FindId {
+      after.picked.has(id)
+        == (before.picked.has(id) or any top in tops {
+          top.state is :open and span.has(top.find.depth) and FindId.of(top.find) == id
+        })
+    }
+}
+
+// Whether each stretch that's consistent under the first marks still is under the second.
+pub spec fn stays_consistent(finds: [Find], before: Marks, after: Marks) -> Bool {
+  every depth: Depth {
+    if has_contradiction(evidence_at(depth, finds, after)) {
+      has_contradiction(evidence_at(depth, finds, before))
+    }
+  }
+}
+
+// A pick moves no minimum, and an open top's oldest age is beyond the minimum at its depth.
+pub proof fn open_tops_contradict_nothing(
+  finds: [Find],
+  before: Marks,
+  after: Marks,
+  tops: [Top],
+  span: Span,
+) {
+  require adds_open_tops(before, after, tops, span)
+  require every top in tops { is_right(top, finds, before) }
+  require every a in finds {
+    every b in finds {
+      if a.sample == b.sample and a.species == b.species { a == b }
+    }
+  }
+
+  claim stays_consistent(finds, before, after)
+
+  prove every find in finds {
+    if is_picked(after, find) and not is_picked(before, find) { not clashes(find, finds, before) }
+  }
 }
