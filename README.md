@@ -2,8 +2,8 @@
 
 A TCP server that dates well samples by their microfossils, and finds the depths in other wells
 that could be the same age. Each specialist loads their own species ranges, wells and samples. A
-session then marks finds as displaced or declares faults, looks at the ages, contradictions and
-matches that follow, and commits a well once nothing in it is contradictory.
+session then picks finds, marks them as displaced or declares faults, looks at the ages,
+contradictions and matches that follow, and commits a well once nothing in it is contradictory.
 
 ## Running it
 
@@ -14,6 +14,9 @@ matches that follow, and commits a well once nothing in it is contradictory.
 
 `TOKENS` is a comma-separated list of `name:token` pairs. The data belongs to the name, so a token
 can be replaced. The protocol isn't encrypted, so reach it from other machines through a tunnel.
+
+Data that was saved before there were picks still opens, and its commits have none. Once a pick has
+been committed, a build from before then won't start on that data.
 
 ## A session
 
@@ -63,7 +66,7 @@ in one sample. Unless it's marked as displaced:
 - **a find in a core** also makes the rock from its depth up younger than the species' oldest age.
   One in cuttings doesn't, since it may have fallen from higher in the hole
 - **a picked find** is one in cuttings that you vouch is in place. It counts exactly as one in a core
-  does, and searches take it on trust: if it did fall, `MATCH` can leave out rock that would match.
+  does, though its sample is still listed as `cuttings`.
 
 A find in cuttings sets its minimum even under a fault. Under a thrust, an *older* fossil may have
 fallen from above the fault, and the finds can't show that, so you must displace it. Until you do,
@@ -71,6 +74,44 @@ the stretch can be `consistent` with a minimum that's too old, and `MATCH` can l
 
 A bound is written `age:sample:species`, or `-` if there's none. If a minimum reaches a maximum
 anywhere in a stretch, the whole stretch is `contradictory`. Otherwise it's `consistent`.
+
+## Dating a well by its tops
+
+A well with only cuttings has no maximum age, so a search can rule out none of it for being too
+young. But a species' highest find, its *top*, is seldom one that fell, so pick the tops:
+
+    > SPECIES A 10 20
+    OK
+    > SPECIES B 18 30
+    OK
+    > SPECIES Y 2 18
+    OK
+    > WELL east 1000
+    OK
+    > SAMPLE east e1 200 cuttings A
+    OK
+    > SAMPLE east e2 400 cuttings A B Y
+    OK
+    > AGE east 300
+    OK 10:e1:A - consistent
+    > LIST TOPS east
+    OK 1 3
+    > FETCH 1 100
+    OK 3 0
+    200.00 e1 A open
+    400.00 e2 B open
+    400.00 e2 Y clash
+    > PICKTOPS east 0 1000
+    OK 2 1
+    > AGE east 300
+    OK 10:e1:A 30:e2:B consistent
+    > COMMIT east
+    OK 1
+
+Y is passed over, since B shows that the rock at 400 m is too old for it.
+
+**Searches take picks on trust.** If a picked fossil did fall, its maximum can be too young, and
+`MATCH` can leave out rock that would have matched.
 
 ## The protocol
 
@@ -160,6 +201,7 @@ own marks, rows or reply is closed, and loses its uncommitted marks. What was sa
 Besides the data and each specialist's unread rows, leave room for what no limit above counts: the
 queries that are running, uncommitted marks, and replies that are on their way. A reply can have
 megabytes of fetched rows, and is held until its client reads it, or has read nothing for a minute.
+One `PICKTOPS` can make 50,000 marks, which take about 13 MB if their names are long.
 
 ## What's proved
 
@@ -172,19 +214,36 @@ proved of a new server and of every write, but isn't checked again when the data
 - A draft or a commit dates a well by all of its finds and no others, with their ranges as they are
   then. It uses the session's marks, and a `COMMITTED` query uses the ages that were saved.
 - Each bound is set by a find that isn't displaced or beyond a fault, and no other such find gives a
-  tighter one. Only a core sets a maximum. A tie goes to the shallowest find for a minimum, and the
-  deepest for a maximum. Settling a tie at one depth is only tested.
+  tighter one. Only a find in a core or a picked one sets a maximum, and the two count alike. A tie
+  goes to the shallowest find for a minimum, and the deepest for a maximum. Settling a tie at one
+  depth is only tested.
 - A stretch is contradictory exactly when two such finds contradict each other.
 - In every committed stretch, the bounds leave room for ages that strictly increase with depth.
 - A stretch's intervals cover it, and no bound changes inside one.
 - Given a well's finds and marks, each contradiction that's listed is real. That `CONTRADICTIONS`
   passes the right ones, and names every find that's involved, is only tested.
 
+**Picks and tops** (src/marks.stet, src/tops.stet, src/tops_promises.stet and src/queries.stet)
+
+- No find is ever both picked and displaced. A mark changes no pick but its own find's, and
+  `RESTORE` changes none.
+- Each top that's listed is its species' highest find in its stretch that isn't displaced, and has
+  the first state that fits. No species that has such a find in a stretch is left out. That each
+  comes once, and the order and wording of the rows, are only tested.
+- The marks that `PICKTOPS` makes are the session's, plus a pick of each top that `LIST TOPS` would
+  call `open` between those depths. They make no consistent stretch contradictory.
+- Once it's parsed, `PICKTOPS` is refused exactly when there's no such well or a depth is below it,
+  unless the server is busy. A refusal leaves the session's marks as they were.
+
+It's only tested that the session keeps those marks, that it starts no draft if nothing was picked,
+and that the reply has the right counts.
+
 **Searches** (src/searches.stet and src/queries.stet)
 
 - A `MATCH` that's answered has a row for every depth of every other well, except where a consistent
   stretch shows the rock to be too young or too old. That never excludes a depth that could share an
-  age with the depths that were asked about, taking the finds that aren't displaced on trust.
+  age with the depths that were asked about, taking the picks, and the finds that aren't displaced,
+  on trust.
 - Rock is left out only by bounds that the species' ranges, as they are now, still support.
 - A stretch's match has only depths that could have an age in the range that's searched for.
 

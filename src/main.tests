@@ -852,6 +852,19 @@ test "the open tops between two depths are picked, and those passed over are cou
   })
 }
 
+test "a well with no core is dated by its tops, as README.md shows" {
+  with_server(() => {
+    run_all("ann", ["SPECIES A 10 20", "SPECIES B 18 30", "SPECIES Y 2 18", "WELL east 1000"])
+    run_all("ann", ["SAMPLE east e1 200 cuttings A", "SAMPLE east e2 400 cuttings A B Y"])
+    expect send("ann", "AGE east 300") == "OK 10:e1:A - consistent"
+    expect rows("ann", "LIST TOPS east")
+      == ["200.00 e1 A open", "400.00 e2 B open", "400.00 e2 Y clash"]
+    expect send("ann", "PICKTOPS east 0 1000") == "OK 2 1"
+    expect send("ann", "AGE east 300") == "OK 10:e1:A 30:e2:B consistent"
+    expect send("ann", "COMMIT east") == "OK 1"
+  })
+}
+
 test "picked tops narrow a search, until they're rolled back" {
   with_server(() => {
     load_cuttings_well()
