@@ -65,8 +65,8 @@ in one sample. Unless it's marked as displaced:
 - **any find** makes the rock from its depth down at least as old as the species' youngest age
 - **a find in a core** also makes the rock from its depth up younger than the species' oldest age.
   One in cuttings doesn't, since it may have fallen from higher in the hole
-- **a picked find** is one in cuttings that you vouch is in place. It counts exactly as one in a core
-  does, though its sample is still listed as `cuttings`.
+- **a picked find** is one in cuttings that you vouch is in place. It counts exactly as one in a
+  core does, though its sample is still listed as `cuttings`.
 
 A find in cuttings sets its minimum even under a fault. Under a thrust, an *older* fossil may have
 fallen from above the fault, and the finds can't show that, so you must displace it. Until you do,

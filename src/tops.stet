@@ -6,7 +6,7 @@ import ./charts { Chart }
 import ./fossils { Depth, Find, Name, Span }
 import ./marks { FindId, Marks }
 import ./promises { evidence_at, is_displaced, is_picked, is_unfaulted }
-import ./stretches { contradicts, has_contradiction, Stretch }
+import ./stretches { has_contradiction, Stretch }
 
 // A top has the first of these that fits.
 pub type TopState =
