@@ -1,7 +1,10 @@
 # Notes
 
 ## Open questions about the spec
-None.
+- What should `MERGE` do if the session picked a find that the latest commit displaced, or the other
+  way round? The ticket's result would have both marks, which rule 2 forbids, and dropping either
+  would break rule 13. So it gets `ERR conflict`, which names the find, until the session takes its
+  own mark back. Should one side win instead?
 
 ## Rules that must always hold
 1. Between two faults, what I've committed always leaves room for ages that increase with depth.
@@ -24,6 +27,9 @@ None.
 11. `PICKTOPS` picks exactly the tops that `LIST TOPS` would call `open` between those depths, and
     changes no other mark.
 12. `PICKTOPS` never makes a consistent stretch contradictory.
+13. After a `MERGE` that gets `OK`, my marks have each of my changes, and are otherwise the latest
+    commit's. My changes are the differences between my marks and the commit that I started from.
+14. A `MERGE` that's refused leaves my session as it was.
 
 ## Other rules
 - A find in cuttings sets a minimum in its own stretch, even under a fault. The finds can't show
@@ -47,7 +53,13 @@ None.
 - A picked find ties for a bound as one in a core does. But a pick never decides which find is a
   species' top, even among the samples at one depth.
 - Making a mark that's already there, such as a second `PICK`, still counts as beginning to mark the
-  well, so it can lead to `ERR conflict`. A `PICKTOPS` that picks nothing doesn't.
+  well, so it can lead to `ERR conflict`. A `PICKTOPS` that picks nothing doesn't, and nor does a
+  `MERGE`.
+- A session is still marking a well after `MERGE`, even if it has no changes left, so a later commit
+  by another session means another `MERGE`.
+- A `MERGE` with too many faults gets `ERR full` even if a find would also be both picked and
+  displaced. Of several such finds, a refusal names the first by sample and then species.
+- Uncommitted marks count toward no limit, apart from a well's 100 faults.
 - `CONTRADICTIONS` doesn't list every pair. It pairs each find with the one that contradicts it most
   from above and from below, so every find that's involved is named.
 - `MATCH` refuses depths that cross a fault, and doesn't search the well that it starts from. Rock
