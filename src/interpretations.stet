@@ -6,9 +6,9 @@ import ./fossils { Depth, Find }
 import ./marks { Marks }
 
 pub type Interpretation {
-  pub readonly revision: Size,    // It counts the well's commits.
-  pub readonly find_count: Size,  // How many finds the well had at this one.
-  pub readonly marks: Marks,
+  pub readonly revision: Size,        // It counts the well's commits.
+  pub readonly find_count: Size,      // How many finds the well had at this one.
+  pub readonly marks: Frozen<Marks>,  // The drafts that start from this commit share them.
   pub readonly chart: Chart,
 }
   claim every stretch in @chart.stretches { stretch.is_consistent() }
@@ -34,5 +34,5 @@ pub fn Interpretation.new(
 
   chart = Chart(finds, marks, total_depth)
   for stretch in chart.stretches { stretch.check_consistent() }
-  Interpretation { revision, find_count: finds.size, marks, chart }
+  Interpretation { revision, find_count: finds.size, marks: Frozen.of(marks), chart }
 }

@@ -154,7 +154,7 @@ fn World.commit_and_carry_on(edit self, name: Name) {
     species: ["ancient"],
   }))
 
-  @drafts[name] = Draft { base_revision: 1, marks: Marks() }
+  @drafts[name] = Draft { base_revision: 1, base_marks: Frozen.of(Marks()), marks: Marks() }
 }
 
 fn World.reader(self) -> Reader {

@@ -22,8 +22,13 @@ pub type Specialist = distinct Text
 
 pub data Well { total_depth: Depth, find_count: Size = 0 }
 
-// A well's marks as a session is editing them, and the revision that it started from.
-pub data Draft { base_revision: Size, marks: Marks }
+// A well's marks as a session is editing them, and the commit that it started from. Only the latest
+// commit is stored, so a draft has to hold on to its own one's marks.
+pub data Draft { base_revision: Size, base_marks: Frozen<Marks>, marks: Marks }
+
+fn Draft.new(base_revision: Size, base_marks: Frozen<Marks>) -> Draft {
+  Draft { base_revision, base_marks, marks: base_marks.value }
+}
 
 pub type State {
   species: store.Table<(Specialist, Name), Range> = store.Table(),
@@ -299,8 +304,8 @@ pub spec fn State.last_commit(self, owner: Specialist, well: Name) -> Interpreta
 
 // Before a well's first commit, that's revision 0, with no marks.
 pub fn State.new_draft(self, owner: Specialist, well: Name) -> Draft {
-  @interpretations.read((owner, well), it => Draft { base_revision: it.revision, marks: it.marks })
-    else Draft { base_revision: 0, marks: Marks() }
+  @interpretations.read((owner, well), it => Draft(it.revision, it.marks))
+    else Draft(0, Frozen.of(Marks()))
 }
 
 pub fn State.revision(self, owner: Specialist, well: Name) -> Size {
