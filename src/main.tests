@@ -935,6 +935,190 @@ test "picking tops while another session commits either builds on that commit or
   })
 }
 
+// ## Merging
+
+// Also signs in Ann's second session, "ann-2".
+fn load_contested_well() {
+  sign_in("ann-2")
+  run_all("ann", [
+    "SPECIES A 10 20",
+    "SPECIES B 18 30",
+    "SPECIES C 28 40",
+    "SPECIES Y 2 18",
+    "WELL w 1000",
+    "SAMPLE w w1 200 cuttings A",
+    "SAMPLE w w2 400 cuttings A B Y",
+    "SAMPLE w w3 600 cuttings A B C",
+  ])
+}
+
+fn mark_and_commit(connection: Str, requests: [Str], revision: Int) {
+  run_all(connection, requests)
+  expect send(connection, "COMMIT w") == "OK {revision}"
+}
+
+test "a merge keeps both sessions' marks, and saves nothing until it's committed" {
+  with_server(() => {
+    load_contested_well()
+    expect send("ann", "PICKTOPS w 0 1000") == "OK 3 1"
+    mark_and_commit("ann-2", ["FAULT w 900", "DISPLACE w w2 Y", "PICK w w1 A"], revision: 1)
+    expect error_code("ann", "COMMIT w") == "conflict"
+    expect send("ann", "MERGE w") == "OK 1"
+
+    committed: List<Text> = ["fault 900.00", "displaced w2 Y", "picked w1 A"]
+    expect rows("ann", "LIST MARKS w") == committed + ["picked w2 B", "picked w3 C"]
+    expect rows("ann-2", "LIST MARKS w") == committed
+    expect rows("ann", "LIST MARKS w COMMITTED") == committed
+    expect send("ann", "COMMIT w") == "OK 2"
+
+    power_loss()
+    start([])
+    sign_in("ann-later")
+    expect send("ann-later", "AGE w 300 COMMITTED") == "OK 10:w1:A 30:w2:B consistent"
+  })
+}
+
+test "repeating a committed mark is no change, and nor is making one and taking it back" {
+  with_server(() => {
+    load_contested_well()
+    mark_and_commit("ann", ["FAULT w 900", "DISPLACE w w2 Y", "PICK w w1 A"], revision: 1)
+    run_all("ann", ["FAULT w 900", "RESTORE w w2 Y", "FAULT w 700", "UNFAULT w 700"])
+    mark_and_commit("ann-2", ["UNFAULT w 900", "UNPICK w w1 A", "FAULT w 700"], revision: 2)
+    expect send("ann", "MERGE w") == "OK 2"
+    expect rows("ann", "LIST MARKS w") == ["fault 700.00"]
+  })
+}
+
+test "after a merge, the session starts from the commit that it merged" {
+  with_server(() => {
+    load_contested_well()
+    run_all("ann", ["PICK w w2 B"])
+    mark_and_commit("ann-2", ["FAULT w 900"], revision: 1)
+    expect send("ann", "MERGE w") == "OK 1"
+
+    mark_and_commit("ann-2", ["UNFAULT w 900"], revision: 2)
+    mark_and_commit("ann-2", ["FAULT w 800"], revision: 3)
+    expect error_code("ann", "COMMIT w") == "conflict"
+    for _ in 0..2 { expect send("ann", "MERGE w") == "OK 3" }
+    expect rows("ann", "LIST MARKS w") == ["fault 800.00", "picked w2 B"]
+    expect send("ann", "COMMIT w") == "OK 4"
+  })
+}
+
+test "a merge can leave a stretch contradictory" {
+  with_server(() => {
+    load_contested_well()
+    mark_and_commit("ann", ["FAULT w 500", "DISPLACE w w3 C"], revision: 1)
+    run_all("ann", ["PICK w w3 A"])
+    mark_and_commit("ann-2", ["RESTORE w w3 C"], revision: 2)
+    expect send("ann", "MERGE w") == "OK 2"
+    expect rows("ann", "CONTRADICTIONS w") == ["w 600.00 28:w3:C 600.00 20:w3:A"]
+    expect error_code("ann", "COMMIT w") == "contradiction"
+
+    run_all("ann", ["ROLLBACK w"])
+    expect rows("ann", "LIST MARKS w") == ["fault 500.00"]
+  })
+}
+
+test "a merge needs a well, and doesn't begin to mark it" {
+  with_server(() => {
+    load_contested_well()
+    expect send("ann", "MERGE w") == "OK 0"
+    expect error_code("ann", "MERGE x") == "missing"
+    for request in ["MERGE", "MERGE w COMMITTED"] { expect error_code("ann", request) == "bad" }
+
+    mark_and_commit("ann-2", ["FAULT w 900"], revision: 1)
+    expect rows("ann", "LIST MARKS w") == ["fault 900.00"]
+    expect send("ann", "COMMIT w") == "OK 2"
+  })
+}
+
+test "a session is still marking a well after a merge that leaves it no changes" {
+  with_server(() => {
+    load_contested_well()
+    run_all("ann", ["FAULT w 900"])
+    mark_and_commit("ann-2", ["FAULT w 900"], revision: 1)
+    expect send("ann", "MERGE w") == "OK 1"
+
+    mark_and_commit("ann-2", ["UNFAULT w 900"], revision: 2)
+    expect rows("ann", "LIST MARKS w") == ["fault 900.00"]
+    expect error_code("ann", "COMMIT w") == "conflict"
+    expect send("ann", "MERGE w") == "OK 2"
+    expect rows("ann", "LIST MARKS w") == []
+  })
+}
+
+test "a merge that would leave over 100 faults is refused, and changes nothing" {
+  with_server(() => {
+    load_contested_well()
+    run_all("ann", ["FAULT w 900", "PICK w w2 B"])
+    run_batch("ann-2", List.filled_by(100, n => "FAULT w {n + 1}"))
+    expect send("ann-2", "COMMIT w") == "OK 1"
+    expect error_code("ann", "MERGE w") == "full"
+    expect rows("ann", "LIST MARKS w") == ["fault 900.00", "picked w2 B"]
+    expect error_code("ann", "COMMIT w") == "conflict"
+
+    run_all("ann", ["UNFAULT w 900"])
+    expect send("ann", "MERGE w") == "OK 1"
+    expect rows("ann", "LIST MARKS w").size == 101
+  })
+}
+
+test "a merge is refused while one session has picked a find that the other displaced" {
+  (mine, undo, my_row, theirs, their_row) = each(
+    ("PICK", "UNPICK", "picked", "DISPLACE", "displaced"),
+    ("DISPLACE", "RESTORE", "displaced", "PICK", "picked"),
+  )
+  with_server(() => {
+    load_contested_well()
+    run_batch("ann", ["{mine} w w3 C", "{mine} w w2 B", "FAULT w 900"])
+    run_batch("ann-2", ["{theirs} w w3 C", "{theirs} w w2 B"])
+    mark_and_commit("ann-2", ["FAULT w 800"], revision: 1)
+    expect error_code("ann", "MERGE w") == "conflict"
+    expect rows("ann", "LIST MARKS w") == ["fault 900.00", "{my_row} w2 B", "{my_row} w3 C"]
+    expect error_code("ann", "COMMIT w") == "conflict"
+
+    for find in ["w2 B", "w3 C"] {
+      expect send("ann", "MERGE w") == "ERR conflict {find} would be both picked and displaced"
+      expect send("ann", "{undo} w {find}") == "OK"
+    }
+
+    expect send("ann", "MERGE w") == "OK 1"
+    expect rows("ann", "LIST MARKS w")
+      == ["fault 800.00", "fault 900.00", "{their_row} w2 B", "{their_row} w3 C"]
+  })
+}
+
+test "either session can displace a find whose pick they both started from" {
+  with_server(() => {
+    load_contested_well()
+    mark_and_commit("ann", ["PICK w w1 A", "PICK w w2 B"], revision: 1)
+    run_all("ann", ["DISPLACE w w1 A"])
+    mark_and_commit("ann-2", ["DISPLACE w w2 B"], revision: 2)
+    expect send("ann", "MERGE w") == "OK 2"
+    expect rows("ann", "LIST MARKS w") == ["displaced w1 A", "displaced w2 B"]
+  })
+}
+
+test "a merge that races a commit takes in all of it, or none of it and then conflicts" {
+  with_server(() => {
+    load_contested_well()
+    run_all("ann", ["PICK w w2 B"])
+    mark_and_commit("ann-2", ["FAULT w 900"], revision: 1)
+    run_all("ann-2", ["UNFAULT w 900", "FAULT w 800"])
+    (merge, commit) = simulate(
+      only: [],
+      () => tasks.all(() => send("ann", "MERGE w"), () => send("ann-2", "COMMIT w")),
+    )
+    expect commit == "OK 2"
+
+    marks = rows("ann", "LIST MARKS w").join(", ")
+    ending = "{merge}; {marks}; {error_code("ann", "COMMIT w")}"
+    expect ending == "OK 1; fault 900.00, picked w2 B; conflict"
+      or ending == "OK 2; fault 800.00, picked w2 B; OK 3"
+  })
+}
+
 // ## Crashes
 
 test "what was confirmed survives a power failure" {
@@ -982,7 +1166,7 @@ test "a specialist can't see or change what another loaded" {
     for request in [
       "FETCH 1 1", "LIST SAMPLES w", "AGE w 5 COMMITTED", "LIST MARKS w", "PROFILE w",
       "MATCH w 5 5", "COMMIT w", "AGE w 5", "CONTRADICTIONS w", "FAULT w 5", "SAMPLE w t 5 core",
-      "PICK w s a", "PICKTOPS w 0 5", "LIST TOPS w",
+      "PICK w s a", "PICKTOPS w 0 5", "LIST TOPS w", "MERGE w",
     ] {
       expect error_code("bob", request) == "missing"
     }

@@ -79,10 +79,7 @@ pub fn Marks.apply(edit self, mark: Mark) {
       @picked.swap_remove(find)
     }
     :fault(depth) => {
-      if @faults.size >= max_faults and not @faults.has(depth) {
-        fail Rejection(:full, "a well can have {max_faults} faults")
-      }
-
+      if @faults.size >= max_faults and not @faults.has(depth) { fail too_many_faults() }
       @faults.add(depth)
     }
     :unfault(depth) => {
@@ -90,6 +87,28 @@ pub fn Marks.apply(edit self, mark: Mark) {
       @faults.swap_remove(depth)
     }
   }
+}
+
+fn too_many_faults() -> Rejection { Rejection(:full, "a well can have {max_faults} faults") }
+
+// Returns `latest` with the changes that lead from `base` to `mine`.
+pub fn Marks.merge(base: Marks, mine: Marks, latest: Marks) -> Marks {
+  faults = carry_over(base.faults, mine.faults, latest.faults)
+  if faults.size > max_faults { fail too_many_faults() }
+
+  // If one side picked a find and the other displaced it, only the specialist can say who's right.
+  displaced = carry_over(base.displaced, mine.displaced, latest.displaced)
+  picked = carry_over(base.picked, mine.picked, latest.picked)
+  if picked.intersection(displaced).keys().min() is some(find) {
+    fail Rejection(:conflict, "{find.sample} {find.species} would be both picked and displaced")
+  }
+
+  Marks { displaced, faults, picked }
+}
+
+fn carry_over<T: Key + Copy>(base: Set<T>, mine: Set<T>, latest: Set<T>) -> Set<T> {
+  (added, taken_back) = (mine.difference(base), base.difference(mine))
+  latest.difference(taken_back).union(added)
 }
 
 // Returns the finds as they count toward ages. One that's displaced is left out, and one that's

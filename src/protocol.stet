@@ -11,6 +11,7 @@ pub type Request =
   | mark(well: Name, mark: Mark)
   | pick_tops(well: Name, span: Span)
   | commit(well: Name)
+  | merge(well: Name)
   | rollback(well: Name)
   | age(well: Name, depth: Depth, view: View)
   | search(well: Name, span: Span, view: View)
@@ -56,6 +57,7 @@ pub fn parse(line: [u8]) -> Request {
     ["FAULT", well, depth] => :mark(parse_name(well), :fault(parse_fault(depth)))
     ["UNFAULT", well, depth] => :mark(parse_name(well), :unfault(parse_fault(depth)))
     ["COMMIT", well] => :commit(parse_name(well))
+    ["MERGE", well] => :merge(parse_name(well))
     ["ROLLBACK", well] => :rollback(parse_name(well))
     ["AGE", well, depth, ..] => :age(parse_name(well), parse_depth(depth), parse_view(words[3..]))
     ["MATCH", well, top, base, ..] =>

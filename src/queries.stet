@@ -137,6 +137,19 @@ pub fn Reader.with_tops_picked(self, well: Name, span: Span) -> (Draft, Tally) {
   (draft, tally)
 }
 
+// Returns the well's latest revision, and the session's draft as it would be if it were carried
+// over to that commit. There's no draft if the session has none, or already starts from there.
+pub fn Reader.merged(self, well: Name) -> (Size, Draft?) {
+  _ = @state.well(@owner, well)
+  revision = @state.revision(@owner, well)
+  draft = @drafts.get(well) else return (revision, none)
+  if draft.base_revision == revision { return (revision, none) }
+
+  latest = @state.committed_marks(@owner, well)
+  marks = Marks.merge(draft.base_marks, draft.marks, latest)
+  (revision, Draft { base_revision: revision, base_marks: latest, marks })
+}
+
 fn Reader.all_contradiction_rows(self, wells: [(Name, Well)]) -> List<Text> {
   claim if succeeds {
     identical(@contradictions_among(wells), some(result)) and result.size <= max_unread_rows

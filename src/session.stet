@@ -54,6 +54,7 @@ fn Session.run(edit self, request: Request) -> Text {
     :mark(well, mark) => @mark(well, mark)
     :pick_tops(well, span) => return "OK {@pick_tops(well, span)}"
     :commit(well) => return "OK {@commit(well)}"
+    :merge(well) => return "OK {@merge(well)}"
     :rollback(well) => {
       _ = database.state().well(@owner, well)
       @drafts.swap_remove(well)
@@ -108,6 +109,13 @@ fn Session.pick_tops(edit self, well: Name, span: Span) -> Text {
 fn Session.commit(edit self, well: Name) -> Size {
   revision = save(@owner, :commit(well, @drafts.get(well))) else panic("a commit has a revision")
   @drafts.swap_remove(well)
+  revision
+}
+
+// Returns the latest revision.
+fn Session.merge(edit self, well: Name) -> Size {
+  (revision, merged) = @read(reader => reader.merged(well))
+  if merged is some(draft) { @drafts[well] = draft }
   revision
 }
 

@@ -26,10 +26,6 @@ pub data Well { total_depth: Depth, find_count: Size = 0 }
 // commit is stored, so a draft has to hold on to its own one's marks.
 pub data Draft { base_revision: Size, base_marks: Frozen<Marks>, marks: Marks }
 
-fn Draft.new(base_revision: Size, base_marks: Frozen<Marks>) -> Draft {
-  Draft { base_revision, base_marks, marks: base_marks.value }
-}
-
 pub type State {
   species: store.Table<(Specialist, Name), Range> = store.Table(),
   wells: store.Table<(Specialist, Name), Well> = store.Table(),
@@ -304,12 +300,16 @@ pub spec fn State.last_commit(self, owner: Specialist, well: Name) -> Interpreta
 
 // Before a well's first commit, that's revision 0, with no marks.
 pub fn State.new_draft(self, owner: Specialist, well: Name) -> Draft {
-  @interpretations.read((owner, well), it => Draft(it.revision, it.marks))
-    else Draft(0, Frozen.of(Marks()))
+  base_marks = @committed_marks(owner, well)
+  Draft { base_revision: @revision(owner, well), base_marks, marks: base_marks.value }
 }
 
 pub fn State.revision(self, owner: Specialist, well: Name) -> Size {
   @interpretations.read((owner, well), it => it.revision) else 0
+}
+
+pub fn State.committed_marks(self, owner: Specialist, well: Name) -> Frozen<Marks> {
+  @interpretations.read((owner, well), it => it.marks) else Frozen.of(Marks())
 }
 
 pub fn State.committed_find_count(self, owner: Specialist, well: Name) -> Size {
