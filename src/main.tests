@@ -1119,6 +1119,31 @@ test "a merge that races a commit takes in all of it, or none of it and then con
   })
 }
 
+test "when three sessions merge and commit at once, none loses a change" {
+  with_server(() => {
+    load_contested_well()
+    sign_in("ann-3")
+    mark_and_commit("ann", ["FAULT w 900"], revision: 1)
+    changes = [("ann", "UNFAULT w 900"), ("ann-2", "DISPLACE w w2 Y"), ("ann-3", "PICK w w1 A")]
+    for (connection, change) in changes { run_all(connection, [change]) }
+
+    replies = simulate(only: [], () => tasks.map(changes, ((connection, _)) => {
+      // Each of the other two can get in first once.
+      var reply = error_code(connection, "COMMIT w")
+      for _ in 0..2 {
+        if reply != "conflict" { break }
+        expect send(connection, "MERGE w").starts_with("OK ")
+        reply = error_code(connection, "COMMIT w")
+      }
+
+      reply
+    }))
+
+    expect replies.sorted() == ["OK 2", "OK 3", "OK 4"]
+    expect rows("ann", "LIST MARKS w COMMITTED") == ["displaced w2 Y", "picked w1 A"]
+  })
+}
+
 // ## Crashes
 
 test "what was confirmed survives a power failure" {
@@ -1268,6 +1293,44 @@ test "three sessions of two specialists get the model's replies, through power f
     }
 
     for seat in Seat.all { expect_same_view(expected, seat) }
+  })
+}
+
+// Generated steps are too few and too scattered to give a merge much to do.
+test "two sessions that keep marking, committing and merging one well get the model's replies" {
+  marks: List<model.Mark> = [
+    :fault(1),
+    :fault(2),
+    :displaced(:b, :a),
+    :displaced(:b, :b),
+    :picked(:b, :a),
+    :picked(:b, :b),
+  ]
+  with_server(() => {
+    for connection in ["ann-laptop", "bob"] { sign_in(connection) }
+    var expected = Model(), rng = random.new(1), refused_merges = 0, useful_merges = 0
+    for (seat, action) in opening + cuttings { take_step(edit expected, :act(seat, action)) }
+    for _ in 0..2_000 {
+      (seat, mark) = ([Seat.desk, Seat.laptop][rng.below(2)], marks[rng.below(marks.size)])
+      action: Action = match rng.below(20) {
+        0 => :rollback(:b)
+        1 => :pick_tops(:b, 1, 3)
+        2..=4 => :commit(:b)
+        5..=7 => :merge(:b)
+        8..=11 => :mark(:b, mark)
+        else => :unmark(:b, mark)
+      }
+
+      before = expected.mark_rows(seat, :b)
+      reply = ask(seat, action.request())
+      after = rows(seat.connection, "LIST MARKS b")
+      expect reply == expected.respond(seat, action)
+      expect expected.mark_rows(seat, :b) == after
+      if action is :merge(_) and reply == "conflict" { refused_merges += 1 }
+      if action is :merge(_) and before != after { useful_merges += 1 }
+    }
+
+    expect refused_merges >= 5 and useful_merges >= 20
   })
 }
 

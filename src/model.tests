@@ -19,6 +19,7 @@ pub type Action =
   | unmark(well: Word, mark: Mark)
   | pick_tops(well: Word, top: Level, base: Level)
   | commit(well: Word)
+  | merge(well: Word)
   | rollback(well: Word)
 
 pub type Mark =
@@ -40,6 +41,7 @@ pub fn Action.request(self) -> Text {
     :unmark(well, :picked(sample, x)) => "UNPICK {well.name} {sample.name} {x.name}"
     :pick_tops(well, top, base) => "PICKTOPS {well.name} {top} {base}"
     :commit(well) => "COMMIT {well.name}"
+    :merge(well) => "MERGE {well.name}"
     :rollback(well) => "ROLLBACK {well.name}"
   }
 }
@@ -230,6 +232,7 @@ pub fn Model.respond(edit self, seat: Seat, action: Action) -> Text {
       @drafts.swap_remove((seat, name))
       return "OK {well.commits.size}"
     }
+    :merge(name) => return @merge(seat, name)
     :rollback(name) => {
       if not @work[seat.specialist].wells.has(name) { return "missing" }
       @drafts.swap_remove((seat, name))
@@ -237,6 +240,29 @@ pub fn Model.respond(edit self, seat: Seat, action: Action) -> Text {
   }
 
   "OK"
+}
+
+fn Model.merge(edit self, seat: Seat, name: Word) -> Text {
+  well = @work[seat.specialist].wells.get(name) else return "missing"
+  if @drafts.get((seat, name)) is some(draft) {
+    start = well.commits[..draft.commits_seen].last()?.marks else []
+    var marks: List<Mark> = well.commits.last()?.marks else []
+    for mark in draft.marks {
+      if not start.has(mark) { marks.push_unique(mark) }
+    }
+
+    for mark in start {
+      if not draft.marks.has(mark) { marks.retain(it => it != mark) }
+    }
+
+    if marks.any(mark => mark is :picked(sample, x) and marks.has(:displaced(sample, x))) {
+      return "conflict"
+    }
+
+    @drafts[(seat, name)] = Draft { commits_seen: well.commits.size, marks }
+  }
+
+  "OK {well.commits.size}"
 }
 
 // Returns the reply to AGE, or just its code if it's an error other than `bad`.
