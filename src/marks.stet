@@ -1,7 +1,7 @@
 // A specialist's judgments about one well. They're kept apart from the finds, which never change.
 import bytes { Bytes }
 import ./fossils { Depth, Find, Name, Span }
-import ./rejection { Rejection }
+import ./rejection { Code, Rejection }
 
 const max_faults = 100
 
@@ -93,6 +93,12 @@ fn too_many_faults() -> Rejection { Rejection(:full, "a well can have {max_fault
 
 // Returns `latest` with the changes that lead from `base` to `mine`.
 pub fn Marks.merge(base: Marks, mine: Marks, latest: Marks) -> Marks {
+  claim if succeeds {
+    result.is_merge_of(base, mine, latest) and result.faults.size <= 100
+  }
+
+  claim if fails refusal { prevents_merge(refusal.code, base, mine, latest) }
+
   faults = carry_over(base.faults, mine.faults, latest.faults)
   if faults.size > max_faults { fail too_many_faults() }
 
@@ -107,8 +113,44 @@ pub fn Marks.merge(base: Marks, mine: Marks, latest: Marks) -> Marks {
 }
 
 fn carry_over<T: Key + Copy>(base: Set<T>, mine: Set<T>, latest: Set<T>) -> Set<T> {
+  claim is_carried_over(base, mine, latest, result)
+
   (added, taken_back) = (mine.difference(base), base.difference(mine))
   latest.difference(taken_back).union(added)
+}
+
+pub spec fn Marks.is_merge_of(self, base: Marks, mine: Marks, latest: Marks) -> Bool {
+  is_carried_over(base.faults, mine.faults, latest.faults, @faults)
+    and is_carried_over(base.displaced, mine.displaced, latest.displaced, @displaced)
+    and is_carried_over(base.picked, mine.picked, latest.picked, @picked)
+}
+
+// Whether `merged` has each of my changes, and is otherwise the latest commit's.
+spec fn is_carried_over<T: Key>(
+  base: Set<T>,
+  mine: Set<T>,
+  latest: Set<T>,
+  merged: Set<T>,
+) -> Bool {
+  every mark: T {
+    merged.has(mark)
+      == if mine.has(mark) != base.has(mark) { mine.has(mark) } else { latest.has(mark) }
+  }
+}
+
+// Whether there's cause to refuse a merge with that code.
+pub spec fn prevents_merge(code: Code, base: Marks, mine: Marks, latest: Marks) -> Bool {
+  match code {
+    :full => any faults: Set<Depth> {
+      is_carried_over(base.faults, mine.faults, latest.faults, faults) and faults.size > 100
+    }
+    :conflict => any find: FindId {
+      not (base.picked.has(find) or base.displaced.has(find))
+        and ((mine.picked.has(find) and latest.displaced.has(find))
+          or (mine.displaced.has(find) and latest.picked.has(find)))
+    }
+    else => false
+  }
 }
 
 // Returns the finds as they count toward ages. One that's displaced is left out, and one that's

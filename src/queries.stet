@@ -4,7 +4,7 @@ part queries_privacy
 import ./charts { Chart }
 import ./cursors { max_unread_rows, too_many_rows }
 import ./fossils { Age, Depth, Find, Name, Sample, Span }
-import ./marks { Marks }
+import ./marks { Marks, prevents_merge }
 import ./protocol { Listing, View }
 import ./rejection { outcome, Rejection }
 import ./searches { Hit, rules_out }
@@ -123,6 +123,13 @@ pub fn Reader.with_tops_picked(self, well: Name, span: Span) -> (Draft, Tally) {
       == (@drafts.get(well)?.base_revision else @state.last_commit(@owner, well)?.revision else 0)
   }
 
+  claim if succeeds {
+    match @drafts.get(well) {
+      some(was) => identical(result.0.base_marks, was.base_marks)
+      none => @state.is_up_to_date(@owner, well, result.0)
+    }
+  }
+
   @state.well(@owner, well).check_reaches(span.base)
   var draft = @drafts.get(well) else @state.new_draft(@owner, well)
   listed = @tops(well)
@@ -140,6 +147,32 @@ pub fn Reader.with_tops_picked(self, well: Name, span: Span) -> (Draft, Tally) {
 // Returns the well's latest revision, and the session's draft as it would be if it were carried
 // over to that commit. There's no draft if the session has none, or already starts from there.
 pub fn Reader.merged(self, well: Name) -> (Size, Draft?) {
+  claim if succeeds {
+    result.0 == (@state.last_commit(@owner, well)?.revision else 0)
+  }
+
+  claim if succeeds {
+    if @drafts.get(well) is some(was) and was.base_revision != result.0 {
+      result.1 is some(now)
+        and @state.is_up_to_date(@owner, well, now)
+        and now.marks.is_merge_of(was.base_marks, was.marks, now.base_marks)
+    } else {
+      result.1 is none
+    }
+  }
+
+  claim if @state.loaded_well(@owner, well) is none {
+    fails Rejection { code: :missing, .. }
+  } else if fails refusal {
+    @drafts.get(well) is some(was)
+      and prevents_merge(
+        refusal.code,
+        was.base_marks,
+        was.marks,
+        @state.committed_marks(@owner, well),
+      )
+  }
+
   _ = @state.well(@owner, well)
   revision = @state.revision(@owner, well)
   draft = @drafts.get(well) else return (revision, none)

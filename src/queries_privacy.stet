@@ -108,6 +108,15 @@ pub fn picking_tops_is_private(a: Reader, b: Reader, well: Name, span: Span) -> 
   proof_only(in_a == in_b)
 }
 
+pub fn merging_is_private(a: Reader, b: Reader, well: Name) -> ProofOnly<Bool> fails nothing {
+  proved require a.is_twin_of(b)
+  claim result
+
+  in_a = outcome(() => a.merged(well))
+  in_b = outcome(() => b.merged(well))
+  proof_only(in_a == in_b)
+}
+
 // ## Lemmas
 
 proof fn charts_agree(a: Reader, b: Reader, name: Name, view: View) {

@@ -39,6 +39,7 @@ fn Session.run(edit self, request: Request) -> Text {
   claim before Reader.search(reader, _, _, _) { (old self).is_behind(reader) }
   claim before Reader.rows(reader, _) { (old self).is_behind(reader) }
   claim before Reader.with_tops_picked(reader, _, _) { (old self).is_behind(reader) }
+  claim before Reader.merged(reader, _) { (old self).is_behind(reader) }
 
   // Marks leave the session only when it asks to commit their well.
   claim before save(_, change) {
@@ -77,9 +78,11 @@ spec fn Session.is_behind(self, reader: Reader) -> Bool {
 }
 
 fn Session.mark(edit self, well: Name, mark: Mark) {
-  // A draft keeps the revision that it started from, or its commit could overwrite a later one.
+  // A draft keeps the commit that it started from, or it could overwrite a later one.
   claim if (old @drafts).get(well) is some(was) {
-    @drafts.get(well)?.base_revision == was.base_revision
+    @drafts.get(well) is some(now)
+      and now.base_revision == was.base_revision
+      and identical(now.base_marks, was.base_marks)
   }
 
   claim if fails { @drafts.get(well) == (old @drafts).get(well) }
@@ -114,6 +117,20 @@ fn Session.commit(edit self, well: Name) -> Size {
 
 // Returns the latest revision.
 fn Session.merge(edit self, well: Name) -> Size {
+  claim if fails { identical(self, old self) }
+
+  // It starts no draft, drops none, and changes no other well's.
+  claim @drafts.has(well) == (old @drafts).has(well)
+  claim every other: Name {
+    if other != well { identical(@drafts.get(other), (old @drafts).get(other)) }
+  }
+
+  claim if succeeds and (old @drafts).get(well) is some(was) {
+    @drafts.get(well) is some(now)
+      and now.base_revision == result
+      and now.marks.is_merge_of(was.base_marks, was.marks, now.base_marks)
+  }
+
   (revision, merged) = @read(reader => reader.merged(well))
   if merged is some(draft) { @drafts[well] = draft }
   revision

@@ -298,8 +298,18 @@ pub spec fn State.last_commit(self, owner: Specialist, well: Name) -> Interpreta
   @interpretations.row((owner, well))
 }
 
+// Whether the draft starts from the well's latest commit.
+pub spec fn State.is_up_to_date(self, owner: Specialist, well: Name, draft: Draft) -> Bool {
+  match @last_commit(owner, well) {
+    some(last) => draft.base_revision == last.revision and identical(draft.base_marks, last.marks)
+    none => draft.base_revision == 0 and draft.base_marks.is_empty()
+  }
+}
+
 // Before a well's first commit, that's revision 0, with no marks.
 pub fn State.new_draft(self, owner: Specialist, well: Name) -> Draft {
+  claim @is_up_to_date(owner, well, result) and identical(result.marks, result.base_marks.value)
+
   base_marks = @committed_marks(owner, well)
   Draft { base_revision: @revision(owner, well), base_marks, marks: base_marks.value }
 }
