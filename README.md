@@ -113,6 +113,37 @@ Y is passed over, since B shows that the rock at 400 m is too old for it.
 **Searches take picks on trust.** If a picked fossil did fall, its maximum can be too young, and
 `MATCH` can leave out rock that would have matched.
 
+## After a conflict
+
+If another of your sessions commits a well that you're marking, your `COMMIT` is refused. `MERGE`
+carries your changes over to that commit. Here the other session has committed a fault at 900 m
+since this one displaced Y:
+
+    > DISPLACE east e2 Y
+    OK
+    > COMMIT east
+    ERR conflict another session has committed revision 2
+    > MERGE east
+    OK 2
+    > LIST MARKS east
+    OK 2 4
+    > FETCH 2 100
+    OK 4 0
+    fault 900.00
+    displaced e2 Y
+    picked e1 A
+    picked e2 B
+    > COMMIT east
+    OK 3
+
+Your *changes* are the differences between your marks and those of the commit that you started from.
+So repeating a committed mark is no change, and nor is making one and taking it back. A merge can
+leave a stretch contradictory, which `COMMIT` refuses as usual.
+
+If you picked a find that the latest commit displaced, or the other way round, `MERGE` changes
+nothing, and names the first such find: `ERR conflict e2 Y would be both picked and displaced`. Take
+your mark back with `UNPICK` or `RESTORE`, and `MERGE` again. Then mark the find as you see fit.
+
 ## The protocol
 
 A request is one line of words, and the first must be `AUTH token`. The reply is `OK …` or
@@ -133,6 +164,7 @@ matters everywhere.
 | `PICKTOPS well top base` | Picks each top that `LIST TOPS` would call `open` between those depths, including both. They may cross faults and contradictory stretches. The reply is `OK picked passed-over`, whose second number counts the `clash` and `above` tops between them. If it picks nothing, the session is as it was. |
 | `FAULT well depth`, `UNFAULT well depth` | Declares a fault, or takes that back. Its depth is the top of a new stretch. |
 | `COMMIT well` | Saves the well's marks and ages. The reply is `OK revision`. |
+| `MERGE well` | Gives the session the latest commit's marks, plus those that it added, less those that it took back. It then starts from that commit. The reply is `OK revision`, with 0 if there's no commit. It saves nothing, and changes nothing if the session isn't marking the well or already starts from that commit. A result with over 100 faults gets `ERR full`. |
 | `ROLLBACK well` | Goes back to the well's committed marks. So does disconnecting. |
 
 A query uses the session's marks and all that's loaded now. With `COMMITTED`, it shows the last
@@ -175,8 +207,8 @@ So that nobody can crowd out the others, these limits get `ERR full`, which says
   as they'd be sent, without line ends.
 
 A query that's refused opens nothing, and uses no cursor number. Loading, marking, `AGE`, `FETCH`,
-`CLOSE` and `COMMIT` still work at these limits. Rows stop counting once they're fetched or their
-cursor is closed, and a session and its rows stop counting when its connection ends.
+`CLOSE`, `MERGE` and `COMMIT` still work at these limits. Rows stop counting once they're fetched or
+their cursor is closed, and a session and its rows stop counting when its connection ends.
 
 | Error | Meaning |
 |-|-|
@@ -185,7 +217,7 @@ cursor is closed, and a session and its rows stop counting when its connection e
 | `missing` | There's no such well, sample, species, mark, commit or cursor. |
 | `exists` | It would change a sample, or shorten a well. |
 | `contradiction` | `COMMIT` or `MATCH` needs that stretch to be consistent. |
-| `conflict` | Another session committed the well since this one began to mark it. List your marks, `ROLLBACK`, and make them again. |
+| `conflict` | Another session committed the well since this one began to mark it. `MERGE`, and `COMMIT` again. From `MERGE`, it means that a find would be both picked and displaced. |
 | `outdated` | `MATCH … COMMITTED` can't start from an outdated commit. |
 | `full` | A specialist can have 100,000 species, 1,000 wells, 200,000 samples and 1,000,000 finds, and a well 50,000 finds and 100 faults. Sessions and cursors have the limits above. |
 | `down` | The server couldn't save it, or is too busy or short of memory. The message says if it may have been saved. |
@@ -201,7 +233,9 @@ own marks, rows or reply is closed, and loses its uncommitted marks. What was sa
 Besides the data and each specialist's unread rows, leave room for what no limit above counts: the
 queries that are running, uncommitted marks, and replies that are on their way. A reply can have
 megabytes of fetched rows, and is held until its client reads it, or has read nothing for a minute.
-One `PICKTOPS` can make 50,000 marks, which take about 13 MB if their names are long.
+One `PICKTOPS` can make 50,000 marks, which take about 13 MB if their names are long. A `MERGE`
+needs room for its result beside the session's old marks, and a session keeps the marks of the
+commit that it started from, even once there's a later one.
 
 ## What's proved
 
@@ -237,6 +271,19 @@ proved of a new server and of every write, but isn't checked again when the data
 
 It's only tested that the session keeps those marks, that it starts no draft if nothing was picked,
 and that the reply has the right counts.
+
+**Merges** (src/marks.stet, src/queries.stet and src/session.stet)
+
+- After a `MERGE` that gets `OK`, a session that was marking the well has each of its changes, and
+  otherwise the latest commit's marks, and starts from that commit. Marking and `PICKTOPS` don't
+  change which commit a session started from.
+- A `MERGE` never begins to mark a well, saves no marks, and changes no other well's.
+- A `MERGE` that's refused leaves the session as it was.
+- Once it's parsed, it's refused only if there's no such well, the result would have over 100 faults,
+  or one side picked a find that the other displaced, unless the server is busy.
+
+It's only tested that the session hands the merge the data as it is at that moment, that the reply
+gives that commit's revision, and that a refusal names the right find.
 
 **Searches** (src/searches.stet and src/queries.stet)
 
@@ -293,7 +340,8 @@ from another, the other quotas, and surviving a crash are only tested.
   plain model in src/model.tests, and Bob's replies with those that he gets if Ann does nothing.
   It also compares forty connections at the limits with the model in src/limits_model.tests.
 - test/largest.py runs the built server with a million finds.
-- test/most_tops.py times `LIST TOPS` and `PICKTOPS` on 50,000 tops, and commits them all.
+- test/most_tops.py times `LIST TOPS` and `PICKTOPS` on 50,000 tops, and commits them all. It then
+  times `MERGE` on those marks.
 - test/crowding.py checks that Bob can work in 200 MB while Ann is at her limits on sessions and rows.
 - test/short_of_memory.py has several specialists use up the memory. It checks that a query or a
   commit is then refused, that its session keeps its marks, and that rows can still be given back.

@@ -852,7 +852,7 @@ test "the open tops between two depths are picked, and those passed over are cou
   })
 }
 
-test "a well with no core is dated by its tops, as README.md shows" {
+test "a well with no core is dated by its tops, and then merged, as README.md shows" {
   with_server(() => {
     run_all("ann", ["SPECIES A 10 20", "SPECIES B 18 30", "SPECIES Y 2 18", "WELL east 1000"])
     run_all("ann", ["SAMPLE east e1 200 cuttings A", "SAMPLE east e2 400 cuttings A B Y"])
@@ -862,6 +862,16 @@ test "a well with no core is dated by its tops, as README.md shows" {
     expect send("ann", "PICKTOPS east 0 1000") == "OK 2 1"
     expect send("ann", "AGE east 300") == "OK 10:e1:A 30:e2:B consistent"
     expect send("ann", "COMMIT east") == "OK 1"
+
+    run_all("ann", ["DISPLACE east e2 Y"])
+    sign_in("ann-laptop")
+    run_all("ann-laptop", ["FAULT east 900"])
+    expect send("ann-laptop", "COMMIT east") == "OK 2"
+    expect send("ann", "COMMIT east") == "ERR conflict another session has committed revision 2"
+    expect send("ann", "MERGE east") == "OK 2"
+    expect rows("ann", "LIST MARKS east")
+      == ["fault 900.00", "displaced e2 Y", "picked e1 A", "picked e2 B"]
+    expect send("ann", "COMMIT east") == "OK 3"
   })
 }
 
