@@ -77,14 +77,16 @@ spec fn Session.is_behind(self, reader: Reader) -> Bool {
   reader.owner == @owner and identical(reader.drafts, @drafts)
 }
 
-fn Session.mark(edit self, well: Name, mark: Mark) {
-  // A draft keeps the commit that it started from, or it could overwrite a later one.
-  claim if (old @drafts).get(well) is some(was) {
-    @drafts.get(well) is some(now)
-      and now.base_revision == was.base_revision
-      and identical(now.base_marks, was.base_marks)
-  }
+// Marking has to leave a draft on the commit that it started from, or it could undo a later one.
+spec fn Session.keeps_base(self, before: Session, well: Name) -> Bool {
+  was = before.drafts.get(well) else return true
+  @drafts.get(well) is some(now)
+    and now.base_revision == was.base_revision
+    and identical(now.base_marks, was.base_marks)
+}
 
+fn Session.mark(edit self, well: Name, mark: Mark) {
+  claim @keeps_base(old self, well)
   claim if fails { @drafts.get(well) == (old @drafts).get(well) }
 
   state = database.state()
@@ -100,6 +102,7 @@ fn Session.mark(edit self, well: Name, mark: Mark) {
 // Returns the two counts for the reply.
 fn Session.pick_tops(edit self, well: Name, span: Span) -> Text {
   claim if fails { identical(@drafts, old @drafts) }
+  claim @keeps_base(old self, well)
 
   (draft, tally) = @read(reader => reader.with_tops_picked(well, span))
 
