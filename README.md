@@ -243,10 +243,15 @@ The proofs take the store's library on trust, and say nothing of a request that 
 memory. They rely on each sample lying within its well and each commit covering its depths. That's
 proved of a new server and of every write, but isn't checked again when the data is opened.
 
+A *draft* is a session's uncommitted marks for one well. The rules for queries, `PICKTOPS` and `MERGE`
+are proved of the code that works out the answer. It's only tested that a session hands that code the
+request as it was sent and the data as it is at that moment, and that a new draft starts from the
+latest commit.
+
 **Ages** (src/promises.stet, and the claims in src/state.stet and src/queries.stet)
 
-- A draft or a commit dates a well by all of its finds and no others, with their ranges as they are
-  then. It uses the session's marks, and a `COMMITTED` query uses the ages that were saved.
+- A query or a commit dates a well by the session's marks and all of that well's finds, with their
+  ranges as they are then. A `COMMITTED` query uses the ages that were saved instead.
 - Each bound is set by a find that isn't displaced or beyond a fault, and no other such find gives a
   tighter one. Only a find in a core or a picked one sets a maximum, and the two count alike. A tie
   goes to the shallowest find for a minimum, and the deepest for a maximum. Settling a tie at one
@@ -254,8 +259,8 @@ proved of a new server and of every write, but isn't checked again when the data
 - A stretch is contradictory exactly when two such finds contradict each other.
 - In every committed stretch, the bounds leave room for ages that strictly increase with depth.
 - A stretch's intervals cover it, and no bound changes inside one.
-- Given a well's finds and marks, each contradiction that's listed is real. That `CONTRADICTIONS`
-  passes the right ones, and names every find that's involved, is only tested.
+- Each contradiction that's found among a well's finds and marks is real. It's only tested that
+  `CONTRADICTIONS` looks at the right finds and marks, and names every find that's involved.
 
 **Picks and tops** (src/marks.stet, src/tops.stet, src/tops_promises.stet and src/queries.stet)
 
@@ -269,8 +274,8 @@ proved of a new server and of every write, but isn't checked again when the data
 - Once it's parsed, `PICKTOPS` is refused exactly when there's no such well or a depth is below it,
   unless the server is busy. A refusal leaves the session's marks as they were.
 
-It's only tested that the session keeps those marks, that it starts no draft if nothing was picked,
-and that the reply has the right counts.
+It's only tested that the session keeps the picks that `PICKTOPS` makes, that it starts no draft if
+nothing was picked, and that the reply has the right counts.
 
 **Merges** (src/marks.stet, src/queries.stet and src/session.stet)
 
@@ -282,28 +287,28 @@ and that the reply has the right counts.
 - Once it's parsed, it's refused only if there's no such well, the result would have over 100 faults,
   or one side picked a find that the other displaced, unless the server is busy.
 
-It's only tested that the session hands the merge the data as it is at that moment, that the reply
-gives that commit's revision, and that a refusal names the right find.
+It's only tested that the reply gives the latest commit's revision, and that a refusal names the
+right find.
 
 **Searches** (src/searches.stet and src/queries.stet)
 
 - A `MATCH` that's answered has a row for every depth of every other well, except where a consistent
   stretch shows the rock to be too young or too old. That never excludes a depth that could share an
   age with the depths that were asked about, taking the picks, and the finds that aren't displaced,
-  on trust.
+  on trust. With `COMMITTED`, only the finds and marks of each well's commit count, even if a sample
+  that was loaded later contradicts them.
 - Rock is left out only by bounds that the species' ranges, as they are now, still support.
 - A stretch's match has only depths that could have an age in the range that's searched for.
 
-It's only tested that a search isn't refused, and a well isn't listed as `outdated` or
-`uncommitted`, without cause.
+It's only tested that the reply and the rows show the right `min` and `max`, that no search is refused
+without cause, and that no well is wrongly listed as `outdated` or `uncommitted`.
 
 **Writes** (`State.apply`, which every write goes through, and src/state_rules.stet)
 
 - No write changes or removes a sample, removes a species, or shortens or removes a well.
 - Only a commit of a well changes its committed interpretation, and it adds one to the revision.
-- A draft is saved only if it's of the latest revision, and is refused only for that or for a
-  contradiction, unless the store is down. That a session's new draft starts from the latest commit
-  is only tested.
+- A draft is saved only if it starts from the well's latest commit. If it does, it's refused only for
+  a contradiction, unless the store is down.
 
 The store also checks the first of those, and the order of revisions, at every write.
 
@@ -317,7 +322,8 @@ The store also checks the first of those, and the order of revisions, at every w
   bytes that the session's cursors then hold. A cursor that's refused costs no other, and no number.
 
 It's only tested that each connection is counted, under its own specialist, that it stops counting
-when it ends, and that a refusal costs no mark or session.
+when it ends, and that a refusal costs no mark or session. A session's own limits, of 16 cursors and
+250,000 rows, are only tested too.
 
 **Privacy** (src/state_privacy.stet, src/queries_privacy.stet and src/session.stet)
 
