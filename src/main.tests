@@ -705,6 +705,77 @@ test "a commit is outdated only while a revised range loosens one of its bounds"
   })
 }
 
+// ## Commits that later data contradicts
+
+fn load_young_core() {
+  run_all("ann", ["SPECIES Old 60 70", "SPECIES Young 10 20", "WELL v 1000", "WELL w 1000"])
+  run_all("ann", ["SAMPLE v v1 100 core Young"])
+  expect send("ann", "COMMIT v") == "OK 1"
+}
+
+fn search_commits() -> List<Text> { rows("ann", "MATCH v 100 100 COMMITTED") }
+
+test "a commit that a later sample contradicts is outdated until the well is committed again" {
+  with_server(() => {
+    load_young_core()
+    mark_and_commit("ann", ["SAMPLE w w1 200 cuttings Old"], revision: 1)
+    run_all("ann", ["SAMPLE w w2 400 cuttings Young"])
+    expect search_commits() == ["match w 0.00 199.99 - -"]
+    run_all("ann", ["SAMPLE w w3 600 core Young"])
+    expect search_commits() == ["outdated w"]
+
+    power_loss()
+    start([])
+    close("ann")
+    sign_in("ann")
+    expect search_commits() == ["outdated w"]
+    expect send("ann", "MATCH w 600 600 COMMITTED")
+      == "ERR outdated the finds and ranges now contradict the last commit of w"
+    expect send("ann", "AGE w 600 COMMITTED") == "OK 60:w1:Old - consistent"
+    expect rows("ann", "PROFILE w COMMITTED")[0] == "stretch 0.00 1000.00 consistent"
+
+    run_all("ann", ["FAULT w 500"])
+    expect search_commits() == ["outdated w"]
+    expect send("ann", "COMMIT w") == "OK 2"
+    expect search_commits() == ["match w 0.00 199.99 - -", "match w 500.00 1000.00 - -"]
+  })
+}
+
+test "a commit is outdated while a revised range contradicts it, though that set no bound" {
+  with_server(() => {
+    load_young_core()
+    mark_and_commit("ann", ["SPECIES X 50 80", "SAMPLE w w1 600 core Old X"], revision: 1)
+    run_all("ann", ["SPECIES X 10 20"])
+    expect search_commits() == ["outdated w"]
+    run_all("ann", ["SPECIES X 10 80"])
+    expect search_commits() == ["match w 0.00 599.99 - 70:w1:Old"]
+  })
+}
+
+test "a commit is outdated while a narrowed range makes one of its picks a contradiction" {
+  with_server(() => {
+    load_young_core()
+    run_all("ann", ["SPECIES X 5 80", "SAMPLE w w1 600 cuttings Old X"])
+    mark_and_commit("ann", ["PICK w w1 X"], revision: 1)
+    run_all("ann", ["SPECIES X 5 60"])
+    expect search_commits() == ["outdated w"]
+    run_all("ann", ["SPECIES X 5 60.000001"])
+    expect search_commits() == ["match w 0.00 599.99 - 80:w1:X"]
+  })
+}
+
+test "new finds outdate a commit only by a contradiction, even if they're below its end" {
+  with_server(() => {
+    load_young_core()
+    mark_and_commit("ann", ["SAMPLE w w1 200 cuttings Old", "FAULT w 500"], revision: 1)
+    run_all("ann", ["SAMPLE w w2 500 core Young", "WELL w 2000", "SAMPLE w w3 1200 cuttings Old"])
+    expect search_commits()
+      == ["match w 0.00 199.99 - -", "match w 500.00 1000.00 - -", "uncommitted w 1000.01 2000.00"]
+    run_all("ann", ["SAMPLE w w4 1500 core Young"])
+    expect search_commits() == ["outdated w"]
+  })
+}
+
 // ## Picks
 
 fn load_cuttings_well() {
