@@ -233,6 +233,10 @@ pub fn Reader.search(self, well: Name, span: Span, view: View) -> (Text, List<Te
 
 fn Reader.window_over(self, well: Name, span: Span, view: View) -> Window {
   claim if succeeds { @state.upholds(@owner, result) }
+  claim if succeeds and view is :committed and @state.is_valid() {
+    not @state.contradicts_commit(@owner, well)
+  }
+
   claim if succeeds {
     any stretch in @chart(well, view).stretches {
       stretch.span.has(span.top)
@@ -332,11 +336,12 @@ spec fn lists(hits: [(Name, Hit)], well: Name, depth: Depth) -> Bool {
 }
 
 // Whether the well has rock at that depth, and nothing shows it to be too young or too old. A bound
-// shows nothing unless its species' range still upholds it.
+// shows nothing unless its species' range still upholds it, and nor does a contradicted commit.
 spec fn Reader.could_match(self, name: Name, depth: Depth, wanted: Window, view: View) -> Bool {
+  is_contradicted = view is :committed and @state.contradicts_commit(@owner, name)
   @state.loaded_well(@owner, name) is some(well)
     and depth <= well.total_depth
-    and if @chart_of(name, well, view) is some(chart) {
+    and if not is_contradicted and @chart_of(name, well, view) is some(chart) {
       every stretch in chart.stretches {
         not (rules_out(stretch, wanted, depth) and @state.upholds(@owner, stretch.window_at(depth)))
       }

@@ -73,6 +73,10 @@ fn TinyWell.is_contradiction(self, a: Fossil, b: Fossil) -> Bool {
     and @is_unfaulted(a.level, b.level)
 }
 
+fn TinyWell.is_contradicted_by(self, late: Fossil) -> Bool {
+  @fossils.any(fossil => @is_contradiction(fossil, late))
+}
+
 // Returns the positions of the fossils that may bound a level's age, by depth and then by position.
 fn TinyWell.evidence_at(self, level: Int) -> List<Int> {
   List
@@ -111,17 +115,20 @@ type World { state: State = State.new(), drafts: Map<Name, Draft> = Map() }
 
 fn depth_of(level: Int) -> Depth { Metres.units(level) }
 
+fn World.load_fossil(edit self, well: Name, name: Name, fossil: Fossil) {
+  _ = @state.apply(ann, :species(fossil.species(), fossil.range()))
+  kind: Kind = if fossil.is_core { :core } else { :cuttings }
+  sample = Sample { depth: depth_of(fossil.level), kind, species: [fossil.species()] }
+  _ = @state.apply(ann, :sample(well, name, sample))
+}
+
 // A fossil's sample is named by its position in the list.
 fn World.load(edit self, name: Name, well: TinyWell) {
   _ = @state.apply(ann, :well(name, depth_of(levels - 1)))
   var draft = @state.new_draft(ann, name)
   for i, fossil in well.fossils {
-    species = fossil.species()
-    _ = @state.apply(ann, :species(species, fossil.range()))
-    kind: Kind = if fossil.is_core { :core } else { :cuttings }
-    sample = Sample { depth: depth_of(fossil.level), kind, species: [species] }
-    _ = @state.apply(ann, :sample(name, "{i}", sample))
-    find = FindId { sample: "{i}", species }
+    @load_fossil(name, "{i}", fossil)
+    find = FindId { sample: "{i}", species: fossil.species() }
     if fossil.is_picked and not fossil.is_core { draft.marks.apply(:pick(find)) }
     if fossil.is_displaced { draft.marks.apply(:displace(find)) }
   }
@@ -143,17 +150,11 @@ fn World.commit_if_consistent(edit self, name: Name) {
 }
 
 // Commits the well if it can be. Then it's deepened by a level, and gets a sample and a draft that
-// would each change its ages.
-fn World.commit_and_carry_on(edit self, name: Name) {
+// could each change its ages.
+fn World.commit_and_carry_on(edit self, name: Name, late: Fossil) {
   @commit_if_consistent(name)
   _ = @state.apply(ann, :well(name, depth_of(levels)))
-  _ = @state.apply(ann, :species("ancient", Range { youngest: 100, oldest: 200 }))
-  _ = @state.apply(ann, :sample(name, "late", Sample {
-    depth: 0,
-    kind: :core,
-    species: ["ancient"],
-  }))
-
+  @load_fossil(name, "late", late)
   @drafts[name] = Draft { base_revision: 1, base_marks: Frozen.of(Marks()), marks: Marks() }
 }
 
@@ -268,12 +269,14 @@ test "a search finds just the depths that could share an age, in every other wel
   a: Level,
   b: Level,
   view: View,
+  drawn: Fossil,
 ) {
+  late = Fossil { ..drawn, is_picked: false, is_displaced: false }
   var world = World {}
   world.load("from", from)
   for i, name in others { world.load(name, targets[i]) }
   if view is :committed {
-    for name in others + ["from"] { world.commit_and_carry_on(name) }
+    for name in others + ["from"] { world.commit_and_carry_on(name, late) }
   }
 
   (top, base) = (min(a, b), max(a, b))
@@ -282,6 +285,8 @@ test "a search finds just the depths that could share an age, in every other wel
     :missing
   } else if not from.is_unfaulted(top, base) {
     :bad
+  } else if view is :committed and from.is_contradicted_by(late) {
+    :outdated
   } else if from.possible_ages(top).is_empty() {
     :contradiction
   } else {
@@ -299,6 +304,11 @@ test "a search finds just the depths that could share an age, in every other wel
   (youngest, oldest) = (from.possible_ages(top).min() else 0, from.possible_ages(base).max() else 0)
   expect rows.all(row => others.any(name => row.words().get(1) == name[..]))
   for i, to in targets {
+    if view is :committed and to.has_history() and to.is_contradicted_by(late) {
+      for level in 0..=levels { expect kinds_at(rows, others[i], level) == ["outdated"] }
+      continue
+    }
+
     for level in 0..levels {
       kinds = kinds_at(rows, others[i], level)
       possible = to.possible_ages(level)
@@ -395,6 +405,10 @@ fn TinyWell.is_loosened_by(self, revision: Revision) -> Bool {
   }))
 }
 
+fn TinyWell.is_contradicted_after(self, revision: Revision) -> Bool {
+  @has_history() and not @revised(revision).has_history()
+}
+
 test "whenever each well was committed, a search leaves out nothing that today's ranges allow" (
   from: TinyWell,
   to: TinyWell,
@@ -417,11 +431,18 @@ test "whenever each well was committed, a search leaves out nothing that today's
   span = Span { top: depth_of(level), base: depth_of(level) }
   (_, rows) = world.reader().search("from", span, :committed) catch rejection {
     if world.state.revision(ann, "from") == 0 { return }
-    expect rejection.code.name == "outdated" and is_from_early and from.is_loosened_by(revision)
+    expect rejection.code.name == "outdated" and is_from_early
+    expect from.is_loosened_by(revision) or from.is_contradicted_after(revision)
     return
   }
 
-  if rows.has("outdated to") { expect is_to_early and to.is_loosened_by(revision) }
+  expect not from.is_contradicted_after(revision)
+  if is_to_early and to.is_contradicted_after(revision) {
+    expect rows == ["outdated to"]
+  } else if rows.has("outdated to") {
+    expect is_to_early and to.is_loosened_by(revision)
+  }
+
   wanted = from.revised(revision).possible_ages(level)
   for other in 0..levels {
     if to.revised(revision).possible_ages(other).any(age => wanted.has(age)) {

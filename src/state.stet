@@ -7,8 +7,9 @@ import ./charts { Chart }
 import ./fossils { Depth, Find, Name, Range, Sample }
 import ./interpretations { Interpretation }
 import ./marks { Mark, Marks }
+import ./promises { evidence_at }
 import ./rejection { outcome, Outcome, Rejection }
-import ./stretches { Stretch, Window }
+import ./stretches { has_contradiction, Stretch, Window }
 
 // Each specialist's quotas.
 const max_species = 100_000
@@ -363,7 +364,18 @@ fn State.commit(edit self, owner: Specialist, well: Name, draft: Draft) -> Size 
   latest + 1
 }
 
-// ## Revised ranges
+// ## Outdated commits
+
+// Whether the last commit's marks leave a contradiction among the well's finds as they are now.
+pub spec fn State.contradicts_commit(self, owner: Specialist, well: Name) -> Bool {
+  @last_commit(owner, well) is some(commit)
+    and @loaded_well(owner, well) is some(it)
+    and @finds_in(owner, well) returns _
+    and any depth: Depth {
+      depth <= it.total_depth
+        and has_contradiction(evidence_at(depth, @finds_in(owner, well), commit.marks))
+    }
+}
 
 // Whether the species' ranges, as they are now, still exclude every age that the window does.
 pub spec fn State.upholds(self, owner: Specialist, window: Window) -> Bool {
