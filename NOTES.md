@@ -30,6 +30,8 @@
 13. After a `MERGE` that gets `OK`, my marks have each of my changes, and are otherwise the latest
     commit's. My changes are the differences between my marks and the commit that I started from.
 14. A `MERGE` that's refused leaves my session as it was.
+15. A search of commits never rules rock out by a commit that the well's finds and ranges now
+    contradict.
 
 ## Other rules
 - A find in cuttings sets a minimum in its own stretch, even under a fault. The finds can't show
@@ -37,7 +39,8 @@
 - A range includes its youngest age and leaves out its oldest. So a species that died out at 66 Ma
   never lived beside one that appeared at 66 Ma, and ranges that only touch don't match.
 - A commit stays as it was made, whatever is loaded or revised later. A search refuses to start from
-  an outdated one, and `AGE` and `PROFILE` still show it, with no warning.
+  an outdated one, and `AGE` and `PROFILE` still show it, with no warning. If it's both loosened and
+  contradicted, the refusal says that a range has been revised.
 - A `COMMITTED` query for a depth below the commit's gets `ERR bad the last commit ends at` that
   commit's depth, whether or not the well has been drilled deeper.
 - Specialists share no species, wells or samples.

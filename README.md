@@ -194,7 +194,10 @@ of these that fits:
 5. `open`.
 
 A commit is *outdated* while a species that sets one of its bounds has a revised range that would
-set a looser one. `MATCH … COMMITTED` rules nothing out by such a commit, so commit the well again.
+set a looser one. It's also outdated while its own marks would leave any stretch contradictory, given
+the well's depth, finds and ranges as they are now. Uncommitted marks play no part, and new finds that
+contradict nothing don't outdate it. `MATCH … COMMITTED` rules nothing out by an outdated commit, so
+resolve any contradiction and commit the well again.
 
 `FETCH cursor n` replies `OK count rows-left`, and then `count` rows. A cursor's rows are fixed when
 it opens. It closes when a fetch leaves no rows, or by `CLOSE cursor`.
@@ -295,9 +298,10 @@ right find.
 - A `MATCH` that's answered has a row for every depth of every other well, except where a consistent
   stretch shows the rock to be too young or too old. That never excludes a depth that could share an
   age with the depths that were asked about, taking the picks, and the finds that aren't displaced,
-  on trust. With `COMMITTED`, only the finds and marks of each well's commit count, even if a sample
-  that was loaded later contradicts them.
+  on trust. With `COMMITTED`, only the finds and marks of each well's commit set bounds.
 - Rock is left out only by bounds that the species' ranges, as they are now, still support.
+- A search of commits neither starts from, nor leaves rock out by, a commit that the well's finds and
+  ranges now contradict.
 - A stretch's match has only depths that could have an age in the range that's searched for.
 
 It's only tested that the reply and the rows show the right `min` and `max`, that no search is refused
@@ -345,7 +349,7 @@ from another, the other quotas, and surviving a crash are only tested.
 - src/main.tests runs the real server with races and disk faults. It compares three sessions with the
   plain model in src/model.tests, and Bob's replies with those that he gets if Ann does nothing.
   It also compares forty connections at the limits with the model in src/limits_model.tests.
-- test/largest.py runs the built server with a million finds.
+- test/largest.py runs the built server with a million finds, and times a search of their commits.
 - test/most_tops.py times `LIST TOPS` and `PICKTOPS` on 50,000 tops, and commits them all. It then
   times `MERGE` on those marks.
 - test/crowding.py checks that Bob can work in 200 MB while Ann is at her limits on sessions and rows.

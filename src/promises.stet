@@ -91,7 +91,38 @@ pub proof fn contradictions_are_noticed(chart: Chart, finds: [Find], marks: Mark
   }
 }
 
-// Both of those hold of the stored data. `Reader.chart` and `State.commit` claim `is_chart_of` of
+pub spec fn is_contradictory(finds: [Find], marks: Marks, total_depth: Depth) -> Bool {
+  any depth: Depth {
+    depth <= total_depth and has_contradiction(evidence_at(depth, finds, marks))
+  }
+}
+
+// The same, of the well as a whole.
+pub proof fn any_contradiction_is_noticed(chart: Chart, finds: [Find], marks: Marks) {
+  require chart.is_made_from(finds, marks), every find in finds { find.depth <= chart.total_depth }
+
+  claim chart.stretches.any(stretch => not stretch.is_consistent())
+    == is_contradictory(finds, marks, chart.total_depth)
+
+  prove every stretch in chart.stretches {
+    every depth: Depth {
+      if stretch.span.has(depth) {
+        stretch.is_consistent() == not has_contradiction(evidence_at(depth, finds, marks))
+      }
+    }
+  } by {
+    if stretch.span.has(depth) {
+      evidence_is_in_span(chart.total_depth, stretch.span, finds, marks, depth)
+      stretch.is_consistent_unless_contradicted(marks.evidence(finds))
+    }
+  }
+
+  prove every stretch in chart.stretches {
+    stretch.is_consistent() or has_contradiction(evidence_at(stretch.span.top, finds, marks))
+  }
+}
+
+// Those hold of the stored data. `Reader.chart` and `State.commit` claim `is_chart_of` of
 // the charts that they make, and `State.finds_in` claims to give just the well's finds.
 pub proof fn charts_follow_what_is_loaded(
   state: State,

@@ -256,8 +256,8 @@ fn Reader.window_over(self, well: Name, span: Span, view: View) -> Window {
     state.new_chart_is_upheld(@state, @owner, well, @marks(well, :draft), chart)
   }
 
-  if view is :committed and @state.is_outdated(@owner, chart) {
-    fail Rejection(:outdated, "a range has been revised since {well} was committed")
+  if view is :committed and @state.why_outdated(@owner, well, chart) is some(reason) {
+    fail Rejection(:outdated, reason)
   }
 
   stretch.check_consistent()
@@ -362,7 +362,10 @@ fn Reader.hits_in(self, name: Name, well: Well, wanted: Window, view: View) -> L
     state.new_chart_is_upheld(@state, @owner, name, @marks(name, :draft), chart)
   }
 
-  if view is :committed and @state.is_outdated(@owner, chart) { return [(name, :outdated)] }
+  if view is :committed and @state.why_outdated(@owner, name, chart) is not none {
+    return [(name, :outdated)]
+  }
+
   searches.hits_in(chart, well.total_depth, wanted).map(hit => (name, hit))
 }
 

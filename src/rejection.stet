@@ -7,7 +7,7 @@ pub type Code =
   | exists         // It would change something that has been loaded for good.
   | contradiction  // The finds in a stretch contradict each other.
   | conflict       // Another session committed the well after this one began to mark it.
-  | outdated       // A revised range no longer upholds one of a commit's bounds.
+  | outdated       // What's loaded now contradicts a commit, or loosens one of its bounds.
   | full           // A quota has been reached.
   | down           // The server couldn't save the change, or run the query.
 

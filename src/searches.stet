@@ -9,7 +9,7 @@ pub type Hit =
   | contradictory(span: Span)
   | drilled_since(span: Span)  // The well was deepened after its last commit.
   | never_committed
-  | outdated  // A revised range no longer upholds one of the commit's bounds.
+  | outdated  // What's loaded now contradicts the commit, or loosens one of its bounds.
 
 pub spec fn Hit.covers(self, depth: Depth) -> Bool {
   match self {

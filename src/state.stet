@@ -7,9 +7,9 @@ import ./charts { Chart }
 import ./fossils { Depth, Find, Name, Range, Sample }
 import ./interpretations { Interpretation }
 import ./marks { Mark, Marks }
-import ./promises { evidence_at }
+import ./promises { is_contradictory }
 import ./rejection { outcome, Outcome, Rejection }
-import ./stretches { has_contradiction, Stretch, Window }
+import ./stretches { Stretch, Window }
 
 // Each specialist's quotas.
 const max_species = 100_000
@@ -366,15 +366,43 @@ fn State.commit(edit self, owner: Specialist, well: Name, draft: Draft) -> Size 
 
 // ## Outdated commits
 
+// Takes the chart of the well's last commit. Returns none if a search can rely on it.
+pub fn State.why_outdated(self, owner: Specialist, well: Name, chart: Chart) -> Text? {
+  claim if result is none {
+    every stretch in chart.stretches { @upholds_stretch(owner, stretch) }
+  }
+
+  claim if result is none and @is_valid() { not @contradicts_commit(owner, well) }
+
+  if chart.stretches.any(stretch => @has_loosened_bound(owner, stretch)) {
+    return "a range has been revised since {well} was committed"
+  }
+
+  if @is_commit_contradicted(owner, well) {
+    return "the finds and ranges now contradict the last commit of {well}"
+  }
+
+  none
+}
+
 // Whether the last commit's marks leave a contradiction among the well's finds as they are now.
 pub spec fn State.contradicts_commit(self, owner: Specialist, well: Name) -> Bool {
   @last_commit(owner, well) is some(commit)
     and @loaded_well(owner, well) is some(it)
     and @finds_in(owner, well) returns _
-    and any depth: Depth {
-      depth <= it.total_depth
-        and has_contradiction(evidence_at(depth, @finds_in(owner, well), commit.marks))
-    }
+    and is_contradictory(@finds_in(owner, well), commit.marks, it.total_depth)
+}
+
+// Any find may be involved, even one that set no bound, so this dates the whole well again.
+fn State.is_commit_contradicted(self, owner: Specialist, name: Name) -> Bool {
+  claim if @is_valid() { result == @contradicts_commit(owner, name) }
+
+  well = @wells.get((owner, name)) else return false
+  marks = @interpretations.read((owner, name), it => it.marks) else return false
+  finds = @finds_in(owner, name)
+  chart = Chart(finds, marks, well.total_depth)
+  proof if @is_valid() { promises.any_contradiction_is_noticed(chart, finds, marks) }
+  chart.stretches.any(stretch => not stretch.is_consistent())
 }
 
 // Whether the species' ranges, as they are now, still exclude every age that the window does.
@@ -394,12 +422,6 @@ pub spec fn State.upholds_stretch(self, owner: Specialist, stretch: Stretch) -> 
 }
 
 // Whether a species that sets one of the bounds has been revised, and would now set a looser one.
-pub fn State.is_outdated(self, owner: Specialist, chart: Chart) -> Bool {
-  claim result or every stretch in chart.stretches { @upholds_stretch(owner, stretch) }
-
-  chart.stretches.any(stretch => @has_loosened_bound(owner, stretch))
-}
-
 fn State.has_loosened_bound(self, owner: Specialist, stretch: Stretch) -> Bool {
   claim result or @upholds_stretch(owner, stretch)
 
@@ -419,7 +441,7 @@ fn State.has_loosened_bound(self, owner: Specialist, stretch: Stretch) -> Bool {
   })
 }
 
-// A chart that's made from all that's loaded now is never outdated.
+// A chart that's made from all that's loaded now has no loosened bound.
 pub proof fn new_chart_is_upheld(
   state: State,
   owner: Specialist,

@@ -10,6 +10,7 @@ import time
 PORT = int(os.environ["PORT"])
 TOKEN = "0123456789abcdef"
 WELLS, SAMPLES, FINDS = 20, 100, 500  # per specialist, per well and per sample
+A_FEW_SECONDS = 5
 
 
 def name(prefix, number):
@@ -113,6 +114,20 @@ def check_search(session):
     assert sum(row.startswith("contradictory ") for row in found) == 2
 
 
+# A search of commits looks at every find, to see whether one contradicts its well's commit.
+def check_search_of_commits(session):
+    for well in set(range(WELLS)) - {0, 3}:
+        for sample in range(SAMPLES):
+            session.expect(f"FAULT {name('w', well)} {100 * (sample + 1)}")
+        session.expect(f"COMMIT {name('w', well)}", "OK 1")
+
+    began = time.monotonic()
+    found = session.rows(f"MATCH {name('w', 3)} 5000 5000 COMMITTED")
+    assert time.monotonic() - began < A_FEW_SECONDS
+    matches = {("match", name("w", well)) for well in range(WELLS) if well != 3}
+    assert {tuple(row.split()[:2]) for row in found} == matches | {("uncommitted", "extra")}
+
+
 server = start_server()
 try:
     session = Session()
@@ -120,6 +135,7 @@ try:
     check_quotas(session)
     check_queries(session)
     check_search(session)
+    check_search_of_commits(session)
     profile = session.rows(f"PROFILE {name('w', 0)}")
 
     server.kill()
