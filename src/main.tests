@@ -509,7 +509,7 @@ test "a well can't be committed until its contradictions are resolved" {
     expect send("ann", "COMMIT north") == "OK 1"
 
     run_all("ann", ["DISPLACE south s3 young"])
-    expect rows("ann", "LIST MARKS south COMMITTED") == []
+    expect error_code("ann", "LIST MARKS south COMMITTED") == "missing"
     expect send("ann", "COMMIT south") == "OK 1"
 
     sign_in("ann-laptop")
@@ -554,6 +554,17 @@ test "a query below a commit says where the commit ends, and not that the well d
 
     expect send("ann", "AGE c 100 COMMITTED") == "OK - - consistent"
     expect send("ann", "AGE c 250") == "ERR bad the well ends at 200.00"
+  })
+}
+
+test "a well that was never committed isn't taken for a commit with no marks" {
+  with_server(() => {
+    load_young_core()
+    run_all("ann", ["FAULT w 50"])
+    expect send("ann", "LIST MARKS w COMMITTED") == "ERR missing w has never been committed"
+    expect send("ann", "LIST MARKS x COMMITTED") == "ERR missing no well x"
+    expect send("ann", "LIST MARKS w") == "OK 1 1"
+    expect send("ann", "LIST MARKS v COMMITTED") == "OK 2 0"
   })
 }
 
