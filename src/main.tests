@@ -1348,12 +1348,19 @@ fn take_step(edit expected: Model, step: Step) {
 fn expect_same_view(expected: Model, seat: Seat) {
   expect rows(seat.connection, "LIST WELLS") == expected.well_rows(seat)
   for well in Word.all {
-    if expected.mark_rows(seat, well) is some(marks) {
-      expect rows(seat.connection, "LIST MARKS {well.name}") == marks
-    }
+    for (view, is_committed) in [("", false), (" COMMITTED", true)] {
+      if expected.missing(seat, well, is_committed) is some(refusal) {
+        name = well.name
+        for query in ["AGE {name} 0", "MATCH {name} 0 0", "PROFILE {name}", "LIST MARKS {name}"] {
+          expect (query, send(seat.connection, "{query}{view}")) == (query, refusal)
+        }
+      }
 
-    for depth in 0..=3 {
-      for (view, is_committed) in [("", false), (" COMMITTED", true)] {
+      if expected.mark_rows(seat, well, is_committed) is some(marks) {
+        expect rows(seat.connection, "LIST MARKS {well.name}{view}") == marks
+      }
+
+      for depth in 0..=3 {
         expect ask(seat, "AGE {well.name} {depth}{view}")
           == expected.age(seat, well, depth, is_committed)
         if expected.too_deep(seat, well, depth, is_committed) is some(refusal) {

@@ -144,6 +144,16 @@ fn Model.picture(self, seat: Seat, name: Word, is_committed: Bool) -> Picture? {
 
 fn below_well(well: Well) -> Text { "ERR bad the well ends at {well.total_depth}.00" }
 
+// Returns the refusal that any query gets if there's no such well or commit, or none if there is.
+pub fn Model.missing(self, seat: Seat, name: Word, is_committed: Bool) -> Text? {
+  well = @work[seat.specialist].wells.get(name) else return "ERR missing no well {name.name}"
+  if is_committed and well.commits.is_empty() {
+    return "ERR missing {name.name} has never been committed"
+  }
+
+  none
+}
+
 // Returns the refusal that any query gets for a depth that's too deep, or none if it isn't.
 pub fn Model.too_deep(self, seat: Seat, name: Word, depth: Int, is_committed: Bool) -> Text? {
   well = try @work[seat.specialist].wells.get(name)
@@ -271,9 +281,9 @@ pub fn Model.age(self, seat: Seat, well: Word, depth: Int, is_committed: Bool) -
   @picture(seat, well, is_committed)?.age(depth) else "missing"
 }
 
-// Returns the rows of LIST MARKS, or none if there's no such well.
-pub fn Model.mark_rows(self, seat: Seat, well: Word) -> List<Text>? {
-  (try @draft(seat, well)).marks
+// Returns the rows of LIST MARKS, or none if there's no such well or commit.
+pub fn Model.mark_rows(self, seat: Seat, well: Word, is_committed: Bool = false) -> List<Text>? {
+  (try @picture(seat, well, is_committed)).marks
     .map(mark => match mark {
       :fault(depth) => (0, "fault {depth}.00")
       :displaced(sample, species) => (1, "displaced {sample.name} {species.name}")
