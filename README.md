@@ -168,8 +168,8 @@ matters everywhere.
 | `ROLLBACK well` | Goes back to the well's committed marks. So does disconnecting. |
 
 A query uses the session's marks and all that's loaded now. With `COMMITTED`, it shows the last
-commit. `AGE well depth [COMMITTED]` replies `OK min max status`. The other queries open a cursor,
-and reply `OK cursor row-count`:
+commit, or gets `ERR missing` if the well has none. `AGE well depth [COMMITTED]` replies
+`OK min max status`. The other queries open a cursor, and reply `OK cursor row-count`:
 
 | Query | Rows |
 |-|-|

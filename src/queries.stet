@@ -15,14 +15,14 @@ import ./tops { adds_open_tops, pick_open, stays_consistent, Tally, Top, tops_of
 // All that one session can see.
 pub data Reader { state: Frozen<State>, owner: Specialist, drafts: read Map<Name, Draft> }
 
-fn Reader.marks(self, well: Name, view: View) -> Marks {
-  claim match (view, @drafts.get(well), @state.last_commit(@owner, well)) {
-    (:draft, some(draft), _) => identical(result, draft.marks)
-    (_, _, some(committed)) => identical(result, committed.marks)
+fn Reader.marks(self, well: Name) -> Marks {
+  claim match (@drafts.get(well), @state.last_commit(@owner, well)) {
+    (some(draft), _) => identical(result, draft.marks)
+    (_, some(committed)) => identical(result, committed.marks)
     else => result.is_empty()
   }
 
-  if view is :draft and @drafts.get(well) is some(draft) { return draft.marks }
+  if @drafts.get(well) is some(draft) { return draft.marks }
   @state.new_draft(@owner, well).marks
 }
 
@@ -31,13 +31,13 @@ fn Reader.chart_of(self, name: Name, well: Well, view: View) -> Chart? {
   claim match view {
     :committed => identical(result, @state.last_commit(@owner, name)?.chart)
     :draft => if @state.loaded_well(@owner, name) == well {
-      result is some(chart) and @state.is_chart_of(@owner, name, @marks(name, :draft), chart)
+      result is some(chart) and @state.is_chart_of(@owner, name, @marks(name), chart)
     }
   }
 
   match view {
     :committed => @state.committed_chart(@owner, name)
-    :draft => Chart(@state.finds_in(@owner, name), @marks(name, :draft), well.total_depth)
+    :draft => Chart(@state.finds_in(@owner, name), @marks(name), well.total_depth)
   }
 }
 
@@ -49,8 +49,11 @@ fn Reader.chart(self, well: Name, view: View) -> Chart {
     fails
   }
 
-  @chart_of(well, @state.well(@owner, well), view)
-    else fail Rejection(:missing, "{well} has never been committed")
+  @chart_of(well, @state.well(@owner, well), view) else fail never_committed(well)
+}
+
+fn never_committed(well: Name) -> Rejection {
+  Rejection(:missing, "{well} has never been committed")
 }
 
 fn stretch_at(chart: Chart, depth: Depth, view: View) -> read Stretch {
@@ -83,7 +86,9 @@ pub fn Reader.rows(self, listing: Listing) -> List<Text> {
     }
     :marks(well, view) => {
       _ = @state.well(@owner, well)
-      mark_rows(@marks(well, view))
+      if view is :draft { return mark_rows(@marks(well)) }
+      if @state.revision(@owner, well) == 0 { fail never_committed(well) }
+      mark_rows(@state.committed_marks(@owner, well))
     }
     :tops(well) => @tops(well).map(top => top_text(top))
     :profile(well, view) => @chart(well, view).stretches.flat_map(stretch => profile_rows(stretch))
@@ -96,14 +101,11 @@ fn Reader.tops(self, well: Name) -> List<Top> {
   claim succeeds == (@state.loaded_well(@owner, well) is not none)
   claim if succeeds {
     @state.loaded_well(@owner, well) is some(it)
-      and identical(
-        result,
-        tops_of(@state.finds_in(@owner, well), @marks(well, :draft), it.total_depth),
-      )
+      and identical(result, tops_of(@state.finds_in(@owner, well), @marks(well), it.total_depth))
   }
 
   total_depth = @state.well(@owner, well).total_depth
-  tops_of(@state.finds_in(@owner, well), @marks(well, :draft), total_depth)
+  tops_of(@state.finds_in(@owner, well), @marks(well), total_depth)
 }
 
 // Returns the session's draft of the well as it would be with the span's open tops picked. A new
@@ -111,11 +113,11 @@ fn Reader.tops(self, well: Name) -> List<Top> {
 pub fn Reader.with_tops_picked(self, well: Name, span: Span) -> (Draft, Tally) {
   claim succeeds == (@state.loaded_well(@owner, well) is some(it) and span.base <= it.total_depth)
   claim if succeeds {
-    adds_open_tops(@marks(well, :draft), result.0.marks, @tops(well), span)
+    adds_open_tops(@marks(well), result.0.marks, @tops(well), span)
   }
 
   claim if succeeds {
-    stays_consistent(@state.finds_in(@owner, well), @marks(well, :draft), result.0.marks)
+    stays_consistent(@state.finds_in(@owner, well), @marks(well), result.0.marks)
   }
 
   claim if succeeds {
@@ -136,7 +138,7 @@ pub fn Reader.with_tops_picked(self, well: Name, span: Span) -> (Draft, Tally) {
   tally = pick_open(edit draft.marks, listed, span)
   proof tops.open_tops_contradict_nothing(
     @state.finds_in(@owner, well),
-    @marks(well, :draft),
+    @marks(well),
     draft.marks,
     listed,
     span,
@@ -211,7 +213,7 @@ spec fn Reader.contradictions_among(self, wells: [(Name, Well)]) -> List<Text>? 
 }
 
 fn Reader.contradiction_rows(self, name: Name, well: Well) -> List<Text> {
-  charts.contradictions(@state.finds_in(@owner, name), @marks(name, :draft), well.total_depth)
+  charts.contradictions(@state.finds_in(@owner, name), @marks(name), well.total_depth)
     .map(each => "{name} {contradiction_text(each)}")
 }
 
@@ -253,7 +255,7 @@ fn Reader.window_over(self, well: Name, span: Span, view: View) -> Window {
   }
 
   proof if view is :draft {
-    state.new_chart_is_upheld(@state, @owner, well, @marks(well, :draft), chart)
+    state.new_chart_is_upheld(@state, @owner, well, @marks(well), chart)
   }
 
   if view is :committed and @state.why_outdated(@owner, well, chart) is some(reason) {
@@ -359,7 +361,7 @@ fn Reader.hits_in(self, name: Name, well: Well, wanted: Window, view: View) -> L
 
   chart = @chart_of(name, well, view) else return [(name, :never_committed)]
   proof if view is :draft and @state.loaded_well(@owner, name) == well {
-    state.new_chart_is_upheld(@state, @owner, name, @marks(name, :draft), chart)
+    state.new_chart_is_upheld(@state, @owner, name, @marks(name), chart)
   }
 
   if view is :committed and @state.why_outdated(@owner, name, chart) is not none {
