@@ -60,6 +60,22 @@ test "a shutdown doesn't wait for an idle client" {
   })
 }
 
+test "no kind of reply waits for a slow request that follows it" {
+  (connection, request, reply) = each(
+    ("new", "AUTH ann-0123456789abcdef", "OK ann"),
+    ("ann", "FAULT w 5", "OK"),
+    ("ann", "AGE w 5", "OK - - consistent"),
+    ("ann", "FETCH 1 1", "ERR missing no cursor 1"),
+    ("ann", "COMMIT v", "ERR missing no well v"),
+  )
+  with_server(() => {
+    run_all("ann", ["WELL w 100"])
+    set_disk_fault(:slow(3s))
+    expect write_bytes(connection, "{request}\nSPECIES a 1 2\n", 1s).bytes() == "{reply}\n".bytes
+    expect write_bytes(connection, "", 1m).bytes() == "OK\n".bytes
+  })
+}
+
 // ## Loading
 
 test "a species needs a name and a range that make sense" {

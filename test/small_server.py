@@ -64,6 +64,17 @@ def load_well(session):
         session.run_all([f"SAMPLE w {name('s', sample)} {sample} core {finds}"])
 
 
+# Commits a well w with 50,000 picks, beside an empty well v.
+def load_picked_well(session):
+    session.run_all(["WELL v 1000", "WELL w 1000"])
+    for sample in range(SAMPLES):
+        species = [name("x", n) for n in range(sample * FINDS, (sample + 1) * FINDS)]
+        session.run_all([f"SPECIES {each} 10 20" for each in species])
+        session.run_all([f"SAMPLE w {name('s', sample)} {sample} cuttings {' '.join(species)}"])
+    session.expect("PICKTOPS w 0 1000", f"OK {SAMPLES * FINDS} 0")
+    session.expect("COMMIT w", "OK 1")
+
+
 # A row of LIST SPECIES then has 68 bytes.
 def load_species(session):
     for first in range(0, 20_000, 500):

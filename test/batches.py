@@ -1,0 +1,27 @@
+#!/usr/bin/env python3
+# Sends the built server many requests in one write, and reads their replies.
+import socket
+import time
+
+from small_server import Session, load_picked_well, running
+
+
+def a_reply_does_not_wait_for_later_requests(ann):
+    age = ann.send("AGE w 5")
+    began = time.monotonic()
+    ann.expect("COMMIT v" + "\nAGE w 5" * 300, "OK 1")
+    seconds = time.monotonic() - began
+    assert seconds < 2, seconds
+    assert age.startswith("OK ") and all(ann.read() == age for _ in range(300))
+
+
+def a_client_that_has_finished_sending_gets_every_reply(ann):
+    ann.write("\n".join(f"SPECIES y{n} 1 2" for n in range(3_000)))
+    ann.socket.shutdown(socket.SHUT_WR)
+    assert ann.file.read() == "OK\n" * 3_000
+
+
+with running(["ann"], memory="2G"):
+    load_picked_well(Session("ann"))
+    a_reply_does_not_wait_for_later_requests(Session("ann"))
+    a_client_that_has_finished_sending_gets_every_reply(Session("ann"))
