@@ -6,21 +6,35 @@ import socket
 import struct
 import subprocess
 import tempfile
+import time
 
 PORT = int(os.environ["PORT"])
 SAMPLES, FINDS = 100, 500  # per well and per sample
 TOO_MANY_ROWS = "ERR full a specialist's cursors can hold 500000 rows"
+TOO_MANY_SESSIONS = "ERR full a specialist can have 32 sessions"
 
 
 def name(prefix, number):
     return f"{prefix}{number:05}".ljust(64, "_")
 
 
+# Asks again while the reply begins with `despite`, and returns the last one.
+def wait_for(ask, despite, seconds):
+    deadline = time.monotonic() + seconds
+    while (reply := ask()).startswith(despite) and time.monotonic() < deadline:
+        time.sleep(0.1)
+    return reply
+
+
 class Session:
-    def __init__(self, specialist):
+    def __init__(self, specialist, patience=0):
+        reply = wait_for(lambda: self.sign_in(specialist), TOO_MANY_SESSIONS, patience)
+        assert reply == f"OK {specialist}", reply
+
+    def sign_in(self, specialist):
         self.socket = socket.create_connection(("127.0.0.1", PORT), timeout=120)
         self.file = self.socket.makefile("rw")
-        assert self.send(f"AUTH {specialist}-0123456789abcdef") == f"OK {specialist}"
+        return self.send(f"AUTH {specialist}-0123456789abcdef")
 
     def write(self, request):
         print(request, file=self.file, flush=True)
@@ -48,6 +62,12 @@ class Session:
     def close(self):
         self.file.close()
         self.socket.close()
+
+    # Closes the connection, and waits until the server has ended the session.
+    def leave(self):
+        self.socket.shutdown(socket.SHUT_WR)
+        assert self.file.read() == ""
+        self.close()
 
     def reset(self):
         self.socket.setsockopt(socket.SOL_SOCKET, socket.SO_LINGER, struct.pack("ii", 1, 0))
