@@ -250,6 +250,28 @@ test "a session that the server cuts off stops counting, and so do its rows" {
   })
 }
 
+// Closing a connection that has a reply unread resets it.
+test "a dropped session stops counting within seconds, whatever it had sent ahead" {
+  (is_reset, disk_time) = each((false, 1s), (true, 1s), (true, 20s))
+  count = each(1, 50, 3_000)
+  with_server(() => {
+    run_all("ann", ["WELL w 100"])
+    for i in 2..=32 { sign_in("ann-{i}") }
+    set_disk_fault(:slow(disk_time))
+    unread = if is_reset { "LIST WELLS\n" } else { "" }
+    _ = write_bytes("ann", unread + "COMMIT w\n".repeat(count), 0s)
+    wait(500ms)
+    expect_no_more_sessions()
+
+    close("ann")
+    wait(10s)
+    sign_in("ann-33")
+    set_disk_fault(:ok)
+    wait(1m)
+    run_all("ann-33", ["WELL v 100"])
+  })
+}
+
 test "when several connections ask for the last session at once, one gets it" {
   with_server(() => {
     for i in 2..=31 { sign_in("ann-{i}") }

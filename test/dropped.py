@@ -47,3 +47,5 @@ with running(["ann"], memory="4G"):
     for drop in [Session.reset, Session.close]:
         its_rows_stop_counting(SEARCHES, drop)
         its_session_stops_counting(SEARCHES[:50], drop)
+        for request in ["CONTRADICTIONS", "AGE w0 5", "PICKTOPS w0 1 1", "COMMIT w0"]:
+            its_rows_stop_counting([request] * 10_000, drop)
