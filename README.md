@@ -151,6 +151,9 @@ A request is one line of words, and the first must be `AUTH token`. The reply is
 (0 to 20000, up to 2). A name is 1 to 64 printable ASCII characters with no space or colon. Case
 matters everywhere.
 
+You can send many requests without waiting. They're carried out in order, and each reply is sent as
+soon as it's finished. A client that only closes its sending side still gets every reply.
+
 | Loading, which is saved at once | |
 |-|-|
 | `SPECIES name youngest oldest` | Adds a species, or revises its range. |
@@ -352,6 +355,7 @@ from another, the other quotas, and surviving a crash are only tested.
 - test/largest.py runs the built server with a million finds, and times a search of their commits.
 - test/most_tops.py times `LIST TOPS` and `PICKTOPS` on 50,000 tops, and commits them all. It then
   times `MERGE` on those marks.
+- test/batches.py times a reply that slow queries follow, and reads a half-closed connection's replies.
 - test/crowding.py checks that Bob can work in 200 MB while Ann is at her limits on sessions and rows.
 - test/short_of_memory.py has several specialists use up the memory. It checks that a query or a
   commit is then refused, that its session keeps its marks, and that rows can still be given back.

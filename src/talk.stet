@@ -31,6 +31,9 @@ pub fn handle_connection(edit connection: listener.Connection, tokens: config.To
   connection.idle_timeout = signed_in_idle_timeout
   connection.send("OK {session.owner}\n")
   loop {
+    // `send` holds a reply back if more requests have arrived, and they may be slow. Also, only a
+    // write can show whether a client that has stopped sending is still there.
+    connection.flush()
     connection.mark_idle()  // A shutdown doesn't wait for a connection that is between requests.
     line = connection.read_line(max_line_size) catch :too_long {
       connection.skip_line()
