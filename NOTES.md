@@ -32,6 +32,8 @@
 14. A `MERGE` that's refused leaves my session as it was.
 15. A search of commits never rules rock out by a commit that the well's finds and ranges now
     contradict.
+16. A dropped connection stops counting toward my limits within seconds, however much it had sent
+    ahead.
 
 ## Other rules
 - A find in cuttings sets a minimum in its own stretch, even under a fault. The finds can't show

@@ -216,6 +216,10 @@ A query that's refused opens nothing, and uses no cursor number. Loading, markin
 `CLOSE`, `MERGE` and `COMMIT` still work at these limits. Rows stop counting once they're fetched or
 their cursor is closed, and a session and its rows stop counting when its connection ends.
 
+A dropped connection's unanswered requests may or may not be carried out. A reset is noticed even in
+the middle of a request. An ordinary close looks like a client that has only finished sending, so it's
+noticed once the request that's running has been answered.
+
 | Error | Meaning |
 |-|-|
 | `auth` | The first line wasn't a good `AUTH`. The server closes the connection. |
@@ -356,6 +360,7 @@ from another, the other quotas, and surviving a crash are only tested.
 - test/most_tops.py times `LIST TOPS` and `PICKTOPS` on 50,000 tops, and commits them all. It then
   times `MERGE` on those marks.
 - test/batches.py times a reply that slow queries follow, and reads a half-closed connection's replies.
+- test/dropped.py resets and closes connections that have sent minutes of work.
 - test/crowding.py checks that Bob can work in 200 MB while Ann is at her limits on sessions and rows.
 - test/short_of_memory.py has several specialists use up the memory. It checks that a query or a
   commit is then refused, that its session keeps its marks, and that rows can still be given back.

@@ -1,5 +1,6 @@
 // Handles one connection: it signs the client in, and then answers each line.
 import net
+import tasks
 import server/auth_throttle
 import server/config
 import server/listener
@@ -13,6 +14,8 @@ const max_line_size = 65_536
 
 // A specialist may think for a long time between two requests.
 const signed_in_idle_timeout = 8h
+
+const reset_check_interval = 250ms
 
 pub const options: listener.Options = listener.Options {
   idle_timeout: 30s,
@@ -41,7 +44,15 @@ pub fn handle_connection(edit connection: listener.Connection, tokens: config.To
       continue
     }
 
-    connection.send("{session.respond(line)}\n")
+    reply = tasks.cancel_when(() => session.respond(line), () => wait_for_reset(connection.socket))
+    connection.send("{reply}\n")
+  }
+}
+
+// `Net.wait_for_close` would also return for a client that has only closed its sending side.
+fn wait_for_reset(socket: net.Conn) {
+  while tasks.sleep(reset_check_interval) is :woke {
+    if Net.peek(socket) is :broken { return }
   }
 }
 

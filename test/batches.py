@@ -21,7 +21,17 @@ def a_client_that_has_finished_sending_gets_every_reply(ann):
     assert ann.file.read() == "OK\n" * 3_000
 
 
+# Each of these queries has to wait for the others, so the server has time to look at its connection.
+def nor_is_its_slow_request_given_up(sessions):
+    for session in sessions:
+        session.write("PICKTOPS w 0 1000\nPICKTOPS w 0 1000")
+        session.socket.shutdown(socket.SHUT_WR)
+    for session in sessions:
+        assert session.file.read() == "OK 0 0\nOK 0 0\n"
+
+
 with running(["ann"], memory="2G"):
     load_picked_well(Session("ann"))
     a_reply_does_not_wait_for_later_requests(Session("ann"))
     a_client_that_has_finished_sending_gets_every_reply(Session("ann"))
+    nor_is_its_slow_request_given_up([Session("ann") for _ in range(28)])
