@@ -1,9 +1,14 @@
 #!/usr/bin/env python3
 # Marks large wells in a built server that's short of memory. A request may be refused, but its session
 # has to be left as it was.
-from small_server import Session, load_picked_well, name, running, wait_for
+import time
+
+from small_server import (
+    Session, load_picked_well, load_species, name, running, use_up_memory, wait_for,
+)
 
 DOWN = "ERR down "
+HOARDERS = ["cat", "dan", "eve", "fay", "gus"]
 
 
 def find(number):
@@ -13,6 +18,21 @@ def find(number):
 def is_accepted(reply, expected="OK"):
     assert reply == expected or reply.startswith(DOWN), reply
     return reply == expected
+
+
+def refused_among(session, requests, reply="OK"):
+    refused = []
+    for first in range(0, len(requests), 500):
+        batch = requests[first : first + 500]
+        session.write("\n".join(batch))
+        refused += [request for request in batch if not is_accepted(session.read(), reply)]
+    return refused
+
+
+def start_hoarders():
+    for specialist in HOARDERS:
+        load_species(Session(specialist))
+    return use_up_memory(HOARDERS)
 
 
 def anns_marks_do_not_cost_bob_his(bob):
@@ -30,7 +50,82 @@ def anns_marks_do_not_cost_bob_his(bob):
     assert wait_for(lambda: bob.send("FAULT w 50"), despite=DOWN, seconds=10) == "OK"
 
 
-for case in [anns_marks_do_not_cost_bob_his]:
-    with running(["ann", "bob"], memory="400M"):
+# A session with a mark and a cursor to lose, and requests that it repeats until they're accepted.
+class Marker(Session):
+    def __init__(self, requests, marks_after, before=(), reply="OK"):
+        super().__init__("bob")
+        self.requests, self.marks_after, self.reply = requests, marks_after, reply
+        self.run_all(["FAULT v 9"])
+        self.expect("LIST MARKS v", "OK 1 1")
+        assert not refused_among(self, before)
+
+    def try_again(self):
+        self.requests = refused_among(self, self.requests, self.reply)
+
+    def check(self):
+        assert self.fetch(1, 1) == ["fault 9.00"]
+        counts = [self.send(f"LIST MARKS {well}").split()[2] for well in "vw"]
+        assert counts == ["1", str(self.marks_after)], counts
+
+
+# The memory is given back a little at a time, so each request is also tried when it almost fits.
+def no_request_costs_a_session_its_marks(bob):
+    merger = Marker(["MERGE w"], 50_002, before=["FAULT w 8"], reply="OK 2")
+    bob.run_all(["FAULT w 7", f"DISPLACE w {find(0)}"])
+    bob.expect("COMMIT w", "OK 2")
+    unpicks = [f"UNPICK w {find(n)}" for n in range(1, 1_001)]
+    displacements = [f"DISPLACE w {find(n)}" for n in range(1, 33_001)]
+    markers = [
+        merger,
+        Marker(["FAULT w 50"], 50_002),
+        Marker(["UNFAULT w 7"], 50_000),
+        Marker([f"RESTORE w {find(0)}"], 50_000),
+        Marker(unpicks, 49_001),
+        Marker([each.removeprefix("UN") for each in unpicks], 50_001, before=unpicks),
+        Marker(["PICKTOPS w 0 1000"], 50_001, before=unpicks, reply="OK 1000 0"),
+        Marker(displacements[32_000:], 50_001, before=displacements[:32_000]),
+    ]
+
+    hoarders = start_hoarders()
+    while any(marker.requests for marker in markers):
+        for marker in markers:
+            marker.try_again()
+        hoarders.pop().leave()
+        time.sleep(0.05)
+
+    for session in hoarders:
+        session.leave()
+    for marker in markers:
+        marker.check()
+
+
+def small_marks_are_refused_before_they_stop_a_session(bob):
+    wells = [name("w", n) for n in range(998)]
+    bob.run_all([f"WELL {well} 10" for well in wells])
+    for cursor in [1, 2]:
+        bob.expect("LIST SPECIES", f"OK {cursor} 50000")
+    others = [Session("bob") for _ in range(31)]
+    hoarders = start_hoarders()
+
+    refused = refused_among(bob, [f"FAULT {well} 5" for well in wells])
+    bob.run_all(["CLOSE 1", "CLOSE 2"])
+    displacements = [f"DISPLACE w {find(n)}" for n in range(8_000)]
+    assert any([refused_among(session, displacements) for session in others])
+
+    # Bob hasn't begun to mark a well whose mark was refused, so he sees another session's commit.
+    for session in hoarders + others[1:]:
+        session.leave()
+    well = refused[0].split()[1]
+    assert wait_for(lambda: others[0].send(f"FAULT {well} 7"), despite=DOWN, seconds=10) == "OK"
+    others[0].expect(f"COMMIT {well}", "OK 1")
+    bob.expect(f"COMMIT {well}", "OK 2")
+
+
+for case in [
+    anns_marks_do_not_cost_bob_his,
+    no_request_costs_a_session_its_marks,
+    small_marks_are_refused_before_they_stop_a_session,
+]:
+    with running(HOARDERS + ["ann", "bob"], memory="400M"):
         load_picked_well(bob := Session("bob"))
         case(bob)

@@ -4,23 +4,11 @@
 # but he mustn't lose his session. Nor must Ann, who is at her limit, and needs to give rows back.
 import time
 
-from small_server import TOO_MANY_ROWS, Session, fill, load_species, load_well, running
+from small_server import (
+    TOO_MANY_ROWS, Session, fill, load_species, load_well, running, use_up_memory,
+)
 
 HOARDERS = ["cat", "dan", "eve"]
-CURSORS = 25  # as many as one specialist may leave unread
-
-
-# Opens cursors on new sessions until one is refused.
-def use_up_memory():
-    sessions = []
-    for specialist in HOARDERS * CURSORS:
-        sessions.append(Session(specialist))
-        reply = sessions[-1].send("LIST SPECIES")
-        if not reply.startswith("OK "):
-            assert reply.startswith("ERR down "), reply
-            return sessions
-    raise AssertionError("the memory never ran short")
-
 
 with running(HOARDERS + ["ann", "bob"]):
     for specialist in HOARDERS + ["ann"]:
@@ -32,7 +20,7 @@ with running(HOARDERS + ["ann", "bob"]):
     anns[0].run_all(["WELL w 1000"])
     fill(*anns)
 
-    hoarders = use_up_memory()
+    hoarders = use_up_memory(HOARDERS)
     for request in ["AGE w 5", "PROFILE w", "CONTRADICTIONS", "MATCH w 5 5", "COMMIT w"]:
         reply = bob.send(request)
         assert reply.startswith("ERR down "), (request, reply)

@@ -12,6 +12,7 @@ PORT = int(os.environ["PORT"])
 SAMPLES, FINDS = 100, 500  # per well and per sample
 TOO_MANY_ROWS = "ERR full a specialist's cursors can hold 500000 rows"
 TOO_MANY_SESSIONS = "ERR full a specialist can have 32 sessions"
+CURSORS = 25  # as many as one specialist may leave unread
 
 
 def name(prefix, number):
@@ -106,6 +107,18 @@ def fill(a, b, c):
     for session, count in [(a, 12), (b, 12), (c, 1)]:
         for cursor in range(1, count + 1):
             session.expect("LIST SPECIES", f"OK {cursor} 20000")
+
+
+# Opens cursors on new sessions until one is refused.
+def use_up_memory(specialists):
+    sessions = []
+    for specialist in specialists * CURSORS:
+        sessions.append(Session(specialist))
+        reply = sessions[-1].send("LIST SPECIES")
+        if not reply.startswith("OK "):
+            assert reply.startswith("ERR down "), reply
+            return sessions
+    raise AssertionError("the memory never ran short")
 
 
 # Each server starts with no data.
