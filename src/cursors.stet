@@ -32,6 +32,8 @@ pub type Cursors { seat: Seat, by_id: Map<CursorId, Cursor> = Map(), last_id: Cu
 
 pub fn Cursors.new(take seat: Seat) -> Cursors { Cursors { seat } }
 
+pub fn Cursors.is_empty(self) -> Bool { @by_id.is_empty() }
+
 spec fn Cursors.hold_exactly(self, unread: Unread) -> Bool {
   unread.rows == @by_id.values().sum(cursor => cursor.rows.size)
     and unread.bytes == @by_id.values().sum(cursor => cursor.bytes)

@@ -1,4 +1,6 @@
 // A specialist's judgments about one well. They're kept apart from the finds, which never change.
+part marks_layered
+
 import bytes { Bytes }
 import ./fossils { Depth, Find, Name, Span }
 import ./rejection { Code, Rejection }

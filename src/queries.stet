@@ -4,7 +4,7 @@ part queries_privacy
 import ./charts { Chart }
 import ./cursors { max_unread_rows, too_many_rows }
 import ./fossils { Age, Depth, Find, Name, Sample, Span }
-import ./marks { Marks, prevents_merge }
+import ./marks { LayeredMarks, Mark, Marks, prevents_merge }
 import ./protocol { Listing, View }
 import ./rejection { outcome, Rejection }
 import ./searches { Hit, rules_out }
@@ -13,17 +13,20 @@ import ./stretches { Contradiction, Stretch, Window }
 import ./tops { adds_open_tops, pick_open, stays_consistent, Tally, Top, tops_of }
 
 // All that one session can see.
-pub data Reader { state: Frozen<State>, owner: Specialist, drafts: read Map<Name, Draft> }
+pub data Reader { state: Frozen<State>, owner: Specialist, drafts: read Map<Name, Frozen<Draft>> }
 
 fn Reader.marks(self, well: Name) -> Marks {
   claim match (@drafts.get(well), @state.last_commit(@owner, well)) {
-    (some(draft), _) => identical(result, draft.marks)
+    (some(draft), _) => identical(result, draft.marks.all())
     (_, some(committed)) => identical(result, committed.marks)
     else => result.is_empty()
   }
 
-  if @drafts.get(well) is some(draft) { return draft.marks }
-  @state.new_draft(@owner, well).marks
+  @draft(well).marks.all()
+}
+
+fn Reader.draft(self, well: Name) -> Draft {
+  @drafts.get(well)?.value else @state.new_draft(@owner, well)
 }
 
 // Returns none for a commit that was never made.
@@ -108,16 +111,24 @@ fn Reader.tops(self, well: Name) -> List<Top> {
   tops_of(@state.finds_in(@owner, well), @marks(well), total_depth)
 }
 
+// Returns the session's draft of the well as it would be after the mark.
+pub fn Reader.with_mark(self, well: Name, mark: Mark) -> Frozen<Draft> {
+  @state.check_mark(@owner, well, mark)
+  var draft = @draft(well)
+  draft.marks.apply(mark)
+  Frozen.of(draft)
+}
+
 // Returns the session's draft of the well as it would be with the span's open tops picked. A new
 // draft starts from the commit whose marks gave those tops, even if there's a later one by now.
-pub fn Reader.with_tops_picked(self, well: Name, span: Span) -> (Draft, Tally) {
+pub fn Reader.with_tops_picked(self, well: Name, span: Span) -> (Frozen<Draft>, Tally) {
   claim succeeds == (@state.loaded_well(@owner, well) is some(it) and span.base <= it.total_depth)
   claim if succeeds {
-    adds_open_tops(@marks(well), result.0.marks, @tops(well), span)
+    adds_open_tops(@marks(well), result.0.marks.all(), @tops(well), span)
   }
 
   claim if succeeds {
-    stays_consistent(@state.finds_in(@owner, well), @marks(well), result.0.marks)
+    stays_consistent(@state.finds_in(@owner, well), @marks(well), result.0.marks.all())
   }
 
   claim if succeeds {
@@ -133,22 +144,22 @@ pub fn Reader.with_tops_picked(self, well: Name, span: Span) -> (Draft, Tally) {
   }
 
   @state.well(@owner, well).check_reaches(span.base)
-  var draft = @drafts.get(well) else @state.new_draft(@owner, well)
   listed = @tops(well)
-  tally = pick_open(edit draft.marks, listed, span)
+  var marks = @marks(well)
+  tally = pick_open(edit marks, listed, span)
   proof tops.open_tops_contradict_nothing(
     @state.finds_in(@owner, well),
     @marks(well),
-    draft.marks,
+    marks,
     listed,
     span,
   )
-  (draft, tally)
+  (Frozen.of(Draft { ..@draft(well), marks: LayeredMarks(Frozen.of(marks)) }), tally)
 }
 
 // Returns the well's latest revision, and the session's draft as it would be if it were carried
 // over to that commit. There's no draft if the session has none, or already starts from there.
-pub fn Reader.merged(self, well: Name) -> (Size, Draft?) {
+pub fn Reader.merged(self, well: Name) -> (Size, Frozen<Draft>?) {
   claim if succeeds {
     result.0 == (@state.last_commit(@owner, well)?.revision else 0)
   }
@@ -157,7 +168,7 @@ pub fn Reader.merged(self, well: Name) -> (Size, Draft?) {
     if @drafts.get(well) is some(was) and was.base_revision != result.0 {
       result.1 is some(now)
         and @state.is_up_to_date(@owner, well, now)
-        and now.marks.is_merge_of(was.base_marks, was.marks, now.base_marks)
+        and now.marks.all().is_merge_of(was.base_marks, was.marks.all(), now.base_marks)
     } else {
       result.1 is none
     }
@@ -170,7 +181,7 @@ pub fn Reader.merged(self, well: Name) -> (Size, Draft?) {
       and prevents_merge(
         refusal.code,
         was.base_marks,
-        was.marks,
+        was.marks.all(),
         @state.committed_marks(@owner, well),
       )
   }
@@ -181,8 +192,8 @@ pub fn Reader.merged(self, well: Name) -> (Size, Draft?) {
   if draft.base_revision == revision { return (revision, none) }
 
   latest = @state.committed_marks(@owner, well)
-  marks = Marks.merge(draft.base_marks, draft.marks, latest)
-  (revision, Draft { base_revision: revision, base_marks: latest, marks })
+  marks = LayeredMarks(Frozen.of(Marks.merge(draft.base_marks, draft.marks.all(), latest)))
+  (revision, Frozen.of(Draft { base_revision: revision, base_marks: latest, marks }))
 }
 
 fn Reader.all_contradiction_rows(self, wells: [(Name, Well)]) -> List<Text> {

@@ -111,7 +111,7 @@ fn TinyWell.top_state(self, i: Int) -> Str? {
 
 const ann = Specialist("ann")
 
-type World { state: State = State.new(), drafts: Map<Name, Draft> = Map() }
+type World { state: State = State.new(), drafts: Map<Name, Frozen<Draft>> = Map() }
 
 fn depth_of(level: Int) -> Depth { Metres.units(level) }
 
@@ -137,7 +137,7 @@ fn World.load(edit self, name: Name, well: TinyWell) {
     if fault > 0 { draft.marks.apply(:fault(depth_of(fault))) }
   }
 
-  @drafts[name] = draft
+  @drafts[name] = Frozen.of(draft)
 }
 
 fn World.commit_if_consistent(edit self, name: Name) {
@@ -155,7 +155,8 @@ fn World.commit_and_carry_on(edit self, name: Name, late: Fossil) {
   @commit_if_consistent(name)
   _ = @state.apply(ann, :well(name, depth_of(levels)))
   @load_fossil(name, "late", late)
-  @drafts[name] = Draft { base_revision: 1, base_marks: Frozen.of(Marks()), marks: Marks() }
+  base_marks = Frozen.of(Marks())
+  @drafts[name] = Frozen.of(Draft { base_revision: 1, base_marks, marks: LayeredMarks(base_marks) })
 }
 
 fn World.reader(self) -> Reader {
@@ -379,7 +380,9 @@ test "picking tops adds just the open ones between the depths, and leaves each s
   world.load("singly", picked)
   span = Span { top: depth_of(top), base: depth_of(base) }
   (draft, tally) = world.reader().with_tops_picked("w", span)
-  expect tally == expected and world.drafts.get("singly") == draft
+  singly = world.drafts.get("singly") else panic("it was just loaded")
+  expect tally == expected and draft.marks.all() == singly.marks.all()
+  expect draft.base_revision == singly.base_revision and draft.base_marks == singly.base_marks
   for level in 0..levels {
     expect picked.possible_ages(level).is_empty() == well.possible_ages(level).is_empty()
   }

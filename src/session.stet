@@ -2,6 +2,7 @@
 // read sees only what's on disk.
 import cores
 import error
+import runtime
 import tasks
 import server/rules
 import ./cursors { Cursors, Page }
@@ -13,9 +14,16 @@ import ./queries { Reader }
 import ./rejection { Rejection }
 import ./state { Change, database, Draft, Specialist, State }
 
+// How much of the server's memory can be in use when a mark is made. Up to the first, the runtime
+// stops only large tasks, and up to the second it stops none (`stet doc serving.Split`).
+const max_memory_percent = 70
+const max_memory_percent_with_cursors = 60
+
+// When memory is short, the runtime stops the tasks that hold much of it. So drafts are made in
+// isolated tasks, and stay Frozen, which keeps them out of the session's own memory.
 pub type Session {
   pub readonly owner: Specialist,
-  drafts: Map<Name, Draft> = Map(),  // One for each well that has uncommitted marks.
+  drafts: Map<Name, Frozen<Draft>> = Map(),  // One for each well that has uncommitted marks.
   cursors: Cursors,
 }
 
@@ -34,10 +42,10 @@ fn Session.run(edit self, request: Request) -> Text {
   claim @owner == old @owner
   claim before save(owner, _) { owner == old @owner }
   claim before State.well(_, owner, _) { owner == old @owner }
-  claim before State.new_draft(_, owner, _) { owner == old @owner }
   claim before Reader.age(reader, _, _, _) { (old self).is_behind(reader) }
   claim before Reader.search(reader, _, _, _) { (old self).is_behind(reader) }
   claim before Reader.rows(reader, _) { (old self).is_behind(reader) }
+  claim before Reader.with_mark(reader, _, _) { (old self).is_behind(reader) }
   claim before Reader.with_tops_picked(reader, _, _) { (old self).is_behind(reader) }
   claim before Reader.merged(reader, _) { (old self).is_behind(reader) }
 
@@ -87,16 +95,15 @@ spec fn Session.keeps_base(self, before: Session, well: Name) -> Bool {
 
 fn Session.mark(edit self, well: Name, mark: Mark) {
   claim @keeps_base(old self, well)
-  claim if fails { @drafts.get(well) == (old @drafts).get(well) }
+  claim if fails { identical(self, old self) }
 
-  state = database.state()
-  state.check_mark(@owner, well, mark)
-  if edit @drafts.get(well) is some(draft) { return draft.marks.apply(mark) }
+  // A mark is quick, so it doesn't wait its turn among the queries, as it would in `read`.
+  reader = Reader { state: database.state(), owner: @owner, drafts: @drafts }
+  draft = tasks.isolated(() => reader.with_mark(well, mark)) catch tasks.StopReport(_) {
+    fail short_of_memory()
+  }
 
-  // A mark that's refused mustn't start a draft, which would hide other sessions' commits.
-  var draft = state.new_draft(@owner, well)
-  draft.marks.apply(mark)
-  @drafts[well] = draft
+  @keep(well, draft)
 }
 
 // Returns the two counts for the reply.
@@ -107,7 +114,7 @@ fn Session.pick_tops(edit self, well: Name, span: Span) -> Text {
   (draft, tally) = @read(reader => reader.with_tops_picked(well, span))
 
   // Picking nothing mustn't start a draft, any more than a refused mark does.
-  if tally.picked > 0 { @drafts[well] = draft }
+  if tally.picked > 0 { @keep(well, draft) }
   "{tally.picked} {tally.passed_over}"
 }
 
@@ -131,13 +138,35 @@ fn Session.merge(edit self, well: Name) -> Size {
   claim if succeeds and (old @drafts).get(well) is some(was) {
     @drafts.get(well) is some(now)
       and now.base_revision == result
-      and now.marks.is_merge_of(was.base_marks, was.marks, now.base_marks)
+      and now.marks.all().is_merge_of(was.base_marks, was.marks.all(), now.base_marks)
   }
 
   (revision, merged) = @read(reader => reader.merged(well))
-  if merged is some(draft) { @drafts[well] = draft }
+  if merged is some(draft) { @keep(well, draft) }
   revision
 }
+
+fn Session.keep(edit self, well: Name, draft: Frozen<Draft>) {
+  // Most marks are too small to be stopped, but together they could fill the memory.
+  check_memory_is_below(max_memory_percent)
+
+  // A new entry takes the session's own memory, and one with large cursors could be stopped for it.
+  if not @drafts.has(well) and not @cursors.is_empty() {
+    check_memory_is_below(max_memory_percent_with_cursors)
+  }
+
+  @drafts[well] = draft
+}
+
+fn check_memory_is_below(percent: Int) {
+  if runtime.read(:memory_limit) is some(limit)
+      and runtime.read(:memory) is some(used)
+      and used >= limit / 100 * percent {
+    fail short_of_memory()
+  }
+}
+
+fn short_of_memory() -> Rejection { Rejection(:down, "the server is short of memory") }
 
 // Opens a cursor, and returns its id and its size for the reply.
 fn Session.open(edit self, take rows: List<Text>) -> Text {

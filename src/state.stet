@@ -6,7 +6,7 @@ import server/store
 import ./charts { Chart }
 import ./fossils { Depth, Find, Name, Range, Sample }
 import ./interpretations { Interpretation }
-import ./marks { Mark, Marks }
+import ./marks { LayeredMarks, Mark, Marks }
 import ./promises { is_contradictory }
 import ./rejection { outcome, Outcome, Rejection }
 import ./stretches { Stretch, Window }
@@ -25,7 +25,7 @@ pub data Well { total_depth: Depth, find_count: Size = 0 }
 
 // A well's marks as a session is editing them, and the commit that it started from. Only the latest
 // commit is stored, so a draft has to hold on to its own one's marks.
-pub data Draft { base_revision: Size, base_marks: Frozen<Marks>, marks: Marks }
+pub data Draft { base_revision: Size, base_marks: Frozen<Marks>, marks: LayeredMarks }
 
 pub type State {
   species: store.Table<(Specialist, Name), Range> = store.Table(),
@@ -47,7 +47,7 @@ pub type Change =
   | species(name: Name, range: Range)
   | well(name: Name, total_depth: Depth)
   | sample(well: Name, name: Name, sample: Sample)
-  | commit(well: Name, draft: Draft?)
+  | commit(well: Name, draft: Frozen<Draft>?)
 
 // This is the only way for another module to edit the State. A commit returns its revision.
 pub fn State.apply(edit self, owner: Specialist, change: Change) -> Size? {
@@ -67,8 +67,8 @@ pub fn State.apply(edit self, owner: Specialist, change: Change) -> Size? {
     @last_commit(owner, well) is some(saved)
       and (old self).is_chart_of(owner, well, saved.marks, saved.chart)
       and match (draft, (old self).last_commit(owner, well)) {
-        (some(given), last) =>
-          identical(saved.marks, given.marks) and given.base_revision == (last?.revision else 0)
+        (some(given), last) => identical(saved.marks, given.marks.all())
+          and given.base_revision == (last?.revision else 0)
         (none, some(last)) => identical(saved.marks, last.marks)
         (none, none) => saved.marks.is_empty()
       }
@@ -89,7 +89,7 @@ pub fn State.apply(edit self, owner: Specialist, change: Change) -> Size? {
     :species(name, range) => @put_species(owner, name, range)
     :well(name, total_depth) => @put_well(owner, name, total_depth)
     :sample(well, name, sample) => @add_sample(owner, well, name, sample)
-    :commit(well, draft) => return @commit(owner, well, draft else @new_draft(owner, well))
+    :commit(well, draft) => return @commit(owner, well, draft?.value else @new_draft(owner, well))
   }
 
   none
@@ -309,10 +309,11 @@ pub spec fn State.is_up_to_date(self, owner: Specialist, well: Name, draft: Draf
 
 // Before a well's first commit, that's revision 0, with no marks.
 pub fn State.new_draft(self, owner: Specialist, well: Name) -> Draft {
-  claim @is_up_to_date(owner, well, result) and identical(result.marks, result.base_marks.value)
+  claim @is_up_to_date(owner, well, result)
+    and identical(result.marks.all(), result.base_marks.value)
 
   base_marks = @committed_marks(owner, well)
-  Draft { base_revision: @revision(owner, well), base_marks, marks: base_marks.value }
+  Draft { base_revision: @revision(owner, well), base_marks, marks: LayeredMarks(base_marks) }
 }
 
 pub fn State.revision(self, owner: Specialist, well: Name) -> Size {
@@ -343,14 +344,14 @@ fn State.commit(edit self, owner: Specialist, well: Name, draft: Draft) -> Size 
 
   // There's no other reason to refuse one but a contradiction.
   claim if fails and is_up_to_date and old @wells.row((owner, well)) is some(it) {
-    Chart((old self).finds_in(owner, well), draft.marks, it.total_depth).stretches
+    Chart((old self).finds_in(owner, well), draft.marks.all(), it.total_depth).stretches
       .any(stretch => not stretch.is_consistent())
   }
 
   claim if succeeds {
     @last_commit(owner, well) is some(saved)
-      and identical(saved.marks, draft.marks)
-      and (old self).is_chart_of(owner, well, draft.marks, saved.chart)
+      and identical(saved.marks, draft.marks.all())
+      and (old self).is_chart_of(owner, well, draft.marks.all(), saved.chart)
   }
 
   total_depth = @well(owner, well).total_depth
@@ -359,7 +360,8 @@ fn State.commit(edit self, owner: Specialist, well: Name, draft: Draft) -> Size 
     fail Rejection(:conflict, "another session has committed revision {latest}")
   }
 
-  interpretation = Interpretation(latest + 1, @finds_in(owner, well), draft.marks, total_depth)
+  interpretation =
+    Interpretation(latest + 1, @finds_in(owner, well), draft.marks.all(), total_depth)
   @interpretations.put((owner, well), interpretation)
   latest + 1
 }
