@@ -29,12 +29,6 @@ def refused_among(session, requests, reply="OK"):
     return refused
 
 
-def start_hoarders():
-    for specialist in HOARDERS:
-        load_species(Session(specialist))
-    return use_up_memory(HOARDERS)
-
-
 def anns_marks_do_not_cost_bob_his(bob):
     load_picked_well(ann := Session("ann"))
     bob.run_all(["FAULT v 9"])
@@ -86,7 +80,7 @@ def no_request_costs_a_session_its_marks(bob):
         Marker(displacements[32_000:], 50_001, before=displacements[:32_000]),
     ]
 
-    hoarders = start_hoarders()
+    hoarders = use_up_memory(HOARDERS)
     while any(marker.requests for marker in markers):
         for marker in markers:
             marker.try_again()
@@ -97,6 +91,7 @@ def no_request_costs_a_session_its_marks(bob):
         session.leave()
     for marker in markers:
         marker.check()
+        marker.leave()
 
 
 def small_marks_are_refused_before_they_stop_a_session(bob):
@@ -105,7 +100,7 @@ def small_marks_are_refused_before_they_stop_a_session(bob):
     for cursor in [1, 2]:
         bob.expect("LIST SPECIES", f"OK {cursor} 50000")
     others = [Session("bob") for _ in range(31)]
-    hoarders = start_hoarders()
+    hoarders = use_up_memory(HOARDERS)
 
     refused = refused_among(bob, [f"FAULT {well} 5" for well in wells])
     bob.run_all(["CLOSE 1", "CLOSE 2"])
@@ -121,11 +116,14 @@ def small_marks_are_refused_before_they_stop_a_session(bob):
     bob.expect(f"COMMIT {well}", "OK 2")
 
 
-for case in [
-    anns_marks_do_not_cost_bob_his,
-    no_request_costs_a_session_its_marks,
-    small_marks_are_refused_before_they_stop_a_session,
-]:
-    with running(HOARDERS + ["ann", "bob"], memory="400M"):
-        load_picked_well(bob := Session("bob"))
-        case(bob)
+with running(HOARDERS + ["ann", "bob"], memory="400M"):
+    load_picked_well(bob := Session("bob"))
+    anns_marks_do_not_cost_bob_his(bob)
+    for specialist in HOARDERS:
+        load_species(Session(specialist))
+    for case in [
+        no_request_costs_a_session_its_marks,
+        small_marks_are_refused_before_they_stop_a_session,
+    ]:
+        bob.leave()
+        case(bob := Session("bob"))
