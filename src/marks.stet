@@ -39,29 +39,26 @@ pub spec fn Marks.is_empty(self) -> Bool {
   @displaced.is_empty() and @faults.is_empty() and @picked.is_empty()
 }
 
-pub fn Marks.apply(edit self, mark: Mark) {
-  claim if fails { identical(self, old self) }
-  claim if succeeds {
-    every find: FindId {
-      @displaced.has(find)
-        == (mark == :displace(find) or ((old @displaced).has(find) and mark != :restore(find)))
-    }
-  }
-
-  claim if succeeds {
-    every find: FindId {
+// Whether these are the earlier marks, with just that one made or taken back.
+pub spec fn Marks.follows(self, was: Marks, mark: Mark) -> Bool {
+  (every find: FindId {
+    @displaced.has(find)
+      == (mark == :displace(find) or (was.displaced.has(find) and mark != :restore(find)))
+  })
+    and (every find: FindId {
       @picked.has(find)
         == (mark == :pick(find)
-          or ((old @picked).has(find) and mark != :unpick(find) and mark != :displace(find)))
-    }
-  }
-
-  claim if succeeds {
-    every depth: Fault {
+          or (was.picked.has(find) and mark != :unpick(find) and mark != :displace(find)))
+    })
+    and every depth: Fault {
       @faults.has(depth)
-        == (mark == :fault(depth) or ((old @faults).has(depth) and mark != :unfault(depth)))
+        == (mark == :fault(depth) or (was.faults.has(depth) and mark != :unfault(depth)))
     }
-  }
+}
+
+pub fn Marks.apply(edit self, mark: Mark) {
+  claim if fails { identical(self, old self) }
+  claim if succeeds { @follows(old self, mark) }
 
   match mark {
     :displace(find) => {

@@ -17,19 +17,18 @@ pub fn LayeredMarks.new(start: Frozen<Marks>) -> LayeredMarks {
 
 pub fn LayeredMarks.all(self) -> Marks {
   var marks = Marks { ..@start.value, faults: @faults }
-  for layer in @layers {
-    for find, status in layer.value { marks.set_status(find, status) }
-  }
-
+  if not @layers.is_empty() { marks.overlay(@layers) }
   marks
 }
 
 // `Marks.apply` has the rules. It's given just the marks that could bear on this one.
 pub fn LayeredMarks.apply(edit self, mark: Mark) {
+  claim if succeeds { @all().follows((old self).all(), mark) }
+
   var relevant = Marks { faults: @faults }
   match mark {
     :displace(find) | :restore(find) | :pick(find) | :unpick(find) => {
-      relevant.set_status(find, status_in(@layers, find) else @start.status(find))
+      relevant.set_status(find, @status(find))
       relevant.apply(mark)
       add_layer(edit @layers, Map.of_pairs([(find, relevant.status(find))]))
     }
@@ -40,6 +39,10 @@ pub fn LayeredMarks.apply(edit self, mark: Mark) {
   }
 }
 
+fn LayeredMarks.status(self, find: FindId) -> Status {
+  status_in(@layers, find) else @start.status(find)
+}
+
 fn status_in(layers: [Frozen<Layer>], find: FindId) -> Status? {
   (try layers.last_where(layer => layer.has(find))).get(find)
 }
@@ -47,12 +50,48 @@ fn status_in(layers: [Frozen<Layer>], find: FindId) -> Status? {
 // A layer absorbs those that are no larger, so there are few of them, and a large one is seldom
 // copied.
 fn add_layer(edit layers: List<Frozen<Layer>>, take top: Layer) {
+  claim every find: FindId {
+    status_in(layers, find) == ((old top).get(find) else status_in(old layers, find))
+  }
+
   while layers.last() is some(below) and below.size <= top.size {
+    invariant every find: FindId {
+      (top.get(find) else status_in(layers, find))
+        == ((old top).get(find) else status_in(old layers, find))
+    }
+
     for find, status in below.value { _ = top.get_or_insert(find, status) }
     _ = layers.pop()
   }
 
   layers.push(Frozen.of(top))
+}
+
+fn Marks.overlay(edit self, layers: [Frozen<Layer>]) {
+  claim identical(@faults, old @faults)
+  claim every find: FindId {
+    @status(find) == (status_in(layers, find) else (old self).status(find))
+  }
+
+  for at, layer in layers {
+    invariant every find: FindId {
+      @status(find) == (status_in(layers[..at], find) else (old self).status(find))
+    }
+
+    spec below = self
+    for find, status in layer.value {
+      invariant every other: FindId {
+        @status(other)
+          == if _rest.has(other) {
+            below.status(other)
+          } else {
+            layer.get(other) else below.status(other)
+          }
+      }
+
+      @set_status(find, status)
+    }
+  }
 }
 
 fn Marks.status(self, find: FindId) -> Status {

@@ -113,6 +113,8 @@ fn Reader.tops(self, well: Name) -> List<Top> {
 
 // Returns the session's draft of the well as it would be after the mark.
 pub fn Reader.with_mark(self, well: Name, mark: Mark) -> Frozen<Draft> {
+  claim if succeeds { result.marks.all().follows(@marks(well), mark) }
+
   @state.check_mark(@owner, well, mark)
   var draft = @draft(well)
   draft.marks.apply(mark)

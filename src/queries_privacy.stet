@@ -98,6 +98,16 @@ pub fn searches_are_private(a: Reader, b: Reader, well: Name, span: Span, view: 
   outcome(() => a.search(well, span, view)) == outcome(() => b.search(well, span, view))
 }
 
+pub fn marking_is_private(a: Reader, b: Reader, well: Name, mark: Mark) -> ProofOnly<Bool>
+    fails nothing {
+  proved require a.is_twin_of(b)
+  claim result
+
+  in_a = outcome(() => a.with_mark(well, mark))
+  in_b = outcome(() => b.with_mark(well, mark))
+  proof_only(in_a == in_b)
+}
+
 pub fn picking_tops_is_private(a: Reader, b: Reader, well: Name, span: Span) -> ProofOnly<Bool>
     fails nothing {
   proved require a.is_twin_of(b)

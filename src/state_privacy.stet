@@ -142,19 +142,3 @@ pub fn changes_are_private(
 fn State.outcome_of(edit self, owner: Specialist, change: Change) -> Outcome<Size?> {
   :answered(@apply(owner, change) catch refusal { return :refused(refusal) })
 }
-
-// Whatever others have loaded, a mark gets the same reply and starts the same draft.
-pub fn marks_are_private(
-  a: State,
-  b: State,
-  owner: Specialist,
-  well: Name,
-  mark: Mark,
-) -> ProofOnly<Bool> fails nothing {
-  proved require a.has_same_work(b, owner)
-  claim result
-
-  in_a = outcome(() => a.check_mark(owner, well, mark))
-  in_b = outcome(() => b.check_mark(owner, well, mark))
-  proof_only(in_a == in_b and identical(a.new_draft(owner, well), b.new_draft(owner, well)))
-}
