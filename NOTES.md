@@ -34,6 +34,7 @@
     contradict.
 16. A dropped connection stops counting toward my limits within seconds, however much it had sent
     ahead.
+17. A mark that's refused, even for want of memory, leaves my session as it was.
 
 ## Other rules
 - A find in cuttings sets a minimum in its own stretch, even under a fault. The finds can't show
@@ -65,6 +66,9 @@
 - A `MERGE` with too many faults gets `ERR full` even if a find would also be both picked and
   displaced. Of several such finds, a refusal names the first by sample and then species.
 - Uncommitted marks count toward no limit, apart from a well's 100 faults.
+- A mark, `PICKTOPS` or `MERGE` gets `ERR down` once 70% of the server's memory is in use, however
+  little it needs. A session with an open cursor can't begin to mark another well above 60%.
+  `ROLLBACK` always works.
 - `CONTRADICTIONS` doesn't list every pair. It pairs each find with the one that contradicts it most
   from above and from below, so every find that's involved is named.
 - `MATCH` refuses depths that cross a fault, and doesn't search the well that it starts from. Rock

@@ -236,9 +236,10 @@ noticed once the request that's running has been answered.
 
 The limits reserve no memory, so a server that's too small for its data and its specialists can still
 run out. Its limit is `STET_MEMORY`, as in `STET_MEMORY=2G`, or else the container's or the machine's.
-Anyone's queries and writes can then get `ERR down`. Their sessions keep their marks and cursors, and
-can try again once rows have been fetched or closed. But a session that can't get the memory for its
-own marks, rows or reply is closed, and loses its uncommitted marks. What was saved stays saved.
+Anyone's queries, marks and writes can then get `ERR down`. Their sessions keep their marks and
+cursors, and can try again once rows or marks have been given back. A refused mark doesn't count as
+beginning to mark its well. But a session that holds megabytes of rows, or can't get the memory for
+its rows or reply, can be closed, and loses its uncommitted marks. What was saved stays saved.
 
 Besides the data and each specialist's unread rows, leave room for what no limit above counts: the
 queries that are running, uncommitted marks, and replies that are on their way. A reply can have
@@ -253,10 +254,10 @@ The proofs take the store's library on trust, and say nothing of a request that 
 memory. They rely on each sample lying within its well and each commit covering its depths. That's
 proved of a new server and of every write, but isn't checked again when the data is opened.
 
-A *draft* is a session's uncommitted marks for one well. The rules for queries, `PICKTOPS` and `MERGE`
-are proved of the code that works out the answer. It's only tested that a session hands that code the
-request as it was sent and the data as it is at that moment, and that a new draft starts from the
-latest commit.
+A *draft* is a session's uncommitted marks for one well. The rules for queries, marks, `PICKTOPS` and
+`MERGE` are proved of the code that works out the answer. It's only tested that a session hands that
+code the request as it was sent and the data as it is at that moment, and that a new draft starts from
+the latest commit.
 
 **Ages** (src/promises.stet, and the claims in src/state.stet and src/queries.stet)
 
@@ -272,8 +273,11 @@ latest commit.
 - Each contradiction that's found among a well's finds and marks is real. It's only tested that
   `CONTRADICTIONS` looks at the right finds and marks, and names every find that's involved.
 
-**Picks and tops** (src/marks.stet, src/tops.stet, src/tops_promises.stet and src/queries.stet)
+**Marks and tops** (src/marks.stet, src/tops.stet, src/tops_promises.stet, src/queries.stet and
+src/session.stet)
 
+- A mark that's refused leaves the session as it was. It's only tested that one without the memory
+  for it is refused.
 - No find is ever both picked and displaced. A mark changes no pick but its own find's, and
   `RESTORE` changes none.
 - Each top that's listed is its species' highest find in its stretch that isn't displaced, and has
@@ -364,3 +368,5 @@ from another, the other quotas, and surviving a crash are only tested.
 - test/crowding.py checks that Bob can work in 200 MB while Ann is at her limits on sessions and rows.
 - test/short_of_memory.py has several specialists use up the memory. It checks that a query or a
   commit is then refused, that its session keeps its marks, and that rows can still be given back.
+- test/marks_in_little_memory.py repeats each mark, `PICKTOPS` and `MERGE` while memory is given back a
+  little at a time, and fills it with small marks. No session may lose a mark or a cursor.
