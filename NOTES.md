@@ -1,10 +1,10 @@
 # Notes
 
 ## Open questions about the spec
-- What should `MERGE` do if the session picked a find that the latest commit displaced, or the other
-  way round? The ticket's result would have both marks, which rule 2 forbids, and dropping either
-  would break rule 13. So it gets `ERR conflict`, which names the find, until the session takes its
-  own mark back. Should one side win instead?
+- TCP can't tell an ordinary close from a client that has only closed its sending side, until a reply
+  is written. That client must get every reply, so a closed session counts until its one running
+  request ends, which on an overloaded server can be longer than rule 16's seconds. Should such a
+  request be given up after a while, even though a half-closed client would then miss its answer?
 
 ## Rules that must always hold
 1. Between two faults, what I've committed always leaves room for ages that increase with depth.
@@ -63,6 +63,7 @@
   `MERGE`.
 - A session is still marking a well after `MERGE`, even if it has no changes left, so a later commit
   by another session means another `MERGE`.
+- A `MERGE` that meets a pick and a displacement of one find is refused. Neither side wins.
 - A `MERGE` with too many faults gets `ERR full` even if a find would also be both picked and
   displaced. Of several such finds, a refusal names the first by sample and then species.
 - Uncommitted marks count toward no limit, apart from a well's 100 faults.

@@ -111,7 +111,8 @@ young. But a species' highest find, its *top*, is seldom one that fell, so pick 
 Y is passed over, since B shows that the rock at 400 m is too old for it.
 
 **Searches take picks on trust.** If a picked fossil did fall, its maximum can be too young, and
-`MATCH` can leave out rock that would have matched.
+`MATCH` can leave out rock that would have matched. A pick stays when a higher find becomes the top.
+Displacing a top makes the next find the top, so if it fell, displace the deeper ones too.
 
 ## After a conflict
 
@@ -138,7 +139,8 @@ since this one displaced Y:
 
 Your *changes* are the differences between your marks and those of the commit that you started from.
 So repeating a committed mark is no change, and nor is making one and taking it back. A merge can
-leave a stretch contradictory, which `COMMIT` refuses as usual.
+leave a stretch contradictory, which `COMMIT` refuses as usual. If two sessions move one fault, a
+merge keeps both.
 
 If you picked a find that the latest commit displaced, or the other way round, `MERGE` changes
 nothing, and names the first such find: `ERR conflict e2 Y would be both picked and displaced`. Take
@@ -152,7 +154,8 @@ A request is one line of words, and the first must be `AUTH token`. The reply is
 matters everywhere.
 
 You can send many requests without waiting. They're carried out in order, and each reply is sent as
-soon as it's finished. A client that only closes its sending side still gets every reply.
+soon as it's finished. A client that only closes its sending side still gets every reply. A client
+must read replies while it sends a large batch, and only what got `OK` is sure to be saved.
 
 | Loading, which is saved at once | |
 |-|-|
@@ -166,7 +169,7 @@ soon as it's finished. A client that only closes its sending side still gets eve
 | `PICK well sample species`, `UNPICK well sample species` | Picks a find in cuttings, or takes that back. The pick may make a contradiction, and stays on its find whatever is loaded, revised or faulted later. `DISPLACE` removes it, and `RESTORE` doesn't bring it back. |
 | `PICKTOPS well top base` | Picks each top that `LIST TOPS` would call `open` between those depths, including both. They may cross faults and contradictory stretches. The reply is `OK picked passed-over`, whose second number counts the `clash` and `above` tops between them. If it picks nothing, the session is as it was. |
 | `FAULT well depth`, `UNFAULT well depth` | Declares a fault, or takes that back. Its depth is the top of a new stretch. |
-| `COMMIT well` | Saves the well's marks and ages. The reply is `OK revision`. |
+| `COMMIT well` | Saves the well's marks and ages. The reply is `OK revision`. A `COMMIT` on a new connection has none of the old one's marks. |
 | `MERGE well` | Gives the session the latest commit's marks, plus those that it added, less those that it took back. It then starts from that commit. The reply is `OK revision`, with 0 if there's no commit. It saves nothing, and changes nothing if the session isn't marking the well or already starts from that commit. A result with over 100 faults gets `ERR full`. |
 | `ROLLBACK well` | Goes back to the well's committed marks. So does disconnecting. |
 
