@@ -150,7 +150,6 @@ proof fn hits_agree(a: Reader, b: Reader, name: Name, well: Well, wanted: Window
     identical(x, y)
   }
 
-  charts_agree(a, b, name, view)
   state.outdating_is_private(a.state, b.state, a.owner, name)
 }
 
