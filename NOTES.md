@@ -1,11 +1,5 @@
 # Notes
 
-## Open questions about the spec
-- TCP can't tell an ordinary close from a client that has only closed its sending side, until a reply
-  is written. That client must get every reply, so a closed session counts until its one running
-  request ends, which on an overloaded server can be longer than rule 16's seconds. Should such a
-  request be given up after a while, even though a half-closed client would then miss its answer?
-
 ## Rules that must always hold
 1. Between two faults, what I've committed always leaves room for ages that increase with depth.
 2. A find that I marked as displaced never constrains an age, and no find is ever both picked and
@@ -15,58 +9,48 @@
    fault.
 4. The finds that I loaded never change.
 5. A search never leaves out a depth that could be as old as the one I asked about. It takes the
-   finds that I haven't displaced, and my picks, on trust.
-6. Nobody else sees or changes my work, and no other session sees my marks until I commit them.
+   finds that I haven't displaced, and my picks, on trust, but never a commit that the well's finds
+   and ranges now contradict.
+6. Specialists share no species, wells or samples. Nobody else sees or changes my work, and no other
+   session sees my marks until I commit them.
 7. What the server confirmed as saved survives a crash, and one commit never silently overwrites
-   another. What's committed changes only by a commit of that well, made from its latest revision.
+   another. Whatever is loaded or revised later, what's committed changes only by a commit of that
+   well, made from its latest revision.
 8. I never hold more sessions or unread rows than my limits, even when my sessions ask at the same
    moment.
-9. Whether I get `ERR full` from those limits depends only on what my own sessions hold now. What
-   I've given back, I can use again.
-10. Such a refusal costs me no mark, cursor or session that I had.
-11. `PICKTOPS` picks exactly the tops that `LIST TOPS` would call `open` between those depths, and
-    changes no other mark.
-12. `PICKTOPS` never makes a consistent stretch contradictory.
-13. After a `MERGE` that gets `OK`, my marks have each of my changes, and are otherwise the latest
-    commit's. My changes are the differences between my marks and the commit that I started from.
-14. A `MERGE` that's refused leaves my session as it was.
-15. A search of commits never rules rock out by a commit that the well's finds and ranges now
-    contradict.
-16. A dropped connection stops counting toward my limits within seconds, however much it had sent
-    ahead.
-17. A mark that's refused, even for want of memory, leaves my session as it was.
+9. Whether I get `ERR full` from those limits depends only on what my own sessions hold now, so what
+   I've given back, I can use again. However much a dropped connection had sent ahead, it stops
+   counting within seconds of a reset, or after an ordinary close, once its one running request has
+   finished.
+10. A refusal at those limits, or of a mark, a `MERGE` or a `COMMIT`, leaves my sessions as they were,
+    with all their marks and cursors. That holds even if it's for want of memory.
+11. `PICKTOPS` picks exactly the tops that `LIST TOPS` would call `open` between those depths. It
+    changes no other mark, and never makes a consistent stretch contradictory.
+12. After a `MERGE` that gets `OK`, my marks have each of my changes, and are otherwise the latest
+    commit's.
 
 ## Other rules
-- A find in cuttings sets a minimum in its own stretch, even under a fault. The finds can't show
-  whether an older fossil fell across a thrust, so the specialist must displace it.
 - A range includes its youngest age and leaves out its oldest. So a species that died out at 66 Ma
   never lived beside one that appeared at 66 Ma, and ranges that only touch don't match.
-- A commit stays as it was made, whatever is loaded or revised later. A search refuses to start from
-  an outdated one, and `AGE` and `PROFILE` still show it, with no warning. If it's both loosened and
-  contradicted, the refusal says that a range has been revised.
-- A `COMMITTED` query for a depth below the commit's gets `ERR bad the last commit ends at` that
-  commit's depth, whether or not the well has been drilled deeper.
-- Specialists share no species, wells or samples.
 - A sample may have no finds, and a species that's named twice in one counts once. Its species have
   to be loaded first.
 - Nothing that's loaded can be deleted. To set a mistaken sample aside, displace its finds.
-- Wells are committed one at a time. A commit uses all that's loaded at that moment, even what
-  another session loaded after this one last looked. Only the latest commit is kept.
-- A refused commit leaves the session's marks as they were.
 - If several finds give the same bound, a minimum names the shallowest and a maximum the deepest. If
   those are at one depth, a minimum names the first and a maximum the last, in the ASCII order of
   their samples' names and then their species'. The order of loading doesn't matter.
-- A picked find ties for a bound as one in a core does. But a pick never decides which find is a
-  species' top, even among the samples at one depth.
+- A pick never decides which find is a species' top, even among the samples at one depth.
+- A commit uses all that's loaded at that moment, even what another session loaded after this one
+  last looked. Only a well's latest commit is kept.
+- `AGE` and `PROFILE` still show an outdated commit, with no warning. If it's both loosened and
+  contradicted, a search's refusal says that a range has been revised.
+- A `COMMITTED` query for a depth below the commit's gets `ERR bad the last commit ends at` that
+  commit's depth, whether or not the well has been drilled deeper.
 - Making a mark that's already there, such as a second `PICK`, still counts as beginning to mark the
-  well, so it can lead to `ERR conflict`. A `PICKTOPS` that picks nothing doesn't, and nor does a
-  `MERGE`.
+  well, so it can lead to `ERR conflict`.
 - A session is still marking a well after `MERGE`, even if it has no changes left, so a later commit
   by another session means another `MERGE`.
-- A `MERGE` that meets a pick and a displacement of one find is refused. Neither side wins.
 - A `MERGE` with too many faults gets `ERR full` even if a find would also be both picked and
   displaced. Of several such finds, a refusal names the first by sample and then species.
-- Uncommitted marks count toward no limit, apart from a well's 100 faults.
 - A mark, `PICKTOPS` or `MERGE` gets `ERR down` once 70% of the server's memory is in use, however
   little it needs. A session with an open cursor can't begin to mark another well above 60%.
   `ROLLBACK` always works.
