@@ -1,11 +1,20 @@
 // Helpers for the tests that run the real main on a simulated network, disk and clock.
-import server/scenarios { write_bytes, write_bytes_until }
+import server/scenarios { close, power_loss, start, write_bytes, write_bytes_until }
+import ./main
 
-pub const server_settings: List<Text> = [
+const server_settings: List<Text> = [
   "--listen",
   "127.0.0.1:8090",
   "TOKENS=ann:ann-0123456789abcdef,bob:bob-0123456789abcdef",
 ]
+
+// Starts the server, with Ann signed in on the connection "ann".
+pub fn with_server(scenario: fn()) {
+  scenarios.run(main.main, settings: server_settings.map(text => text[..]), () => {
+    sign_in("ann")
+    scenario()
+  })
+}
 
 // Sends a request on the named connection, which stays open. Returns the reply, which is empty if
 // there wasn't one.
@@ -19,8 +28,20 @@ pub fn sign_in(connection: Str) {
   expect send(connection, "AUTH {specialist}-0123456789abcdef") == "OK {specialist}"
 }
 
-// Returns the code of the error that a request gets, or else its whole reply.
-pub fn error_code(connection: Str, request: Str) -> Text {
+pub fn reconnect(connection: Str) {
+  close(connection)
+  sign_in(connection)
+}
+
+// Cuts the power, starts the server again, and reconnects these clients.
+pub fn restart_after_power_loss(connections: [Str]) {
+  power_loss()
+  start([])
+  for connection in connections { reconnect(connection) }
+}
+
+// Returns the whole reply if it's OK, and just the code if it's an error.
+pub fn ok_or_code(connection: Str, request: Str) -> Text {
   reply = send(connection, request)
   if reply.words().list() is ["ERR", code, _, ..] { code } else { reply }
 }
@@ -42,6 +63,12 @@ pub fn run_batch(connection: Str, requests: [Text]) {
 
     expect reply.bytes() == expected.bytes
   }
+}
+
+// Sends the requests, and commits the well w, which must then have that revision.
+pub fn mark_and_commit(connection: Str, requests: [Str], revision: Int) {
+  run_all(connection, requests)
+  expect send(connection, "COMMIT w") == "OK {revision}"
 }
 
 // Opens a cursor, and returns all of its rows.

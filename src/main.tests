@@ -1,22 +1,19 @@
 // These tests run the real main on a simulated network, disk and clock.
 import random
 import tasks
-import server/scenarios {
-  checkpoint, close, power_loss, send_sigterm, set_disk_fault, start, wait, write_bytes,
+import server/scenarios { checkpoint, close, send_sigterm, set_disk_fault, wait, write_bytes }
+import ./client {
+  mark_and_commit, reconnect, ok_or_code, restart_after_power_loss, rows, run_all, run_batch, send,
+  sign_in, with_server,
 }
-import ./client { error_code, rows, run_all, run_batch, send, sign_in }
 import ./limits_model { LimitsModel, Rows }
 import ./model { Action, Model, Seat, Word }
+import ./sample_wells {
+  load_cuttings, load_cuttings_and_cores, load_long_rows, load_north_well, load_south_well,
+  load_young_core,
+}
 
 with scenarios
-
-// Starts the server, with Ann signed in on the connection "ann".
-fn with_server(scenario: fn()) {
-  scenarios.run(main, settings: client.server_settings.map(text => text[..]), () => {
-    sign_in("ann")
-    scenario()
-  })
-}
 
 // ## Connections
 
@@ -32,7 +29,7 @@ test "a client that doesn't begin with a good token is cut off" {
 test "a mistake doesn't end a session, and nor does an hour's thought" {
   with_server(() => {
     for mistake in ["SPEICES a 1 2", "SPECIES a 1", "", "x".repeat(70_000)[..]] {
-      expect error_code("ann", mistake) == "bad"
+      expect ok_or_code("ann", mistake) == "bad"
     }
 
     wait(1h)
@@ -85,10 +82,10 @@ test "a species needs a name and a range that make sense" {
     for arguments in [
       "a 2 1", "a 1 1", "a -1 1", "a 0 4600.1", "a 0 1.0000001", "a:b 1 2", "é 1 2",
     ] {
-      expect error_code("ann", "SPECIES {arguments}") == "bad"
+      expect ok_or_code("ann", "SPECIES {arguments}") == "bad"
     }
 
-    expect error_code("ann", "SPECIES {"a".repeat(65)} 1 2") == "bad"
+    expect ok_or_code("ann", "SPECIES {"a".repeat(65)} 1 2") == "bad"
   })
 }
 
@@ -98,11 +95,11 @@ test "a sample needs a well that reaches it, and known species" {
     expect send("ann", "SAMPLE other s 5 core a") == "ERR missing no well other"
     expect send("ann", "SAMPLE 15/9-F s 5 core a b") == "ERR missing no species b"
     for arguments in ["100.01 core a", "-1 core a", "1.001 core a", "5 outcrop a", "5"] {
-      expect error_code("ann", "SAMPLE 15/9-F s {arguments}") == "bad"
+      expect ok_or_code("ann", "SAMPLE 15/9-F s {arguments}") == "bad"
     }
 
-    expect error_code("ann", "WELL 15/9-F 99") == "exists"
-    expect error_code("ann", "WELL 15/9-F 20000.01") == "bad"
+    expect ok_or_code("ann", "WELL 15/9-F 99") == "exists"
+    expect ok_or_code("ann", "WELL 15/9-F 20000.01") == "bad"
     run_all("ann", ["WELL 15/9-F 200", "SAMPLE 15/9-F s 100.01 core a"])
   })
 }
@@ -112,7 +109,7 @@ test "a sample can be loaded again, but not changed" {
     run_all("ann", ["SPECIES a 1 2", "SPECIES b 1 2", "WELL w 100", "SAMPLE w s 5 core a b"])
     expect send("ann", "SAMPLE w s 5.00 core b a b") == "OK"
     for changed in ["6 core a b", "5 cuttings a b", "5 core a"] {
-      expect error_code("ann", "SAMPLE w s {changed}") == "exists"
+      expect ok_or_code("ann", "SAMPLE w s {changed}") == "exists"
     }
 
     expect rows("ann", "LIST SAMPLES w") == ["s 5.00 core a b"]
@@ -125,7 +122,7 @@ test "when two sessions load different samples by one name, only one is kept" {
     run_all("ann", ["WELL w 100"])
     for i in 0..2 { sign_in("ann-{i}") }
     codes = simulate(only: [], () => {
-      tasks.map_index(2, i => error_code("ann-{i}", "SAMPLE w s {i} core"))
+      tasks.map_index(2, i => ok_or_code("ann-{i}", "SAMPLE w s {i} core"))
     })
 
     expect codes.sorted() == ["OK", "exists"]
@@ -135,7 +132,7 @@ test "when two sessions load different samples by one name, only one is kept" {
 test "a write that can't be saved says so, and the session goes on" {
   with_server(() => {
     set_disk_fault(:full)
-    expect error_code("ann", "SPECIES a 1 2") == "down"
+    expect ok_or_code("ann", "SPECIES a 1 2") == "down"
     set_disk_fault(:ok)
     expect send("ann", "SPECIES a 1 2") == "OK"
   })
@@ -150,15 +147,15 @@ test "a cursor keeps its rows as they were when it was opened" {
     expect send("ann", "FETCH 1 2") == "OK 2 1\na 66 70.5\nb 100 110"
     run_all("ann", ["SPECIES c 1 2", "SPECIES d 1 2"])
     expect send("ann", "FETCH 1 2") == "OK 1 0\nc 0 0.0117"
-    expect error_code("ann", "FETCH 1 2") == "missing"
+    expect ok_or_code("ann", "FETCH 1 2") == "missing"
 
     expect send("ann", "LIST SPECIES") == "OK 2 4"
     for arguments in ["2 0", "2 10001", "x 1", "99999999999999999999 1"] {
-      expect error_code("ann", "FETCH {arguments}") == "bad"
+      expect ok_or_code("ann", "FETCH {arguments}") == "bad"
     }
 
     expect send("ann", "CLOSE 2") == "OK"
-    expect error_code("ann", "CLOSE 2") == "missing"
+    expect ok_or_code("ann", "CLOSE 2") == "missing"
   })
 }
 
@@ -182,7 +179,7 @@ test "a specialist can have 32 sessions" {
   with_server(() => {
     for i in 2..=32 { sign_in("ann-{i}") }
     expect_no_more_sessions()
-    expect error_code("stranger", "AUTH wrong") == "auth"
+    expect ok_or_code("stranger", "AUTH wrong") == "auth"
     sign_in("bob")
 
     close("ann")
@@ -190,17 +187,6 @@ test "a specialist can have 32 sessions" {
     expect_no_more_sessions()
     for i in 2..=33 { expect send("ann-{i}", "LIST WELLS") == "OK 1 0" }
   })
-}
-
-// A row of LIST SPECIES then has 68 bytes, and each of the 100 rows of LIST SAMPLES w has 32,515.
-fn load_long_rows(connection: Str, species_count: Size) {
-  names = List.filled_by(species_count, n => "x{n}".pad_end(64, '_'))
-  run_batch(connection, names.map(name => "SPECIES {name} 1 2"))
-  run_all(connection, ["WELL w 1000"])
-  finds = names[..500].join(" ")
-  for n in 0..100 {
-    run_all(connection, ["SAMPLE w s{n.zero_pad(2)} {100 + n} core {finds}"])
-  }
 }
 
 test "a specialist's cursors can hold 50,000,000 bytes, and a closed one's stop counting" {
@@ -223,7 +209,7 @@ test "fetched rows stop counting, even while their reply is unread" {
     load_long_rows("ann", 500)
     for id in 1..=15 { expect send("ann", "LIST SAMPLES w") == "OK {id} 100" }
     sign_in("ann-laptop")
-    expect error_code("ann-laptop", "LIST SAMPLES w") == "full"
+    expect ok_or_code("ann-laptop", "LIST SAMPLES w") == "full"
 
     _ = write_bytes("ann", "FETCH 1 99\n", 0s)
     wait(1s)
@@ -240,7 +226,7 @@ test "a session that the server cuts off stops counting, and so do its rows" {
     wait(5h)
     for i in 2..=32 { sign_in("ann-{i}") }
     expect_no_more_sessions()
-    expect error_code("ann-2", "LIST SAMPLES w") == "full"
+    expect ok_or_code("ann-2", "LIST SAMPLES w") == "full"
 
     _ = write_bytes("ann", last_words, 0s)
     wait(patience)
@@ -276,7 +262,7 @@ test "when several connections ask for the last session at once, one gets it" {
   with_server(() => {
     for i in 2..=31 { sign_in("ann-{i}") }
     codes = simulate(only: [], () => {
-      tasks.map_index(3, i => error_code("rival-{i}", "AUTH ann-0123456789abcdef"))
+      tasks.map_index(3, i => ok_or_code("rival-{i}", "AUTH ann-0123456789abcdef"))
     })
 
     expect codes.sorted() == ["OK ann", "full", "full"]
@@ -341,20 +327,6 @@ test "whatever their sessions do, specialists are refused just when they'd hold 
 
 // ## Ages
 
-// The ranges are made up.
-fn load_north_well() {
-  run_all("ann", [
-    "SPECIES young 10 20",
-    "SPECIES middle 30 40",
-    "SPECIES old 50 60",
-    "SPECIES long 5 55",
-    "WELL north 500",
-    "SAMPLE north n1 100 core young long",
-    "SAMPLE north n2 200 cuttings middle young",
-    "SAMPLE north n3 300 core old long",
-  ])
-}
-
 test "each bound comes from the tightest find above or below, and names it" {
   with_server(() => {
     load_north_well()
@@ -363,8 +335,8 @@ test "each bound comes from the tightest find above or below, and names it" {
     expect send("ann", "AGE north 100.01") == "OK 10:n1:young 55:n3:long consistent"
     expect send("ann", "AGE north 300") == "OK 50:n3:old 55:n3:long consistent"
     expect send("ann", "AGE north 500") == "OK 50:n3:old - consistent"
-    expect error_code("ann", "AGE north 500.01") == "bad"
-    expect error_code("ann", "AGE south 1") == "missing"
+    expect ok_or_code("ann", "AGE north 500.01") == "bad"
+    expect ok_or_code("ann", "AGE south 1") == "missing"
   })
 }
 
@@ -447,10 +419,10 @@ test "a mark has to refer to something in the well" {
       "UNFAULT north 150",
       "ROLLBACK south",
     ] {
-      expect error_code("ann", request) == "missing"
+      expect ok_or_code("ann", request) == "missing"
     }
 
-    for depth in ["0", "500.01"] { expect error_code("ann", "FAULT north {depth}") == "bad" }
+    for depth in ["0", "500.01"] { expect ok_or_code("ann", "FAULT north {depth}") == "bad" }
     expect rows("ann", "LIST MARKS north") == []
   })
 }
@@ -487,21 +459,11 @@ test "a profile covers every depth of each stretch" {
       "interval 300.01 500.00 50:n3:old -",
     ]
     expect rows("ann", "PROFILE north COMMITTED")[0] == "stretch 0.00 500.00 consistent"
-    expect error_code("ann", "PROFILE north DRAFT") == "bad"
+    expect ok_or_code("ann", "PROFILE north DRAFT") == "bad"
   })
 }
 
 // ## Contradictions
-
-// Young rock lies under old rock.
-fn load_south_well() {
-  run_all("ann", [
-    "WELL south 400",
-    "SAMPLE south s1 100 core middle",
-    "SAMPLE south s2 200 core old",
-    "SAMPLE south s3 300 core young",
-  ])
-}
 
 test "a contradiction names both finds, and a mark or a fault resolves it" {
   with_server(() => {
@@ -543,17 +505,17 @@ test "a well can't be committed until its contradictions are resolved" {
     load_south_well()
     run_all("ann", ["FAULT south 150"])
     expect send("ann", "COMMIT south") == "ERR contradiction between 150.00 and 400.00"
-    expect error_code("ann", "AGE south 300 COMMITTED") == "missing"
+    expect ok_or_code("ann", "AGE south 300 COMMITTED") == "missing"
     expect send("ann", "COMMIT north") == "OK 1"
 
     run_all("ann", ["DISPLACE south s3 young"])
-    expect error_code("ann", "LIST MARKS south COMMITTED") == "missing"
+    expect ok_or_code("ann", "LIST MARKS south COMMITTED") == "missing"
     expect send("ann", "COMMIT south") == "OK 1"
 
     sign_in("ann-laptop")
     expect rows("ann-laptop", "LIST MARKS south") == ["fault 150.00", "displaced s3 young"]
     run_all("ann-laptop", ["RESTORE south s3 young"])
-    expect error_code("ann-laptop", "COMMIT south") == "contradiction"
+    expect ok_or_code("ann-laptop", "COMMIT south") == "contradiction"
     expect send("ann-laptop", "AGE south 300 COMMITTED") == "OK 50:s2:old - consistent"
   })
 }
@@ -564,7 +526,7 @@ test "what's loaded after a commit can't make it contradictory" {
     expect send("ann", "COMMIT north") == "OK 1"
     run_all("ann", [each("SAMPLE north n4 400 core young", "SPECIES long 5 45")])
     expect send("ann", "AGE north 300").ends_with(" contradictory")
-    expect error_code("ann", "COMMIT north") == "contradiction"
+    expect ok_or_code("ann", "COMMIT north") == "contradiction"
     expect send("ann", "AGE north 300 COMMITTED") == "OK 50:n3:old 55:n3:long consistent"
   })
 }
@@ -575,7 +537,7 @@ test "a commit takes in what's been loaded since the last one" {
     expect send("ann", "COMMIT north") == "OK 1"
     run_all("ann", ["WELL north 600", "SAMPLE north n4 600 core old"])
     expect rows("ann", "LIST WELLS") == ["north 600.00 7 1 6"]
-    expect error_code("ann", "AGE north 600 COMMITTED") == "bad"
+    expect ok_or_code("ann", "AGE north 600 COMMITTED") == "bad"
     expect send("ann", "COMMIT north") == "OK 2"
     expect send("ann", "AGE north 600 COMMITTED") == "OK 50:n3:old 60:n4:old consistent"
   })
@@ -610,19 +572,18 @@ test "marks are lost with their connection, and a refused one starts no draft" {
   with_server(() => {
     load_north_well()
     sign_in("ann-laptop")
-    expect error_code("ann-laptop", "UNFAULT north 1") == "missing"
+    expect ok_or_code("ann-laptop", "UNFAULT north 1") == "missing"
     run_all("ann", ["FAULT north 50"])
     expect send("ann", "COMMIT north") == "OK 1"
     expect rows("ann-laptop", "LIST MARKS north") == ["fault 50.00"]
 
     run_all("ann", ["FAULT north 60"])
-    close("ann")
-    sign_in("ann")
+    reconnect("ann")
     expect rows("ann", "LIST MARKS north") == ["fault 50.00"]
   })
 }
 
-test "when two sessions commit a well at once, the second has to start again" {
+test "when two sessions commit a well at once, the second is refused, and can start again" {
   with_server(() => {
     load_north_well()
     for i in 1..=2 {
@@ -630,7 +591,7 @@ test "when two sessions commit a well at once, the second has to start again" {
       run_all("ann-{i}", ["FAULT north {i}"])
     }
 
-    codes = simulate(only: [], () => tasks.map([1, 2], i => error_code("ann-{i}", "COMMIT north")))
+    codes = simulate(only: [], () => tasks.map([1, 2], i => ok_or_code("ann-{i}", "COMMIT north")))
     expect codes.sorted() == ["OK 1", "conflict"]
     (winner, loser) = if codes[0] == "OK 1" { (1, 2) } else { (2, 1) }
     expect rows("ann", "LIST MARKS north") == ["fault {winner}.00"]
@@ -648,7 +609,7 @@ test "a commit that races a contradictory sample either leaves it out or is refu
     (code, _) = simulate(
       only: [],
       () => tasks.all(
-        () => error_code("ann", "COMMIT north"),
+        () => ok_or_code("ann", "COMMIT north"),
         () => run_all("ann-laptop", ["SAMPLE north n4 400 core young"]),
       ),
     )
@@ -665,7 +626,7 @@ test "a search follows the session's marks, and finds rock that a fault repeats"
     load_south_well()
     expect send("ann", "MATCH north 100 100") == "OK 1 1 10:n1:young 20:n1:young"
     expect send("ann", "FETCH 1 9") == "OK 1 0\ncontradictory south 0.00 400.00"
-    expect error_code("ann", "MATCH south 100 100") == "contradiction"
+    expect ok_or_code("ann", "MATCH south 100 100") == "contradiction"
 
     run_all("ann", ["FAULT south 250"])
     expect rows("ann", "MATCH north 100 100")
@@ -674,7 +635,7 @@ test "a search follows the session's marks, and finds rock that a fault repeats"
       == ["match south 100.01 249.99 30:s1:middle -", "match south 300.01 400.00 10:s3:young -"]
     expect rows("ann", "MATCH south 100 200") == ["match north 100.01 500.00 10:n1:young -"]
     for span in ["200 250", "200 100", "300 400.01"] {
-      expect error_code("ann", "MATCH south {span}") == "bad"
+      expect ok_or_code("ann", "MATCH south {span}") == "bad"
     }
   })
 }
@@ -693,7 +654,7 @@ test "a search of what's committed ignores the session's marks, and names the we
   with_server(() => {
     load_north_well()
     load_south_well()
-    expect error_code("ann", "MATCH north 100 100 COMMITTED") == "missing"
+    expect ok_or_code("ann", "MATCH north 100 100 COMMITTED") == "missing"
     expect send("ann", "COMMIT north") == "OK 1"
     expect rows("ann", "MATCH north 100 100 COMMITTED") == ["uncommitted south"]
 
@@ -727,7 +688,7 @@ test "a search of what's committed doesn't rule rock out by a range that has bee
 
     // The two cores have the same species, so they could be the same age.
     expect rows("ann", "MATCH b 0 0 COMMITTED") == ["outdated a"]
-    expect error_code("ann", "MATCH a 10 10 COMMITTED") == "outdated"
+    expect ok_or_code("ann", "MATCH a 10 10 COMMITTED") == "outdated"
     expect send("ann", "AGE a 10 COMMITTED") == "OK 10:s:x 20:s:x consistent"
 
     expect send("ann", "COMMIT a") == "OK 2"
@@ -756,12 +717,6 @@ test "a commit is outdated only while a revised range loosens one of its bounds"
 
 // ## Commits that later data contradicts
 
-fn load_young_core() {
-  run_all("ann", ["SPECIES Old 60 70", "SPECIES Young 10 20", "WELL v 1000", "WELL w 1000"])
-  run_all("ann", ["SAMPLE v v1 100 core Young"])
-  expect send("ann", "COMMIT v") == "OK 1"
-}
-
 fn search_commits() -> List<Text> { rows("ann", "MATCH v 100 100 COMMITTED") }
 
 test "a commit that a later sample contradicts is outdated until the well is committed again" {
@@ -773,10 +728,7 @@ test "a commit that a later sample contradicts is outdated until the well is com
     run_all("ann", ["SAMPLE w w3 600 core Young"])
     expect search_commits() == ["outdated w"]
 
-    power_loss()
-    start([])
-    close("ann")
-    sign_in("ann")
+    restart_after_power_loss(["ann"])
     expect search_commits() == ["outdated w"]
     expect send("ann", "MATCH w 600 600 COMMITTED")
       == "ERR outdated the finds and ranges now contradict the last commit of w"
@@ -827,28 +779,9 @@ test "new finds outdate a commit only by a contradiction, even if they're below 
 
 // ## Picks
 
-fn load_cuttings_well() {
-  run_all("ann", [
-    "SPECIES A 10 20",
-    "SPECIES B 18 30",
-    "SPECIES C 28 40",
-    "SPECIES D 38 50",
-    "SPECIES E 21 25",
-    "SPECIES Y 2 18",
-    "WELL w 1000",
-    "SAMPLE w w1 200 cuttings A",
-    "SAMPLE w w2 400 cuttings A B Y",
-    "SAMPLE w w3 600 cuttings A B C",
-    "SAMPLE w w4 800 cuttings C D",
-    "SAMPLE w w5 800 core D",
-    "WELL v 500",
-    "SAMPLE v v1 100 core E",
-  ])
-}
-
 test "a picked find sets a maximum, in its own session, until it's unpicked" {
   with_server(() => {
-    load_cuttings_well()
+    load_cuttings_and_cores()
     unpicked = "OK 10:w1:A 50:w5:D consistent"
     expect send("ann", "AGE w 300") == unpicked
     run_all("ann", ["PICK w w2 B", "PICK w w2 B"])
@@ -860,17 +793,17 @@ test "a picked find sets a maximum, in its own session, until it's unpicked" {
     expect send("ann-laptop", "AGE w 300") == unpicked
 
     run_all("ann", ["UNPICK w w2 B"])
-    expect error_code("ann", "UNPICK w w2 B") == "missing"
+    expect ok_or_code("ann", "UNPICK w w2 B") == "missing"
     expect send("ann", "AGE w 300") == unpicked
   })
 }
 
 test "a pick has to be of a find in cuttings" {
   with_server(() => {
-    load_cuttings_well()
-    expect error_code("ann", "PICK w w5 D") == "bad"
+    load_cuttings_and_cores()
+    expect ok_or_code("ann", "PICK w w5 D") == "bad"
     for request in ["PICK w w1 B", "PICK w w5 A", "PICK w w6 A", "PICK x w1 A", "UNPICK w w5 D"] {
-      expect error_code("ann", request) == "missing"
+      expect ok_or_code("ann", request) == "missing"
     }
 
     expect rows("ann", "LIST MARKS w") == []
@@ -879,14 +812,14 @@ test "a pick has to be of a find in cuttings" {
 
 test "a pick can make a contradiction, and displacing its find removes it for good" {
   with_server(() => {
-    load_cuttings_well()
+    load_cuttings_and_cores()
     run_all("ann", ["PICK w w3 A"])
     expect rows("ann", "CONTRADICTIONS w") == ["w 600.00 28:w3:C 600.00 20:w3:A"]
-    expect error_code("ann", "COMMIT w") == "contradiction"
+    expect ok_or_code("ann", "COMMIT w") == "contradiction"
 
     run_all("ann", ["DISPLACE w w3 A"])
     expect rows("ann", "LIST MARKS w") == ["displaced w3 A"]
-    expect error_code("ann", "PICK w w3 A") == "bad"
+    expect ok_or_code("ann", "PICK w w3 A") == "bad"
 
     run_all("ann", ["RESTORE w w3 A"])
     expect rows("ann", "LIST MARKS w") == []
@@ -896,7 +829,7 @@ test "a pick can make a contradiction, and displacing its find removes it for go
 
 test "picks are listed after the other marks, by sample and then species" {
   with_server(() => {
-    load_cuttings_well()
+    load_cuttings_and_cores()
     run_all("ann", ["PICK w w3 A", "PICK w w2 Y", "PICK w w2 B", "DISPLACE w w4 C", "FAULT w 500"])
     expect rows("ann", "LIST MARKS w")
       == ["fault 500.00", "displaced w4 C", "picked w2 B", "picked w2 Y", "picked w3 A"]
@@ -907,7 +840,7 @@ test "picks are listed after the other marks, by sample and then species" {
 
 test "each species' top is listed with its state" {
   with_server(() => {
-    load_cuttings_well()
+    load_cuttings_and_cores()
     expect rows("ann", "LIST TOPS w") == [
       "200.00 w1 A open",
       "400.00 w2 B open",
@@ -915,14 +848,14 @@ test "each species' top is listed with its state" {
       "600.00 w3 C open",
       "800.00 w5 D core",
     ]
-    expect error_code("ann", "LIST TOPS w COMMITTED") == "bad"
-    expect error_code("ann", "LIST TOPS x") == "missing"
+    expect ok_or_code("ann", "LIST TOPS w COMMITTED") == "bad"
+    expect ok_or_code("ann", "LIST TOPS x") == "missing"
   })
 }
 
 test "each stretch has its own tops, and one under a fault may have fallen across it" {
   with_server(() => {
-    load_cuttings_well()
+    load_cuttings_and_cores()
     run_all("ann", ["FAULT w 500"])
     expect rows("ann", "LIST TOPS w") == [
       "200.00 w1 A open",
@@ -959,16 +892,16 @@ test "tops at one depth go by the ASCII order of names, and a pick doesn't make 
 
 test "the open tops between two depths are picked, and those passed over are counted" {
   with_server(() => {
-    load_cuttings_well()
+    load_cuttings_and_cores()
     expect send("ann", "PICKTOPS w 400 600") == "OK 2 1"
     expect rows("ann", "LIST MARKS w") == ["picked w2 B", "picked w3 C"]
     expect send("ann", "PICKTOPS w 0 1000") == "OK 1 1"
     expect send("ann", "PICKTOPS w 0 1000") == "OK 0 1"
     for depths in ["600 400", "0 1000.01", "1000.01 1000.01", "0", "0 1000 COMMITTED"] {
-      expect error_code("ann", "PICKTOPS w {depths}") == "bad"
+      expect ok_or_code("ann", "PICKTOPS w {depths}") == "bad"
     }
 
-    expect error_code("ann", "PICKTOPS x 0 1000") == "missing"
+    expect ok_or_code("ann", "PICKTOPS x 0 1000") == "missing"
   })
 }
 
@@ -997,7 +930,7 @@ test "a well with no core is dated by its tops, and then merged, as README.md sh
 
 test "picked tops narrow a search, until they're rolled back" {
   with_server(() => {
-    load_cuttings_well()
+    load_cuttings_and_cores()
     expect rows("ann", "MATCH v 100 100") == ["match w 0.00 599.99 - 50:w5:D"]
     expect send("ann", "PICKTOPS w 0 1000") == "OK 3 1"
     expect rows("ann", "MATCH v 100 100") == ["match w 200.01 599.99 10:w1:A 40:w3:C"]
@@ -1008,38 +941,35 @@ test "picked tops narrow a search, until they're rolled back" {
 
 test "committed picks survive a restart, stay on their finds, and can outdate their commit" {
   with_server(() => {
-    load_cuttings_well()
+    load_cuttings_and_cores()
     expect send("ann", "PICKTOPS w 0 1000") == "OK 3 1"
     expect send("ann", "COMMIT w") == "OK 1"
 
-    power_loss()
-    start([])
-    sign_in("ann-later")
-    expect send("ann-later", "AGE w 300 COMMITTED") == "OK 10:w1:A 30:w2:B consistent"
+    restart_after_power_loss(["ann"])
+    expect send("ann", "AGE w 300 COMMITTED") == "OK 10:w1:A 30:w2:B consistent"
 
-    run_all("ann-later", ["SAMPLE w w0 350 cuttings B"])
-    expect rows("ann-later", "LIST TOPS w").filter(row => row.contains(" B "))
-      == ["350.00 w0 B open"]
-    expect rows("ann-later", "LIST MARKS w") == ["picked w1 A", "picked w2 B", "picked w3 C"]
+    run_all("ann", ["SAMPLE w w0 350 cuttings B"])
+    expect rows("ann", "LIST TOPS w").filter(row => row.contains(" B ")) == ["350.00 w0 B open"]
+    expect rows("ann", "LIST MARKS w") == ["picked w1 A", "picked w2 B", "picked w3 C"]
 
-    expect send("ann-later", "COMMIT v") == "OK 1"
-    run_all("ann-later", ["SPECIES B 18 31"])
-    expect rows("ann-later", "MATCH v 100 100 COMMITTED") == ["outdated w"]
+    expect send("ann", "COMMIT v") == "OK 1"
+    run_all("ann", ["SPECIES B 18 31"])
+    expect rows("ann", "MATCH v 100 100 COMMITTED") == ["outdated w"]
   })
 }
 
 test "picking tops can lead to a conflict only if it picked some" {
   with_server(() => {
-    load_cuttings_well()
+    load_cuttings_and_cores()
     for i in 1..=3 { sign_in("ann-{i}") }
     (request, reply) =
       each(("PICKTOPS w 0 100", "OK 0 0"), ("PICKTOPS w 0 1000.01", "bad"), ("PICK w w5 D", "bad"))
-    expect error_code("ann-1", request) == reply
+    expect ok_or_code("ann-1", request) == reply
     expect send("ann-2", "PICKTOPS w 200 200") == "OK 1 0"
     run_all("ann-3", ["PICK w w3 C"])
     expect send("ann-3", "COMMIT w") == "OK 1"
 
-    expect error_code("ann-2", "COMMIT w") == "conflict"
+    expect ok_or_code("ann-2", "COMMIT w") == "conflict"
     expect send("ann-1", "COMMIT w") == "OK 2"
     expect rows("ann-1", "LIST MARKS w COMMITTED") == ["picked w3 C"]
   })
@@ -1047,7 +977,7 @@ test "picking tops can lead to a conflict only if it picked some" {
 
 test "picking tops while another session commits either builds on that commit or conflicts" {
   with_server(() => {
-    load_cuttings_well()
+    load_cuttings_and_cores()
     sign_in("ann-laptop")
     run_all("ann-laptop", ["DISPLACE w w2 B"])
     (picking, commit) = simulate(
@@ -1057,7 +987,7 @@ test "picking tops while another session commits either builds on that commit or
     expect commit == "OK 1"
 
     marks = rows("ann", "LIST MARKS w").join(", ")
-    expect (picking[..], marks[..], error_code("ann", "COMMIT w")[..]) is (
+    expect (picking[..], marks[..], ok_or_code("ann", "COMMIT w")[..]) is (
       "OK 3 1",
       "picked w1 A, picked w2 B, picked w3 C",
       "conflict",
@@ -1067,32 +997,20 @@ test "picking tops while another session commits either builds on that commit or
 
 // ## Merging
 
-// Also signs in Ann's second session, "ann-2".
-fn load_contested_well() {
-  sign_in("ann-2")
-  run_all("ann", [
-    "SPECIES A 10 20",
-    "SPECIES B 18 30",
-    "SPECIES C 28 40",
-    "SPECIES Y 2 18",
-    "WELL w 1000",
-    "SAMPLE w w1 200 cuttings A",
-    "SAMPLE w w2 400 cuttings A B Y",
-    "SAMPLE w w3 600 cuttings A B C",
-  ])
-}
-
-fn mark_and_commit(connection: Str, requests: [Str], revision: Int) {
-  run_all(connection, requests)
-  expect send(connection, "COMMIT w") == "OK {revision}"
+// Starts the server, with Ann signed in on the connections "ann" and "ann-2".
+fn with_two_sessions(scenario: fn()) {
+  with_server(() => {
+    sign_in("ann-2")
+    scenario()
+  })
 }
 
 test "a merge keeps both sessions' marks, and saves nothing until it's committed" {
-  with_server(() => {
-    load_contested_well()
+  with_two_sessions(() => {
+    load_cuttings()
     expect send("ann", "PICKTOPS w 0 1000") == "OK 3 1"
     mark_and_commit("ann-2", ["FAULT w 900", "DISPLACE w w2 Y", "PICK w w1 A"], revision: 1)
-    expect error_code("ann", "COMMIT w") == "conflict"
+    expect ok_or_code("ann", "COMMIT w") == "conflict"
     expect send("ann", "MERGE w") == "OK 1"
 
     committed: List<Text> = ["fault 900.00", "displaced w2 Y", "picked w1 A"]
@@ -1101,16 +1019,14 @@ test "a merge keeps both sessions' marks, and saves nothing until it's committed
     expect rows("ann", "LIST MARKS w COMMITTED") == committed
     expect send("ann", "COMMIT w") == "OK 2"
 
-    power_loss()
-    start([])
-    sign_in("ann-later")
-    expect send("ann-later", "AGE w 300 COMMITTED") == "OK 10:w1:A 30:w2:B consistent"
+    restart_after_power_loss(["ann"])
+    expect send("ann", "AGE w 300 COMMITTED") == "OK 10:w1:A 30:w2:B consistent"
   })
 }
 
 test "repeating a committed mark is no change, and nor is making one and taking it back" {
-  with_server(() => {
-    load_contested_well()
+  with_two_sessions(() => {
+    load_cuttings()
     mark_and_commit("ann", ["FAULT w 900", "DISPLACE w w2 Y", "PICK w w1 A"], revision: 1)
     run_all("ann", ["FAULT w 900", "RESTORE w w2 Y", "FAULT w 700", "UNFAULT w 700"])
     mark_and_commit("ann-2", ["UNFAULT w 900", "UNPICK w w1 A", "FAULT w 700"], revision: 2)
@@ -1120,15 +1036,15 @@ test "repeating a committed mark is no change, and nor is making one and taking 
 }
 
 test "after a merge, the session starts from the commit that it merged" {
-  with_server(() => {
-    load_contested_well()
+  with_two_sessions(() => {
+    load_cuttings()
     run_all("ann", ["PICK w w2 B"])
     mark_and_commit("ann-2", ["FAULT w 900"], revision: 1)
     expect send("ann", "MERGE w") == "OK 1"
 
     mark_and_commit("ann-2", ["UNFAULT w 900"], revision: 2)
     mark_and_commit("ann-2", ["FAULT w 800"], revision: 3)
-    expect error_code("ann", "COMMIT w") == "conflict"
+    expect ok_or_code("ann", "COMMIT w") == "conflict"
     for _ in 0..2 { expect send("ann", "MERGE w") == "OK 3" }
     expect rows("ann", "LIST MARKS w") == ["fault 800.00", "picked w2 B"]
     expect send("ann", "COMMIT w") == "OK 4"
@@ -1136,14 +1052,14 @@ test "after a merge, the session starts from the commit that it merged" {
 }
 
 test "a merge can leave a stretch contradictory" {
-  with_server(() => {
-    load_contested_well()
+  with_two_sessions(() => {
+    load_cuttings()
     mark_and_commit("ann", ["FAULT w 500", "DISPLACE w w3 C"], revision: 1)
     run_all("ann", ["PICK w w3 A"])
     mark_and_commit("ann-2", ["RESTORE w w3 C"], revision: 2)
     expect send("ann", "MERGE w") == "OK 2"
     expect rows("ann", "CONTRADICTIONS w") == ["w 600.00 28:w3:C 600.00 20:w3:A"]
-    expect error_code("ann", "COMMIT w") == "contradiction"
+    expect ok_or_code("ann", "COMMIT w") == "contradiction"
 
     run_all("ann", ["ROLLBACK w"])
     expect rows("ann", "LIST MARKS w") == ["fault 500.00"]
@@ -1151,11 +1067,11 @@ test "a merge can leave a stretch contradictory" {
 }
 
 test "a merge needs a well, and doesn't begin to mark it" {
-  with_server(() => {
-    load_contested_well()
+  with_two_sessions(() => {
+    load_cuttings()
     expect send("ann", "MERGE w") == "OK 0"
-    expect error_code("ann", "MERGE x") == "missing"
-    for request in ["MERGE", "MERGE w COMMITTED"] { expect error_code("ann", request) == "bad" }
+    expect ok_or_code("ann", "MERGE x") == "missing"
+    for request in ["MERGE", "MERGE w COMMITTED"] { expect ok_or_code("ann", request) == "bad" }
 
     mark_and_commit("ann-2", ["FAULT w 900"], revision: 1)
     expect rows("ann", "LIST MARKS w") == ["fault 900.00"]
@@ -1164,29 +1080,29 @@ test "a merge needs a well, and doesn't begin to mark it" {
 }
 
 test "a session is still marking a well after a merge that leaves it no changes" {
-  with_server(() => {
-    load_contested_well()
+  with_two_sessions(() => {
+    load_cuttings()
     run_all("ann", ["FAULT w 900"])
     mark_and_commit("ann-2", ["FAULT w 900"], revision: 1)
     expect send("ann", "MERGE w") == "OK 1"
 
     mark_and_commit("ann-2", ["UNFAULT w 900"], revision: 2)
     expect rows("ann", "LIST MARKS w") == ["fault 900.00"]
-    expect error_code("ann", "COMMIT w") == "conflict"
+    expect ok_or_code("ann", "COMMIT w") == "conflict"
     expect send("ann", "MERGE w") == "OK 2"
     expect rows("ann", "LIST MARKS w") == []
   })
 }
 
 test "a merge that would leave over 100 faults is refused, and changes nothing" {
-  with_server(() => {
-    load_contested_well()
+  with_two_sessions(() => {
+    load_cuttings()
     run_all("ann", ["FAULT w 900", "PICK w w2 B"])
     run_batch("ann-2", List.filled_by(100, n => "FAULT w {n + 1}"))
     expect send("ann-2", "COMMIT w") == "OK 1"
-    expect error_code("ann", "MERGE w") == "full"
+    expect ok_or_code("ann", "MERGE w") == "full"
     expect rows("ann", "LIST MARKS w") == ["fault 900.00", "picked w2 B"]
-    expect error_code("ann", "COMMIT w") == "conflict"
+    expect ok_or_code("ann", "COMMIT w") == "conflict"
 
     run_all("ann", ["UNFAULT w 900"])
     expect send("ann", "MERGE w") == "OK 1"
@@ -1199,14 +1115,14 @@ test "a merge is refused while one session has picked a find that the other disp
     ("PICK", "UNPICK", "picked", "DISPLACE", "displaced"),
     ("DISPLACE", "RESTORE", "displaced", "PICK", "picked"),
   )
-  with_server(() => {
-    load_contested_well()
+  with_two_sessions(() => {
+    load_cuttings()
     run_batch("ann", ["{mine} w w3 C", "{mine} w w2 B", "FAULT w 900"])
     run_batch("ann-2", ["{theirs} w w3 C", "{theirs} w w2 B"])
     mark_and_commit("ann-2", ["FAULT w 800"], revision: 1)
-    expect error_code("ann", "MERGE w") == "conflict"
+    expect ok_or_code("ann", "MERGE w") == "conflict"
     expect rows("ann", "LIST MARKS w") == ["fault 900.00", "{my_row} w2 B", "{my_row} w3 C"]
-    expect error_code("ann", "COMMIT w") == "conflict"
+    expect ok_or_code("ann", "COMMIT w") == "conflict"
 
     for find in ["w2 B", "w3 C"] {
       expect send("ann", "MERGE w") == "ERR conflict {find} would be both picked and displaced"
@@ -1220,8 +1136,8 @@ test "a merge is refused while one session has picked a find that the other disp
 }
 
 test "either session can displace a find whose pick they both started from" {
-  with_server(() => {
-    load_contested_well()
+  with_two_sessions(() => {
+    load_cuttings()
     mark_and_commit("ann", ["PICK w w1 A", "PICK w w2 B"], revision: 1)
     run_all("ann", ["DISPLACE w w1 A"])
     mark_and_commit("ann-2", ["DISPLACE w w2 B"], revision: 2)
@@ -1231,8 +1147,8 @@ test "either session can displace a find whose pick they both started from" {
 }
 
 test "a merge that races a commit takes in all of it, or none of it and then conflicts" {
-  with_server(() => {
-    load_contested_well()
+  with_two_sessions(() => {
+    load_cuttings()
     run_all("ann", ["PICK w w2 B"])
     mark_and_commit("ann-2", ["FAULT w 900"], revision: 1)
     run_all("ann-2", ["UNFAULT w 900", "FAULT w 800"])
@@ -1243,15 +1159,15 @@ test "a merge that races a commit takes in all of it, or none of it and then con
     expect commit == "OK 2"
 
     marks = rows("ann", "LIST MARKS w").join(", ")
-    ending = "{merge}; {marks}; {error_code("ann", "COMMIT w")}"
+    ending = "{merge}; {marks}; {ok_or_code("ann", "COMMIT w")}"
     expect ending == "OK 1; fault 900.00, picked w2 B; conflict"
       or ending == "OK 2; fault 800.00, picked w2 B; OK 3"
   })
 }
 
 test "when three sessions merge and commit at once, none loses a change" {
-  with_server(() => {
-    load_contested_well()
+  with_two_sessions(() => {
+    load_cuttings()
     sign_in("ann-3")
     mark_and_commit("ann", ["FAULT w 900"], revision: 1)
     changes = [("ann", "UNFAULT w 900"), ("ann-2", "DISPLACE w w2 Y"), ("ann-3", "PICK w w1 A")]
@@ -1259,11 +1175,11 @@ test "when three sessions merge and commit at once, none loses a change" {
 
     replies = simulate(only: [], () => tasks.map(changes, ((connection, _)) => {
       // Each of the other two can get in first once.
-      var reply = error_code(connection, "COMMIT w")
+      var reply = ok_or_code(connection, "COMMIT w")
       for _ in 0..2 {
         if reply != "conflict" { break }
         expect send(connection, "MERGE w").starts_with("OK ")
-        reply = error_code(connection, "COMMIT w")
+        reply = ok_or_code(connection, "COMMIT w")
       }
 
       reply
@@ -1282,12 +1198,10 @@ test "what was confirmed survives a power failure" {
     run_all("ann", ["FAULT north 50", "DISPLACE north n1 young"])
     expect send("ann", "COMMIT north") == "OK 1"
 
-    power_loss()
-    start([])
-    sign_in("ann-later")
-    expect rows("ann-later", "LIST MARKS north") == ["fault 50.00", "displaced n1 young"]
+    restart_after_power_loss(["ann"])
+    expect rows("ann", "LIST MARKS north") == ["fault 50.00", "displaced n1 young"]
     for request in ["AGE north 100", "AGE north 100 COMMITTED"] {
-      expect send("ann-later", request) == "OK 5:n1:long 55:n3:long consistent"
+      expect send("ann", request) == "OK 5:n1:long 55:n3:long consistent"
     }
   })
 }
@@ -1323,7 +1237,7 @@ test "a specialist can't see or change what another loaded" {
       "MATCH w 5 5", "COMMIT w", "AGE w 5", "CONTRADICTIONS w", "FAULT w 5", "SAMPLE w t 5 core",
       "PICK w s a", "PICKTOPS w 0 5", "LIST TOPS w", "MERGE w",
     ] {
-      expect error_code("bob", request) == "missing"
+      expect ok_or_code("bob", request) == "missing"
     }
 
     expect rows("bob", "LIST SPECIES") == [] and rows("bob", "LIST WELLS") == []
@@ -1371,14 +1285,12 @@ fn take_step(edit expected: Model, step: Step) {
   match step {
     :act(seat, action) => expect ask(seat, action.request()) == expected.respond(seat, action)
     :reconnect(seat) => {
-      close(seat.connection)
-      sign_in(seat.connection)
+      reconnect(seat.connection)
       expected.disconnect(seat)
     }
     :lose_power => {
-      power_loss()
-      start([])
-      for seat in Seat.all { take_step(edit expected, :reconnect(seat)) }
+      restart_after_power_loss(Seat.all.map(seat => seat.connection))
+      for seat in Seat.all { expected.disconnect(seat) }
     }
   }
 }
