@@ -1,13 +1,10 @@
 // These tests run the real main on a simulated network, disk and clock.
-import random
 import tasks
 import server/scenarios { checkpoint, close, send_sigterm, set_disk_fault, wait, write_bytes }
 import ./client {
   mark_and_commit, reconnect, ok_or_code, restart_after_power_loss, rows, run_all, run_batch, send,
   sign_in, with_server,
 }
-import ./limits_model { LimitsModel, Rows }
-import ./model { Action, Model, Seat, Word }
 import ./sample_wells {
   load_cuttings, load_cuttings_and_cores, load_long_rows, load_north_well, load_south_well,
   load_young_core,
@@ -266,62 +263,6 @@ test "when several connections ask for the last session at once, one gets it" {
     })
 
     expect codes.sorted() == ["OK ann", "full", "full"]
-  })
-}
-
-// Returns the first line of the reply to a step that's drawn at random. Most steps open a cursor,
-// so that a long run reaches the limits.
-fn take_random_step(edit expected: LimitsModel, edit rng: random.Rng, large: (Str, Rows)) -> Text {
-  seat = rng.below(40)
-  specialist = if seat < 36 { "ann" } else { "bob" }
-  connection = "{specialist}-{seat}"
-  if not expected.is_signed_in(connection) {
-    reply = send(connection, "AUTH {specialist}-0123456789abcdef")
-    expect reply == expected.sign_in(connection, specialist)
-    if reply.starts_with("OK ") { run_all(connection, ["FAULT w 50"]) } else { close(connection) }
-    return reply
-  }
-
-  (request, wanted) = match (rng.below(100), rng.choice(expected.cursor_ids(connection))) {
-    (0, _) => {
-      close(connection)
-      expected.disconnect(connection)
-      return ""
-    }
-    (1..=5, some(id)) => ("CLOSE {id}", expected.close(connection, id))
-    (6..=20, some(id)) => {
-      size = [1, 60, 1_000, 10_000][rng.below(4)]
-      ("FETCH {id} {size}", expected.fetch(connection, id, size))
-    }
-    // This shows that the session still has its mark.
-    (21..=25, _) => ("LIST MARKS w", expected.open(connection, Rows { count: 1, size: 11 }))
-    else => (Text(large.0), expected.open(connection, large.1))
-  }
-
-  expect (connection, request, send(connection, request).lines()[0])
-    == (connection, request, wanted[..])
-  wanted
-}
-
-test "whatever their sessions do, specialists are refused just when they'd hold too much" {
-  set_time_limit(120s)
-  (large, limit) = each(
-    (("LIST SPECIES", Rows { count: 2_000, size: 68 }), "500000 rows"),
-    (("LIST SAMPLES w", Rows { count: 100, size: 32_515 }), "50000000 bytes"),
-  )
-  with_server(() => {
-    sign_in("bob")
-    for connection in ["ann", "bob"] {
-      load_long_rows(connection, 2_000)
-      close(connection)
-    }
-
-    var expected = LimitsModel(), rng = random.new(1), replies = List<Text>()
-    for _ in 0..1_000 {
-      replies.push(take_random_step(edit expected, edit rng, large))
-    }
-
-    for met in ["32 sessions", limit] { expect replies.count(reply => reply.ends_with(met)) >= 20 }
   })
 }
 
@@ -1249,180 +1190,4 @@ test "a specialist can't see or change what another loaded" {
     expect rows("ann", "LIST SPECIES") == ["a 1 2"]
     expect rows("ann", "LIST SAMPLES w") == ["s 5.00 core a"]
   })
-}
-
-// ## Against the model
-
-type Step = act(Seat, Action) | reconnect(Seat) | lose_power
-type Steps = List<Step> where it.size <= 24
-
-// Ann's two sessions start with rival drafts of one well, and Bob has a well of that name too.
-const opening: List<(Seat, Action)> = [
-  (:desk, :species(:a, 1, 1)),
-  (:desk, :species(:b, 1, 2)),
-  (:desk, :well(:a, 2)),
-  (:desk, :sample(:a, :b, 2, :core, (:a, :b))),
-  (:desk, :mark(:a, :fault(2))),
-  (:laptop, :mark(:a, :displaced(:b, :a))),
-  (:bob, :species(:a, 3, 1)),
-  (:bob, :well(:a, 3)),
-]
-
-// These give each specialist some finds to pick.
-const cuttings: List<(Seat, Action)> = [
-  (:desk, :well(:b, 3)),
-  (:desk, :sample(:b, :b, 2, :cuttings, (:a, :b))),
-  (:bob, :sample(:a, :b, 2, :cuttings, (:a, :a))),
-]
-
-// Returns the reply as the model gives it, which has the words of an error only if that's `bad`.
-fn ask(seat: Seat, request: Str) -> Text {
-  reply = send(seat.connection, request)
-  if reply.words().list() is ["ERR", code, _, ..] and code != "bad" { code } else { reply }
-}
-
-fn take_step(edit expected: Model, step: Step) {
-  match step {
-    :act(seat, action) => expect ask(seat, action.request()) == expected.respond(seat, action)
-    :reconnect(seat) => {
-      reconnect(seat.connection)
-      expected.disconnect(seat)
-    }
-    :lose_power => {
-      restart_after_power_loss(Seat.all.map(seat => seat.connection))
-      for seat in Seat.all { expected.disconnect(seat) }
-    }
-  }
-}
-
-fn expect_same_view(expected: Model, seat: Seat) {
-  expect rows(seat.connection, "LIST WELLS") == expected.well_rows(seat)
-  for well in Word.all {
-    for (view, is_committed) in [("", false), (" COMMITTED", true)] {
-      if expected.missing(seat, well, is_committed) is some(refusal) {
-        name = well.name
-        for query in ["AGE {name} 0", "MATCH {name} 0 0", "PROFILE {name}", "LIST MARKS {name}"] {
-          expect (query, send(seat.connection, "{query}{view}")) == (query, refusal)
-        }
-      }
-
-      if expected.mark_rows(seat, well, is_committed) is some(marks) {
-        expect rows(seat.connection, "LIST MARKS {well.name}{view}") == marks
-      }
-
-      for depth in 0..=3 {
-        expect ask(seat, "AGE {well.name} {depth}{view}")
-          == expected.age(seat, well, depth, is_committed)
-        if expected.too_deep(seat, well, depth, is_committed) is some(refusal) {
-          expect ask(seat, "MATCH {well.name} 0 {depth}{view}") == refusal
-        }
-      }
-    }
-  }
-}
-
-test "three sessions of two specialists get the model's replies, through power failures" (
-  steps: Steps,
-  has_cuttings: Bool,
-) {
-  with_server(() => {
-    for connection in ["ann-laptop", "bob"] { sign_in(connection) }
-    var expected = Model()
-    for (seat, action) in opening { take_step(edit expected, :act(seat, action)) }
-    if has_cuttings {
-      for (seat, action) in cuttings { take_step(edit expected, :act(seat, action)) }
-    }
-
-    for step in steps { take_step(edit expected, step) }
-    for seat in Seat.all { expect_same_view(expected, seat) }
-
-    // This shows whose drafts are out of date.
-    for seat in Seat.all {
-      for well in Word.all { take_step(edit expected, :act(seat, :commit(well))) }
-    }
-
-    for seat in Seat.all { expect_same_view(expected, seat) }
-  })
-}
-
-// Generated steps are too few and too scattered to give a merge much to do.
-test "two sessions that keep marking, committing and merging one well get the model's replies" {
-  marks: List<model.Mark> = [
-    :fault(1),
-    :fault(2),
-    :displaced(:b, :a),
-    :displaced(:b, :b),
-    :picked(:b, :a),
-    :picked(:b, :b),
-  ]
-  with_server(() => {
-    for connection in ["ann-laptop", "bob"] { sign_in(connection) }
-    var expected = Model(), rng = random.new(1), refused_merges = 0, useful_merges = 0
-    for (seat, action) in opening + cuttings { take_step(edit expected, :act(seat, action)) }
-    for _ in 0..2_000 {
-      (seat, mark) = ([Seat.desk, Seat.laptop][rng.below(2)], marks[rng.below(marks.size)])
-      action: Action = match rng.below(20) {
-        0 => :rollback(:b)
-        1 => :pick_tops(:b, 1, 3)
-        2..=4 => :commit(:b)
-        5..=7 => :merge(:b)
-        8..=11 => :mark(:b, mark)
-        else => :unmark(:b, mark)
-      }
-
-      before = expected.mark_rows(seat, :b)
-      reply = ask(seat, action.request())
-      after = rows(seat.connection, "LIST MARKS b")
-      expect reply == expected.respond(seat, action)
-      expect expected.mark_rows(seat, :b) == after
-      if action is :merge(_) and reply == "conflict" { refused_merges += 1 }
-      if action is :merge(_) and before != after { useful_merges += 1 }
-    }
-
-    expect refused_merges >= 5 and useful_merges >= 20
-  })
-}
-
-// ## Two worlds
-
-// Runs the steps on a new server, and then every kind of query. Returns all that Bob was sent.
-fn replies_to_bob(steps: [(Seat, Action)]) -> List<Text> {
-  var replies = List<Text>()
-  with_server(() => {
-    for connection in ["ann-laptop", "bob"] { sign_in(connection) }
-    for (seat, action) in steps {
-      reply = send(seat.connection, action.request())
-      if seat is :bob { replies.push(reply) } else { _ = send(seat.connection, "LIST WELLS") }
-    }
-
-    var queries: List<Text> = ["LIST SPECIES", "LIST WELLS", "CONTRADICTIONS"]
-    for well in ["a", "b"] {
-      queries.extend(["LIST SAMPLES {well}", "LIST TOPS {well}", "CONTRADICTIONS {well}"])
-      for query in ["AGE {well} 2", "PROFILE {well}", "MATCH {well} 1 1", "LIST MARKS {well}"] {
-        queries.extend([query, "{query} COMMITTED"])
-      }
-    }
-
-    for query in queries {
-      reply = send("bob", query)
-      replies.push(reply)
-      if reply.words().list() is ["OK", cursor, ..] {
-        replies.push(send("bob", "FETCH {cursor} 99"))
-      }
-    }
-  })
-
-  replies
-}
-
-type Actions = List<(Seat, Action)> where it.size <= 24
-
-test "Bob is sent the same, word for word, whether or not Ann does anything" (
-  actions: Actions,
-  has_cuttings: Bool,
-) {
-  var steps = opening + [(:desk, :commit(:a))]
-  if has_cuttings { steps.extend(cuttings) }
-  steps.extend(actions)
-  expect replies_to_bob(steps) == replies_to_bob(steps.filter(((seat, _)) => seat is :bob))
 }

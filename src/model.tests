@@ -1,10 +1,11 @@
 // A plain model of the whole server, written from README.md and NOTES.md. It shares no code with
 // the real one. Everyone uses the same few names, so that a mix-up would show.
 
-pub table Seat | connection: Str | specialist: Int {
-  desk         | "ann"           | 0
-  laptop       | "ann-laptop"    | 0
-  bob          | "bob"           | 1
+// One of the three connections. Two are Ann's.
+pub table Caller | connection: Str | specialist: Int {
+  desk           | "ann"           | 0
+  laptop         | "ann-laptop"    | 0
+  bob            | "bob"           | 1
 }
 
 pub type Word = a | b
@@ -117,23 +118,23 @@ data Well { total_depth: Int, finds: List<Find> = [], commits: List<Picture> = [
 data Work { ranges: Map<Word, (Int, Int)> = Map(), wells: Map<Word, Well> = Map() }
 data Draft { commits_seen: Int, marks: List<Mark> }
 
-pub type Model { work: List<Work> = [Work {}, Work {}], drafts: Map<(Seat, Word), Draft> = Map() }
+pub type Model { work: List<Work> = [Work {}, Work {}], drafts: Map<(Caller, Word), Draft> = Map() }
 
 pub fn Model.new() -> Model { Model {} }
 
-pub fn Model.disconnect(edit self, seat: Seat) { @drafts.retain((key, _) => key.0 != seat) }
+pub fn Model.disconnect(edit self, caller: Caller) { @drafts.retain((key, _) => key.0 != caller) }
 
-fn Model.draft(self, seat: Seat, name: Word) -> Draft? {
-  well = try @work[seat.specialist].wells.get(name)
-  @drafts.get((seat, name))
+fn Model.draft(self, caller: Caller, name: Word) -> Draft? {
+  well = try @work[caller.specialist].wells.get(name)
+  @drafts.get((caller, name))
     else Draft { commits_seen: well.commits.size, marks: well.commits.last()?.marks else [] }
 }
 
-fn Model.picture(self, seat: Seat, name: Word, is_committed: Bool) -> Picture? {
-  work = @work[seat.specialist]
+fn Model.picture(self, caller: Caller, name: Word, is_committed: Bool) -> Picture? {
+  work = @work[caller.specialist]
   well = try work.wells.get(name)
   if is_committed { return well.commits.last() }
-  draft = try @draft(seat, name)
+  draft = try @draft(caller, name)
   Picture {
     total_depth: well.total_depth,
     finds: well.finds,
@@ -145,8 +146,8 @@ fn Model.picture(self, seat: Seat, name: Word, is_committed: Bool) -> Picture? {
 fn below_well(well: Well) -> Text { "ERR bad the well ends at {well.total_depth}.00" }
 
 // Returns the refusal that any query gets if there's no such well or commit, or none if there is.
-pub fn Model.missing(self, seat: Seat, name: Word, is_committed: Bool) -> Text? {
-  well = @work[seat.specialist].wells.get(name) else return "ERR missing no well {name.name}"
+pub fn Model.missing(self, caller: Caller, name: Word, is_committed: Bool) -> Text? {
+  well = @work[caller.specialist].wells.get(name) else return "ERR missing no well {name.name}"
   if is_committed and well.commits.is_empty() {
     return "ERR missing {name.name} has never been committed"
   }
@@ -155,8 +156,8 @@ pub fn Model.missing(self, seat: Seat, name: Word, is_committed: Bool) -> Text? 
 }
 
 // Returns the refusal that any query gets for a depth that's too deep, or none if it isn't.
-pub fn Model.too_deep(self, seat: Seat, name: Word, depth: Int, is_committed: Bool) -> Text? {
-  well = try @work[seat.specialist].wells.get(name)
+pub fn Model.too_deep(self, caller: Caller, name: Word, depth: Int, is_committed: Bool) -> Text? {
+  well = try @work[caller.specialist].wells.get(name)
   if not is_committed {
     return if depth > well.total_depth { below_well(well) } else { none }
   }
@@ -166,12 +167,12 @@ pub fn Model.too_deep(self, seat: Seat, name: Word, depth: Int, is_committed: Bo
 }
 
 // Returns the reply, or just its code if it's an error other than `bad`.
-pub fn Model.respond(edit self, seat: Seat, action: Action) -> Text {
+pub fn Model.respond(edit self, caller: Caller, action: Action) -> Text {
   match action {
     :species(name, youngest, length) =>
-      @work[seat.specialist].ranges[name] = (youngest, youngest + length)
+      @work[caller.specialist].ranges[name] = (youngest, youngest + length)
     :well(name, total_depth) => {
-      edit well = @work[seat.specialist].wells.get_or_insert(name, Well { total_depth })
+      edit well = @work[caller.specialist].wells.get_or_insert(name, Well { total_depth })
       if total_depth < well.total_depth { return "exists" }
       well.total_depth = total_depth
     }
@@ -179,7 +180,7 @@ pub fn Model.respond(edit self, seat: Seat, action: Action) -> Text {
       finds = Word.all
         .filter(it => it == x or it == y)
         .map(species => Find { sample, species, depth, kind })
-      edit work = @work[seat.specialist]
+      edit work = @work[caller.specialist]
       edit well = work.wells.get(name) else return "missing"
       loaded = well.finds.filter(find => find.sample == sample)
       if not loaded.is_empty() {
@@ -191,9 +192,9 @@ pub fn Model.respond(edit self, seat: Seat, action: Action) -> Text {
       well.finds.append(finds)
     }
     :mark(name, mark) | :unmark(name, mark) => {
-      well = @work[seat.specialist].wells.get(name) else return "missing"
+      well = @work[caller.specialist].wells.get(name) else return "missing"
       if mark is :fault(depth) and depth > well.total_depth { return below_well(well) }
-      var draft = @draft(seat, name) else return "missing"
+      var draft = @draft(caller, name) else return "missing"
       if mark is :displaced(sample, species) | :picked(sample, species) {
         find = well.finds.first_where(it => it.sample == sample and it.species == species)
           else return "missing"
@@ -215,46 +216,46 @@ pub fn Model.respond(edit self, seat: Seat, action: Action) -> Text {
         draft.marks.remove(draft.marks.find(mark) else return "missing")
       }
 
-      @drafts[(seat, name)] = draft
+      @drafts[(caller, name)] = draft
     }
     :pick_tops(name, top, base) => {
       if top > base { return "ERR bad the top can't be deeper than the base" }
-      if @too_deep(seat, name, base, false) is some(refusal) { return refusal }
-      picture = @picture(seat, name, false) else return "missing"
+      if @too_deep(caller, name, base, false) is some(refusal) { return refusal }
+      picture = @picture(caller, name, false) else return "missing"
       between = picture.finds.filter(find => top <= find.depth <= base)
       open = between.filter(find => picture.top_state(find) is some("open"))
       for find in open {
-        _ = @respond(seat, :mark(name, :picked(find.sample, find.species)))
+        _ = @respond(caller, :mark(name, :picked(find.sample, find.species)))
       }
 
       passed_over = between.count(find => picture.top_state(find) is some("clash" | "above"))
       return "OK {open.size} {passed_over}"
     }
     :commit(name) => {
-      picture = @picture(seat, name, false) else return "missing"
-      edit well = @work[seat.specialist].wells.get(name) else return "missing"
-      if @drafts.get((seat, name)) is some(draft) and draft.commits_seen < well.commits.size {
+      picture = @picture(caller, name, false) else return "missing"
+      edit well = @work[caller.specialist].wells.get(name) else return "missing"
+      if @drafts.get((caller, name)) is some(draft) and draft.commits_seen < well.commits.size {
         return "conflict"
       }
 
       if not well.finds.all(find => picture.is_consistent_at(find.depth)) { return "contradiction" }
       well.commits.push(picture)
-      @drafts.swap_remove((seat, name))
+      @drafts.swap_remove((caller, name))
       return "OK {well.commits.size}"
     }
-    :merge(name) => return @merge(seat, name)
+    :merge(name) => return @merge(caller, name)
     :rollback(name) => {
-      if not @work[seat.specialist].wells.has(name) { return "missing" }
-      @drafts.swap_remove((seat, name))
+      if not @work[caller.specialist].wells.has(name) { return "missing" }
+      @drafts.swap_remove((caller, name))
     }
   }
 
   "OK"
 }
 
-fn Model.merge(edit self, seat: Seat, name: Word) -> Text {
-  well = @work[seat.specialist].wells.get(name) else return "missing"
-  if @drafts.get((seat, name)) is some(draft) {
+fn Model.merge(edit self, caller: Caller, name: Word) -> Text {
+  well = @work[caller.specialist].wells.get(name) else return "missing"
+  if @drafts.get((caller, name)) is some(draft) {
     start = well.commits[..draft.commits_seen].last()?.marks else []
     var marks: List<Mark> = well.commits.last()?.marks else []
     for mark in draft.marks {
@@ -269,21 +270,26 @@ fn Model.merge(edit self, seat: Seat, name: Word) -> Text {
       return "conflict"
     }
 
-    @drafts[(seat, name)] = Draft { commits_seen: well.commits.size, marks }
+    @drafts[(caller, name)] = Draft { commits_seen: well.commits.size, marks }
   }
 
   "OK {well.commits.size}"
 }
 
 // Returns the reply to AGE, or just its code if it's an error other than `bad`.
-pub fn Model.age(self, seat: Seat, well: Word, depth: Int, is_committed: Bool) -> Text {
-  if @too_deep(seat, well, depth, is_committed) is some(refusal) { return refusal }
-  @picture(seat, well, is_committed)?.age(depth) else "missing"
+pub fn Model.age(self, caller: Caller, well: Word, depth: Int, is_committed: Bool) -> Text {
+  if @too_deep(caller, well, depth, is_committed) is some(refusal) { return refusal }
+  @picture(caller, well, is_committed)?.age(depth) else "missing"
 }
 
 // Returns the rows of LIST MARKS, or none if there's no such well or commit.
-pub fn Model.mark_rows(self, seat: Seat, well: Word, is_committed: Bool = false) -> List<Text>? {
-  (try @picture(seat, well, is_committed)).marks
+pub fn Model.mark_rows(
+  self,
+  caller: Caller,
+  well: Word,
+  is_committed: Bool = false,
+) -> List<Text>? {
+  (try @picture(caller, well, is_committed)).marks
     .map(mark => match mark {
       :fault(depth) => (0, "fault {depth}.00")
       :displaced(sample, species) => (1, "displaced {sample.name} {species.name}")
@@ -294,8 +300,8 @@ pub fn Model.mark_rows(self, seat: Seat, well: Word, is_committed: Bool = false)
 }
 
 // Returns the rows of LIST WELLS.
-pub fn Model.well_rows(self, seat: Seat) -> List<Text> {
-  @work[seat.specialist].wells
+pub fn Model.well_rows(self, caller: Caller) -> List<Text> {
+  @work[caller.specialist].wells
     .map((name, well) => {
       committed = "{well.commits.size} {well.commits.last()?.finds.size else 0}"
       "{name.name} {well.total_depth}.00 {well.finds.size} {committed}"
