@@ -361,8 +361,8 @@ from another, the other quotas, and surviving a crash are only tested.
 
 - src/queries.tests compares the answers with a model that tries every history of a few tiny wells.
 - src/main.tests runs the real server with races and disk faults. It compares three sessions with the
-  plain model in src/model.tests, and Bob's replies with those that he gets if Ann does nothing.
-  It also compares forty connections at the limits with the model in src/limits_model.tests.
+  plain model in src/scenes/model.tests, and Bob's replies with those that he gets if Ann does nothing.
+  It also compares forty connections at the limits with the model in src/scenes/limits_model.tests.
 - test/largest.py runs the built server with a million finds, and times a search of their commits.
 - test/most_tops.py times `LIST TOPS` and `PICKTOPS` on 50,000 tops, and commits them all. It then
   times `MERGE` on those marks.

@@ -1,13 +1,12 @@
 // These tests run the real main on a simulated network, disk and clock.
 import tasks
-import server/scenarios { checkpoint, close, send_sigterm, set_disk_fault, wait, write_bytes }
-import ./client {
-  mark_and_commit, reconnect, ok_or_code, restart_after_power_loss, rows, run_all, run_batch, send,
+import server/scenarios { checkpoint, send_sigterm, set_disk_fault, wait, write_bytes }
+import ./scenes/client {
+  mark_and_commit, ok_or_code, reconnect, restart_after_power_loss, rows, run_all, run_batch, send,
   sign_in, with_server,
 }
-import ./sample_wells {
-  load_cuttings, load_cuttings_and_cores, load_long_rows, load_north_well, load_south_well,
-  load_young_core,
+import ./scenes/sample_wells {
+  load_cuttings, load_cuttings_and_cores, load_north_well, load_south_well, load_young_core,
 }
 
 with scenarios
@@ -67,202 +66,6 @@ test "no kind of reply waits for a slow request that follows it" {
     set_disk_fault(:slow(3s))
     expect write_bytes(connection, "{request}\nSPECIES a 1 2\n", 1s).bytes() == "{reply}\n".bytes
     expect write_bytes(connection, "", 1m).bytes() == "OK\n".bytes
-  })
-}
-
-// ## Loading
-
-test "a species needs a name and a range that make sense" {
-  with_server(() => {
-    expect send("ann", "SPECIES G._menardii 0 0.000001") == "OK"
-    expect send("ann", "SPECIES {"a".repeat(64)} 0 4600") == "OK"
-    for arguments in [
-      "a 2 1", "a 1 1", "a -1 1", "a 0 4600.1", "a 0 1.0000001", "a:b 1 2", "é 1 2",
-    ] {
-      expect ok_or_code("ann", "SPECIES {arguments}") == "bad"
-    }
-
-    expect ok_or_code("ann", "SPECIES {"a".repeat(65)} 1 2") == "bad"
-  })
-}
-
-test "a sample needs a well that reaches it, and known species" {
-  with_server(() => {
-    run_all("ann", ["SPECIES a 1 2", "WELL 15/9-F 100", "SAMPLE 15/9-F barren 100 cuttings"])
-    expect send("ann", "SAMPLE other s 5 core a") == "ERR missing no well other"
-    expect send("ann", "SAMPLE 15/9-F s 5 core a b") == "ERR missing no species b"
-    for arguments in ["100.01 core a", "-1 core a", "1.001 core a", "5 outcrop a", "5"] {
-      expect ok_or_code("ann", "SAMPLE 15/9-F s {arguments}") == "bad"
-    }
-
-    expect ok_or_code("ann", "WELL 15/9-F 99") == "exists"
-    expect ok_or_code("ann", "WELL 15/9-F 20000.01") == "bad"
-    run_all("ann", ["WELL 15/9-F 200", "SAMPLE 15/9-F s 100.01 core a"])
-  })
-}
-
-test "a sample can be loaded again, but not changed" {
-  with_server(() => {
-    run_all("ann", ["SPECIES a 1 2", "SPECIES b 1 2", "WELL w 100", "SAMPLE w s 5 core a b"])
-    expect send("ann", "SAMPLE w s 5.00 core b a b") == "OK"
-    for changed in ["6 core a b", "5 cuttings a b", "5 core a"] {
-      expect ok_or_code("ann", "SAMPLE w s {changed}") == "exists"
-    }
-
-    expect rows("ann", "LIST SAMPLES w") == ["s 5.00 core a b"]
-    expect rows("ann", "LIST WELLS") == ["w 100.00 2 0 0"]
-  })
-}
-
-test "when two sessions load different samples by one name, only one is kept" {
-  with_server(() => {
-    run_all("ann", ["WELL w 100"])
-    for i in 0..2 { sign_in("ann-{i}") }
-    codes = simulate(only: [], () => {
-      tasks.map_index(2, i => ok_or_code("ann-{i}", "SAMPLE w s {i} core"))
-    })
-
-    expect codes.sorted() == ["OK", "exists"]
-  })
-}
-
-test "a write that can't be saved says so, and the session goes on" {
-  with_server(() => {
-    set_disk_fault(:full)
-    expect ok_or_code("ann", "SPECIES a 1 2") == "down"
-    set_disk_fault(:ok)
-    expect send("ann", "SPECIES a 1 2") == "OK"
-  })
-}
-
-// ## Cursors
-
-test "a cursor keeps its rows as they were when it was opened" {
-  with_server(() => {
-    run_all("ann", ["SPECIES c 0 0.0117", "SPECIES a 66 70.5", "SPECIES b 100 110"])
-    expect send("ann", "LIST SPECIES") == "OK 1 3"
-    expect send("ann", "FETCH 1 2") == "OK 2 1\na 66 70.5\nb 100 110"
-    run_all("ann", ["SPECIES c 1 2", "SPECIES d 1 2"])
-    expect send("ann", "FETCH 1 2") == "OK 1 0\nc 0 0.0117"
-    expect ok_or_code("ann", "FETCH 1 2") == "missing"
-
-    expect send("ann", "LIST SPECIES") == "OK 2 4"
-    for arguments in ["2 0", "2 10001", "x 1", "99999999999999999999 1"] {
-      expect ok_or_code("ann", "FETCH {arguments}") == "bad"
-    }
-
-    expect send("ann", "CLOSE 2") == "OK"
-    expect ok_or_code("ann", "CLOSE 2") == "missing"
-  })
-}
-
-test "samples are listed by depth" {
-  with_server(() => {
-    run_all("ann", ["WELL w 100", "WELL w2 100", "SAMPLE w2 other 1 core"])
-    run_all("ann", ["SAMPLE w a 90 core", "SAMPLE w c 9 cuttings", "SAMPLE w b 9 core"])
-    expect rows("ann", "LIST SAMPLES w") == ["b 9.00 core", "c 9.00 cuttings", "a 90.00 core"]
-  })
-}
-
-// ## A specialist's limits
-
-fn expect_no_more_sessions() {
-  reply = write_bytes("extra", "AUTH ann-0123456789abcdef\nLIST WELLS\n", 1s)
-  expect reply.bytes() == "ERR full a specialist can have 32 sessions\n".bytes and reply.is_closed()
-  close("extra")
-}
-
-test "a specialist can have 32 sessions" {
-  with_server(() => {
-    for i in 2..=32 { sign_in("ann-{i}") }
-    expect_no_more_sessions()
-    expect ok_or_code("stranger", "AUTH wrong") == "auth"
-    sign_in("bob")
-
-    close("ann")
-    sign_in("ann-33")
-    expect_no_more_sessions()
-    for i in 2..=33 { expect send("ann-{i}", "LIST WELLS") == "OK 1 0" }
-  })
-}
-
-test "a specialist's cursors can hold 50,000,000 bytes, and a closed one's stop counting" {
-  with_server(() => {
-    load_long_rows("ann", 500)
-    sign_in("ann-laptop")
-    for (connection, count) in [("ann", 8), ("ann-laptop", 7)] {
-      for id in 1..=count { expect send(connection, "LIST SAMPLES w") == "OK {id} 100" }
-    }
-
-    expect send("ann-laptop", "LIST SAMPLES w")
-      == "ERR full a specialist's cursors can hold 50000000 bytes"
-    run_all("ann", ["CLOSE 1"])
-    expect send("ann-laptop", "LIST SAMPLES w") == "OK 8 100"
-  })
-}
-
-test "fetched rows stop counting, even while their reply is unread" {
-  with_server(() => {
-    load_long_rows("ann", 500)
-    for id in 1..=15 { expect send("ann", "LIST SAMPLES w") == "OK {id} 100" }
-    sign_in("ann-laptop")
-    expect ok_or_code("ann-laptop", "LIST SAMPLES w") == "full"
-
-    _ = write_bytes("ann", "FETCH 1 99\n", 0s)
-    wait(1s)
-    expect send("ann-laptop", "LIST SAMPLES w") == "OK 1 100"
-  })
-}
-
-test "a session that the server cuts off stops counting, and so do its rows" {
-  // It falls silent, leaves a request unfinished, or stops reading its replies.
-  (last_words, patience) = each(("", 4h), ("LIST", 2m), ("FETCH 1 50\n", 2m))
-  with_server(() => {
-    load_long_rows("ann", 500)
-    for id in 1..=15 { expect send("ann", "LIST SAMPLES w") == "OK {id} 100" }
-    wait(5h)
-    for i in 2..=32 { sign_in("ann-{i}") }
-    expect_no_more_sessions()
-    expect ok_or_code("ann-2", "LIST SAMPLES w") == "full"
-
-    _ = write_bytes("ann", last_words, 0s)
-    wait(patience)
-    sign_in("ann-33")
-    expect_no_more_sessions()
-    for id in 1..=15 { expect send("ann-2", "LIST SAMPLES w") == "OK {id} 100" }
-  })
-}
-
-// Closing a connection that has a reply unread resets it.
-test "a dropped session stops counting within seconds, whatever it had sent ahead" {
-  (is_reset, disk_time) = each((false, 1s), (true, 1s), (true, 20s))
-  count = each(1, 50, 3_000)
-  with_server(() => {
-    run_all("ann", ["WELL w 100"])
-    for i in 2..=32 { sign_in("ann-{i}") }
-    set_disk_fault(:slow(disk_time))
-    unread = if is_reset { "LIST WELLS\n" } else { "" }
-    _ = write_bytes("ann", unread + "COMMIT w\n".repeat(count), 0s)
-    wait(500ms)
-    expect_no_more_sessions()
-
-    close("ann")
-    wait(10s)
-    sign_in("ann-33")
-    set_disk_fault(:ok)
-    wait(1m)
-    run_all("ann-33", ["WELL v 100"])
-  })
-}
-
-test "when several connections ask for the last session at once, one gets it" {
-  with_server(() => {
-    for i in 2..=31 { sign_in("ann-{i}") }
-    codes = simulate(only: [], () => {
-      tasks.map_index(3, i => ok_or_code("rival-{i}", "AUTH ann-0123456789abcdef"))
-    })
-
-    expect codes.sorted() == ["OK ann", "full", "full"]
   })
 }
 

@@ -1,6 +1,6 @@
 // Helpers for the tests that run the real main on a simulated network, disk and clock.
 import server/scenarios { close, power_loss, start, write_bytes, write_bytes_until }
-import ./main
+import ../main
 
 const server_settings: List<Text> = [
   "--listen",
