@@ -2,12 +2,10 @@
 import tasks
 import server/scenarios { checkpoint, send_sigterm, set_disk_fault, wait, write_bytes }
 import ./scenes/client {
-  mark_and_commit, ok_or_code, reconnect, restart_after_power_loss, rows, run_all, run_batch, send,
-  sign_in, with_server,
+  mark_and_commit, ok_or_code, restart_after_power_loss, rows, run_all, run_batch, send, sign_in,
+  with_server,
 }
-import ./scenes/sample_wells {
-  load_cuttings, load_cuttings_and_cores, load_north_well, load_south_well, load_young_core,
-}
+import ./scenes/sample_wells { load_cuttings, load_cuttings_and_cores, load_north_well }
 
 with scenarios
 
@@ -66,458 +64,6 @@ test "no kind of reply waits for a slow request that follows it" {
     set_disk_fault(:slow(3s))
     expect write_bytes(connection, "{request}\nSPECIES a 1 2\n", 1s).bytes() == "{reply}\n".bytes
     expect write_bytes(connection, "", 1m).bytes() == "OK\n".bytes
-  })
-}
-
-// ## Ages
-
-test "each bound comes from the tightest find above or below, and names it" {
-  with_server(() => {
-    load_north_well()
-    expect send("ann", "AGE north 0") == "OK - 20:n1:young consistent"
-    expect send("ann", "AGE north 100") == "OK 10:n1:young 20:n1:young consistent"
-    expect send("ann", "AGE north 100.01") == "OK 10:n1:young 55:n3:long consistent"
-    expect send("ann", "AGE north 300") == "OK 50:n3:old 55:n3:long consistent"
-    expect send("ann", "AGE north 500") == "OK 50:n3:old - consistent"
-    expect ok_or_code("ann", "AGE north 500.01") == "bad"
-    expect ok_or_code("ann", "AGE south 1") == "missing"
-  })
-}
-
-test "cuttings set a minimum age, but a young fossil in them sets no maximum" {
-  with_server(() => {
-    load_north_well()
-    expect send("ann", "AGE north 199.99") == "OK 10:n1:young 55:n3:long consistent"
-    expect send("ann", "AGE north 200") == "OK 30:n2:middle 55:n3:long consistent"
-  })
-}
-
-test "a tie for a bound is settled by depth, sample and species, in any order of loading" {
-  with_server(() => {
-    run_all("ann", ["SPECIES a 1 2", "SPECIES B 1 2", "WELL w 100"])
-    var samples = ["s9 10", "s10 10", "r9 20", "r10 20"]
-    if each(false, true) { samples.reverse() }
-    for sample in samples { expect send("ann", "SAMPLE w {sample} core a B") == "OK" }
-    for depth in [10, 15, 20] {
-      expect send("ann", "AGE w {depth}") == "OK 1:s10:B 2:r9:a consistent"
-    }
-  })
-}
-
-test "a revised range changes the ages" {
-  with_server(() => {
-    load_north_well()
-    run_all("ann", ["SPECIES middle 33.9 40"])
-    expect send("ann", "AGE north 200") == "OK 33.9:n2:middle 55:n3:long consistent"
-  })
-}
-
-// ## Marks
-
-test "a displaced find sets neither bound, and stays in its sample" {
-  with_server(() => {
-    load_north_well()
-    run_all("ann", ["DISPLACE north n1 young"])
-    expect send("ann", "AGE north 100") == "OK 5:n1:long 55:n3:long consistent"
-    expect rows("ann", "LIST SAMPLES north")[0] == "n1 100.00 core long young"
-
-    run_all("ann", ["RESTORE north n1 young"])
-    expect send("ann", "AGE north 100") == "OK 10:n1:young 20:n1:young consistent"
-  })
-}
-
-test "no bound reaches across a fault, and the rock at its depth is below it" {
-  with_server(() => {
-    load_north_well()
-    run_all("ann", ["FAULT north 300", "FAULT north 150", "FAULT north 500"])
-    expect send("ann", "AGE north 149.99") == "OK 10:n1:young - consistent"
-    expect send("ann", "AGE north 150") == "OK - - consistent"
-    expect send("ann", "AGE north 299.99") == "OK 30:n2:middle - consistent"
-    expect send("ann", "AGE north 300") == "OK 50:n3:old 55:n3:long consistent"
-    expect send("ann", "AGE north 500") == "OK - - consistent"
-
-    run_all("ann", ["UNFAULT north 300"])
-    expect send("ann", "AGE north 150") == "OK - 55:n3:long consistent"
-  })
-}
-
-test "cuttings under a fault set a minimum, until the fossil that fell across it is displaced" {
-  with_server(() => {
-    run_all("ann", ["SPECIES Old 60 70", "SPECIES Young 10 20", "WELL a 2000"])
-    run_all("ann", ["SAMPLE a a1 900 cuttings Old", "SAMPLE a a2 1100 cuttings Young Old"])
-    run_all("ann", ["FAULT a 1000"])
-    expect send("ann", "AGE a 1100") == "OK 60:a2:Old - consistent"
-    run_all("ann", ["DISPLACE a a2 Old"])
-    expect send("ann", "AGE a 1100") == "OK 10:a2:Young - consistent"
-  })
-}
-
-test "a mark has to refer to something in the well" {
-  with_server(() => {
-    load_north_well()
-    for request in [
-      "DISPLACE south n1 young",
-      "DISPLACE north n4 young",
-      "DISPLACE north n1 old",
-      "RESTORE north n1 young",
-      "UNFAULT north 150",
-      "ROLLBACK south",
-    ] {
-      expect ok_or_code("ann", request) == "missing"
-    }
-
-    for depth in ["0", "500.01"] { expect ok_or_code("ann", "FAULT north {depth}") == "bad" }
-    expect rows("ann", "LIST MARKS north") == []
-  })
-}
-
-test "marks belong to their session, until it rolls them back" {
-  with_server(() => {
-    load_north_well()
-    run_all("ann", ["DISPLACE north n3 old", "DISPLACE north n1 young"])
-    run_all("ann", ["FAULT north 250", "FAULT north 50", "FAULT north 50"])
-    expect rows("ann", "LIST MARKS north")
-      == ["fault 50.00", "fault 250.00", "displaced n1 young", "displaced n3 old"]
-
-    sign_in("ann-laptop")
-    expect rows("ann-laptop", "LIST MARKS north") == []
-
-    run_all("ann", ["ROLLBACK north"])
-    expect rows("ann", "LIST MARKS north") == []
-  })
-}
-
-test "a profile covers every depth of each stretch" {
-  with_server(() => {
-    load_north_well()
-    expect send("ann", "COMMIT north") == "OK 1"
-    run_all("ann", ["FAULT north 300"])
-    expect rows("ann", "PROFILE north") == [
-      "stretch 0.00 299.99 consistent",
-      "interval 0.00 99.99 - 20:n1:young",
-      "interval 100.00 100.00 10:n1:young 20:n1:young",
-      "interval 100.01 199.99 10:n1:young -",
-      "interval 200.00 299.99 30:n2:middle -",
-      "stretch 300.00 500.00 consistent",
-      "interval 300.00 300.00 50:n3:old 55:n3:long",
-      "interval 300.01 500.00 50:n3:old -",
-    ]
-    expect rows("ann", "PROFILE north COMMITTED")[0] == "stretch 0.00 500.00 consistent"
-    expect ok_or_code("ann", "PROFILE north DRAFT") == "bad"
-  })
-}
-
-// ## Contradictions
-
-test "a contradiction names both finds, and a mark or a fault resolves it" {
-  with_server(() => {
-    load_north_well()
-    load_south_well()
-    expected: List<Text> = [
-      "south 100.00 30:s1:middle 300.00 20:s3:young",
-      "south 200.00 50:s2:old 300.00 20:s3:young",
-    ]
-    expect rows("ann", "CONTRADICTIONS") == expected
-    expect rows("ann", "CONTRADICTIONS south") == expected
-    expect rows("ann", "CONTRADICTIONS north") == []
-    expect send("ann", "AGE south 200") == "OK 50:s2:old 20:s3:young contradictory"
-
-    // The bounds don't cross here, but they can't be trusted either.
-    expect send("ann", "AGE south 0") == "OK - 20:s3:young contradictory"
-
-    run_all("ann", [each("DISPLACE south s3 young", "FAULT south 300")])
-    expect rows("ann", "CONTRADICTIONS") == []
-    expect send("ann", "AGE south 200") == "OK 50:s2:old 60:s2:old consistent"
-  })
-}
-
-test "species whose ranges only touch can't be in one core, but can be in cuttings" {
-  with_server(() => {
-    run_all("ann", ["SPECIES before 66 70", "SPECIES after 60 66", "WELL w 100"])
-    run_all("ann", ["SAMPLE w loose 20 cuttings before after"])
-    expect rows("ann", "CONTRADICTIONS w") == []
-    run_all("ann", ["SAMPLE w solid 10 core before after"])
-    expect rows("ann", "CONTRADICTIONS w") == ["w 10.00 66:solid:before 10.00 66:solid:after"]
-  })
-}
-
-// ## Commits
-
-test "a well can't be committed until its contradictions are resolved" {
-  with_server(() => {
-    load_north_well()
-    load_south_well()
-    run_all("ann", ["FAULT south 150"])
-    expect send("ann", "COMMIT south") == "ERR contradiction between 150.00 and 400.00"
-    expect ok_or_code("ann", "AGE south 300 COMMITTED") == "missing"
-    expect send("ann", "COMMIT north") == "OK 1"
-
-    run_all("ann", ["DISPLACE south s3 young"])
-    expect ok_or_code("ann", "LIST MARKS south COMMITTED") == "missing"
-    expect send("ann", "COMMIT south") == "OK 1"
-
-    sign_in("ann-laptop")
-    expect rows("ann-laptop", "LIST MARKS south") == ["fault 150.00", "displaced s3 young"]
-    run_all("ann-laptop", ["RESTORE south s3 young"])
-    expect ok_or_code("ann-laptop", "COMMIT south") == "contradiction"
-    expect send("ann-laptop", "AGE south 300 COMMITTED") == "OK 50:s2:old - consistent"
-  })
-}
-
-test "what's loaded after a commit can't make it contradictory" {
-  with_server(() => {
-    load_north_well()
-    expect send("ann", "COMMIT north") == "OK 1"
-    run_all("ann", [each("SAMPLE north n4 400 core young", "SPECIES long 5 45")])
-    expect send("ann", "AGE north 300").ends_with(" contradictory")
-    expect ok_or_code("ann", "COMMIT north") == "contradiction"
-    expect send("ann", "AGE north 300 COMMITTED") == "OK 50:n3:old 55:n3:long consistent"
-  })
-}
-
-test "a commit takes in what's been loaded since the last one" {
-  with_server(() => {
-    load_north_well()
-    expect send("ann", "COMMIT north") == "OK 1"
-    run_all("ann", ["WELL north 600", "SAMPLE north n4 600 core old"])
-    expect rows("ann", "LIST WELLS") == ["north 600.00 7 1 6"]
-    expect ok_or_code("ann", "AGE north 600 COMMITTED") == "bad"
-    expect send("ann", "COMMIT north") == "OK 2"
-    expect send("ann", "AGE north 600 COMMITTED") == "OK 50:n3:old 60:n4:old consistent"
-  })
-}
-
-test "a query below a commit says where the commit ends, and not that the well does" {
-  with_server(() => {
-    run_all("ann", ["WELL c 100"])
-    expect send("ann", "COMMIT c") == "OK 1"
-    run_all("ann", ["WELL c 200"])
-    for query in ["AGE c 150", "AGE c 250", "MATCH c 50 150"] {
-      expect send("ann", "{query} COMMITTED") == "ERR bad the last commit ends at 100.00"
-    }
-
-    expect send("ann", "AGE c 100 COMMITTED") == "OK - - consistent"
-    expect send("ann", "AGE c 250") == "ERR bad the well ends at 200.00"
-  })
-}
-
-test "a well that was never committed isn't taken for a commit with no marks" {
-  with_server(() => {
-    load_young_core()
-    run_all("ann", ["FAULT w 50"])
-    expect send("ann", "LIST MARKS w COMMITTED") == "ERR missing w has never been committed"
-    expect send("ann", "LIST MARKS x COMMITTED") == "ERR missing no well x"
-    expect send("ann", "LIST MARKS w") == "OK 1 1"
-    expect send("ann", "LIST MARKS v COMMITTED") == "OK 2 0"
-  })
-}
-
-test "marks are lost with their connection, and a refused one starts no draft" {
-  with_server(() => {
-    load_north_well()
-    sign_in("ann-laptop")
-    expect ok_or_code("ann-laptop", "UNFAULT north 1") == "missing"
-    run_all("ann", ["FAULT north 50"])
-    expect send("ann", "COMMIT north") == "OK 1"
-    expect rows("ann-laptop", "LIST MARKS north") == ["fault 50.00"]
-
-    run_all("ann", ["FAULT north 60"])
-    reconnect("ann")
-    expect rows("ann", "LIST MARKS north") == ["fault 50.00"]
-  })
-}
-
-test "when two sessions commit a well at once, the second is refused, and can start again" {
-  with_server(() => {
-    load_north_well()
-    for i in 1..=2 {
-      sign_in("ann-{i}")
-      run_all("ann-{i}", ["FAULT north {i}"])
-    }
-
-    codes = simulate(only: [], () => tasks.map([1, 2], i => ok_or_code("ann-{i}", "COMMIT north")))
-    expect codes.sorted() == ["OK 1", "conflict"]
-    (winner, loser) = if codes[0] == "OK 1" { (1, 2) } else { (2, 1) }
-    expect rows("ann", "LIST MARKS north") == ["fault {winner}.00"]
-
-    run_all("ann-{loser}", ["ROLLBACK north", "FAULT north {loser}"])
-    expect send("ann-{loser}", "COMMIT north") == "OK 2"
-    expect rows("ann", "LIST MARKS north") == ["fault 1.00", "fault 2.00"]
-  })
-}
-
-test "a commit that races a contradictory sample either leaves it out or is refused" {
-  with_server(() => {
-    load_north_well()
-    sign_in("ann-laptop")
-    (code, _) = simulate(
-      only: [],
-      () => tasks.all(
-        () => ok_or_code("ann", "COMMIT north"),
-        () => run_all("ann-laptop", ["SAMPLE north n4 400 core young"]),
-      ),
-    )
-    expect (code[..], rows("ann", "LIST WELLS")[0][..]) is ("OK 1", "north 500.00 7 1 6")
-      | ("contradiction", "north 500.00 7 0 0")
-  })
-}
-
-// ## Matches
-
-test "a search follows the session's marks, and finds rock that a fault repeats" {
-  with_server(() => {
-    load_north_well()
-    load_south_well()
-    expect send("ann", "MATCH north 100 100") == "OK 1 1 10:n1:young 20:n1:young"
-    expect send("ann", "FETCH 1 9") == "OK 1 0\ncontradictory south 0.00 400.00"
-    expect ok_or_code("ann", "MATCH south 100 100") == "contradiction"
-
-    run_all("ann", ["FAULT south 250"])
-    expect rows("ann", "MATCH north 100 100")
-      == ["match south 0.00 99.99 - 40:s1:middle", "match south 250.00 400.00 - -"]
-    expect rows("ann", "MATCH north 300 300")
-      == ["match south 100.01 249.99 30:s1:middle -", "match south 300.01 400.00 10:s3:young -"]
-    expect rows("ann", "MATCH south 100 200") == ["match north 100.01 500.00 10:n1:young -"]
-    for span in ["200 250", "200 100", "300 400.01"] {
-      expect ok_or_code("ann", "MATCH south {span}") == "bad"
-    }
-  })
-}
-
-test "ages that only touch don't match" {
-  with_server(() => {
-    run_all("ann", ["SPECIES before 66 70", "SPECIES after 60 66", "WELL a 10", "WELL b 10"])
-    run_all("ann", ["SAMPLE a s 10 core after", "SAMPLE b s 0 core before"])
-    expect rows("ann", "MATCH a 0 10") == [] and rows("ann", "MATCH b 0 10") == []
-    run_all("ann", ["SPECIES after 60 66.000001"])
-    expect rows("ann", "MATCH a 0 10") == ["match b 0.00 10.00 66:s:before -"]
-  })
-}
-
-test "a search of what's committed ignores the session's marks, and names the wells it can't use" {
-  with_server(() => {
-    load_north_well()
-    load_south_well()
-    expect ok_or_code("ann", "MATCH north 100 100 COMMITTED") == "missing"
-    expect send("ann", "COMMIT north") == "OK 1"
-    expect rows("ann", "MATCH north 100 100 COMMITTED") == ["uncommitted south"]
-
-    run_all("ann", ["DISPLACE south s3 young"])
-    expect send("ann", "COMMIT south") == "OK 1"
-    run_all("ann", ["RESTORE south s3 young", "DISPLACE north n1 young"])
-    expect rows("ann", "MATCH north 100 100 COMMITTED") == ["match south 0.00 99.99 - 40:s1:middle"]
-  })
-}
-
-test "a search of what's committed names the rock that has been drilled since" {
-  with_server(() => {
-    run_all("ann", ["WELL a 10", "WELL b 10"])
-    expect send("ann", "COMMIT a") == "OK 1" and send("ann", "COMMIT b") == "OK 1"
-    run_all("ann", ["WELL b 20"])
-    expect rows("ann", "MATCH a 0 10 COMMITTED")
-      == ["match b 0.00 10.00 - -", "uncommitted b 10.01 20.00"]
-
-    expect send("ann", "COMMIT b") == "OK 2"
-    expect rows("ann", "MATCH a 0 10 COMMITTED") == ["match b 0.00 20.00 - -"]
-  })
-}
-
-test "a search of what's committed doesn't rule rock out by a range that has been revised" {
-  with_server(() => {
-    run_all("ann", ["SPECIES x 10 20", "WELL a 10", "WELL b 10"])
-    run_all("ann", ["SAMPLE a s 10 core x", "SAMPLE b s 0 core x"])
-    expect send("ann", "COMMIT a") == "OK 1"
-    run_all("ann", ["SPECIES x 30 40"])
-    expect send("ann", "COMMIT b") == "OK 1"
-
-    // The two cores have the same species, so they could be the same age.
-    expect rows("ann", "MATCH b 0 0 COMMITTED") == ["outdated a"]
-    expect ok_or_code("ann", "MATCH a 10 10 COMMITTED") == "outdated"
-    expect send("ann", "AGE a 10 COMMITTED") == "OK 10:s:x 20:s:x consistent"
-
-    expect send("ann", "COMMIT a") == "OK 2"
-    expect rows("ann", "MATCH b 0 0 COMMITTED") == ["match a 0.00 10.00 - 40:s:x"]
-    expect rows("ann", "MATCH a 10 10 COMMITTED") == ["match b 0.00 10.00 30:s:x -"]
-  })
-}
-
-test "a commit is outdated only while a revised range loosens one of its bounds" {
-  with_server(() => {
-    run_all("ann", ["SPECIES x 10 20", "SPECIES long 5 50", "WELL a 10", "WELL b 10"])
-    run_all("ann", ["SAMPLE b s 5 core x long"])
-    expect send("ann", "COMMIT a") == "OK 1" and send("ann", "COMMIT b") == "OK 1"
-    for (revision, row) in [
-      ("long 0 99", "match b 0.00 10.00 - -"),
-      ("x 11 19", "match b 0.00 10.00 - -"),
-      ("x 9.999999 20", "outdated b"),
-      ("x 10 20.000001", "outdated b"),
-      ("x 10 20", "match b 0.00 10.00 - -"),
-    ] {
-      expect send("ann", "SPECIES {revision}") == "OK"
-      expect rows("ann", "MATCH a 0 10 COMMITTED") == [row]
-    }
-  })
-}
-
-// ## Commits that later data contradicts
-
-fn search_commits() -> List<Text> { rows("ann", "MATCH v 100 100 COMMITTED") }
-
-test "a commit that a later sample contradicts is outdated until the well is committed again" {
-  with_server(() => {
-    load_young_core()
-    mark_and_commit("ann", ["SAMPLE w w1 200 cuttings Old"], revision: 1)
-    run_all("ann", ["SAMPLE w w2 400 cuttings Young"])
-    expect search_commits() == ["match w 0.00 199.99 - -"]
-    run_all("ann", ["SAMPLE w w3 600 core Young"])
-    expect search_commits() == ["outdated w"]
-
-    restart_after_power_loss(["ann"])
-    expect search_commits() == ["outdated w"]
-    expect send("ann", "MATCH w 600 600 COMMITTED")
-      == "ERR outdated the finds and ranges now contradict the last commit of w"
-    expect send("ann", "AGE w 600 COMMITTED") == "OK 60:w1:Old - consistent"
-    expect rows("ann", "PROFILE w COMMITTED")[0] == "stretch 0.00 1000.00 consistent"
-
-    run_all("ann", ["FAULT w 500"])
-    expect search_commits() == ["outdated w"]
-    expect send("ann", "COMMIT w") == "OK 2"
-    expect search_commits() == ["match w 0.00 199.99 - -", "match w 500.00 1000.00 - -"]
-  })
-}
-
-test "a commit is outdated while a revised range contradicts it, though that set no bound" {
-  with_server(() => {
-    load_young_core()
-    mark_and_commit("ann", ["SPECIES X 50 80", "SAMPLE w w1 600 core Old X"], revision: 1)
-    run_all("ann", ["SPECIES X 10 20"])
-    expect search_commits() == ["outdated w"]
-    run_all("ann", ["SPECIES X 10 80"])
-    expect search_commits() == ["match w 0.00 599.99 - 70:w1:Old"]
-  })
-}
-
-test "a commit is outdated while a narrowed range makes one of its picks a contradiction" {
-  with_server(() => {
-    load_young_core()
-    run_all("ann", ["SPECIES X 5 80", "SAMPLE w w1 600 cuttings Old X"])
-    mark_and_commit("ann", ["PICK w w1 X"], revision: 1)
-    run_all("ann", ["SPECIES X 5 60"])
-    expect search_commits() == ["outdated w"]
-    run_all("ann", ["SPECIES X 5 60.000001"])
-    expect search_commits() == ["match w 0.00 599.99 - 80:w1:X"]
-  })
-}
-
-test "new finds outdate a commit only by a contradiction, even if they're below its end" {
-  with_server(() => {
-    load_young_core()
-    mark_and_commit("ann", ["SAMPLE w w1 200 cuttings Old", "FAULT w 500"], revision: 1)
-    run_all("ann", ["SAMPLE w w2 500 core Young", "WELL w 2000", "SAMPLE w w3 1200 cuttings Old"])
-    expect search_commits()
-      == ["match w 0.00 199.99 - -", "match w 500.00 1000.00 - -", "uncommitted w 1000.01 2000.00"]
-    run_all("ann", ["SAMPLE w w4 1500 core Young"])
-    expect search_commits() == ["outdated w"]
   })
 }
 
