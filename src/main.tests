@@ -1,10 +1,10 @@
 // The server as a whole. Like the tests in scenes/, these run the real main on a simulated network,
 // disk and clock.
-import server/scenarios { checkpoint, send_sigterm, set_disk_fault, wait, write_bytes }
+import server/scenarios { checkpoint, send_sigterm, set_disk_fault, start, wait, write_bytes }
 import ./scenes/client {
-  ok_or_code, restart_after_power_loss, rows, run_all, send, sign_in, with_server,
+  mark_and_commit, ok_or_code, restart_after_power_loss, rows, run_all, send, sign_in, with_server,
 }
-import ./scenes/sample_wells { load_north_well }
+import ./scenes/sample_wells { load_empty_wells, load_north_well }
 
 with scenarios
 
@@ -27,6 +27,38 @@ test "a mistake doesn't end a session, and nor does an hour's thought" {
 
     wait(1h)
     expect send("ann", "SPECIES a 1 2") == "OK"
+  })
+}
+
+test "a line can have 65,536 bytes, and can end in CR LF" {
+  with_server(() => {
+    load_empty_wells()
+    expect send("ann", "WELL w 1000".pad_end(65_536)) == "OK"
+    expect send("ann", "WELL w 1000".pad_end(65_537)) == "ERR bad a line can have 65536 bytes"
+    expect send("ann", "AGE w 5\r") == "OK - - consistent"
+  })
+}
+
+test "a first line can have 1,024 bytes, and a longer one gets no reply" {
+  with_server(() => {
+    request = "AUTH ann-0123456789abcdef"
+    expect send("longest", request.pad_end(1_024)) == "OK ann"
+    reply = write_bytes("too-long", "{request.pad_end(1_025)}\n", 1s)
+    expect reply.bytes().is_empty() and reply.is_closed()
+  })
+}
+
+test "after a restart with a new token, a specialist has their commits but not their drafts" {
+  with_server(() => {
+    load_empty_wells()
+    mark_and_commit("ann", ["FAULT w 500"], revision: 1)
+    run_all("ann", ["FAULT w 600"])
+
+    start(["TOKENS=ann:new-0123456789abcdef"])
+    expect send("old", "AUTH ann-0123456789abcdef") == "ERR auth wrong token"
+    expect send("new", "AUTH new-0123456789abcdef") == "OK ann"
+    expect send("new", "COMMIT w") == "OK 2"
+    expect rows("new", "LIST MARKS w COMMITTED") == ["fault 500.00"]
   })
 }
 

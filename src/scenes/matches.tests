@@ -3,7 +3,7 @@ import server/scenarios
 import ./client {
   mark_and_commit, ok_or_code, restart_after_power_loss, rows, run_all, send, with_server,
 }
-import ./sample_wells { load_north_well, load_south_well, load_young_core }
+import ./sample_wells { load_empty_wells, load_north_well, load_south_well, load_young_core }
 
 with scenarios
 
@@ -163,5 +163,30 @@ test "new finds outdate a commit only by a contradiction, even if they're below 
       == ["match w 0.00 199.99 - -", "match w 500.00 1000.00 - -", "uncommitted w 1000.01 2000.00"]
     run_all("ann", ["SAMPLE w w4 1500 core Young"])
     expect search_commits() == ["outdated w"]
+  })
+}
+
+test "a commit that's both loosened and contradicted is refused for its revised range" {
+  with_server(() => {
+    load_empty_wells()
+    mark_and_commit("ann", ["SAMPLE w w1 200 cuttings Old"], revision: 1)
+    run_all("ann", ["SAMPLE w w2 600 core Young", "SPECIES Old 50 70"])
+    expect send("ann", "MATCH w 600 600 COMMITTED")
+      == "ERR outdated a range has been revised since w was committed"
+    run_all("ann", ["SPECIES Old 60 70"])
+    expect send("ann", "MATCH w 600 600 COMMITTED")
+      == "ERR outdated the finds and ranges now contradict the last commit of w"
+  })
+}
+
+test "a contradiction in one stretch stops a search from another only with COMMITTED" {
+  with_server(() => {
+    load_empty_wells()
+    mark_and_commit("ann", ["FAULT w 500"], revision: 1)
+    run_all("ann", ["SAMPLE w w1 600 core Old Young"])
+    expect ok_or_code("ann", "MATCH w 100 100 COMMITTED") == "outdated"
+    expect send("ann", "MATCH w 400 600 COMMITTED") == "ERR bad that crosses the fault at 500.00"
+    expect rows("ann", "MATCH w 100 100") == ["match v 0.00 1000.00 - -"]
+    expect send("ann", "MATCH w 600 600") == "ERR contradiction between 500.00 and 1000.00"
   })
 }

@@ -5,7 +5,7 @@ import ./client {
   mark_and_commit, ok_or_code, restart_after_power_loss, rows, run_all, run_batch, send, sign_in,
   with_server,
 }
-import ./sample_wells { load_cuttings }
+import ./sample_wells { load_cuttings, load_empty_wells }
 
 with scenarios
 
@@ -60,6 +60,18 @@ test "after a merge, the session starts from the commit that it merged" {
     for _ in 0..2 { expect send("ann", "MERGE w") == "OK 3" }
     expect rows("ann", "LIST MARKS w") == ["fault 800.00", "picked w2 B"]
     expect send("ann", "COMMIT w") == "OK 4"
+  })
+}
+
+test "if two sessions move one fault, a merge keeps both" {
+  with_two_sessions(() => {
+    load_empty_wells()
+    mark_and_commit("ann", ["FAULT w 500"], revision: 1)
+    run_all("ann", ["UNFAULT w 500", "FAULT w 510"])
+    mark_and_commit("ann-2", ["UNFAULT w 500", "FAULT w 520"], revision: 2)
+    expect send("ann", "MERGE w") == "OK 2"
+    expect rows("ann", "LIST MARKS w") == ["fault 510.00", "fault 520.00"]
+    expect rows("ann", "LIST MARKS w COMMITTED") == ["fault 520.00"]
   })
 }
 

@@ -2,7 +2,7 @@
 import tasks
 import server/scenarios
 import ./client { ok_or_code, restart_after_power_loss, rows, run_all, send, sign_in, with_server }
-import ./sample_wells { load_cuttings_and_cores }
+import ./sample_wells { load_cuttings_and_cores, load_empty_wells }
 
 with scenarios
 
@@ -131,6 +131,21 @@ test "the open tops between two depths are picked, and those passed over are cou
     }
 
     expect ok_or_code("ann", "PICKTOPS x 0 1000") == "missing"
+  })
+}
+
+test "displacing a top makes the next find the top, whose pick stays when the first is restored" {
+  with_server(() => {
+    load_empty_wells()
+    run_all("ann", ["SAMPLE w w1 200 cuttings Young", "SAMPLE w w2 600 cuttings Young"])
+    run_all("ann", ["DISPLACE w w1 Young"])
+    expect rows("ann", "LIST TOPS w") == ["600.00 w2 Young open"]
+    expect send("ann", "PICKTOPS w 0 1000") == "OK 1 0"
+
+    run_all("ann", ["RESTORE w w1 Young"])
+    expect rows("ann", "LIST TOPS w") == ["200.00 w1 Young open"]
+    expect rows("ann", "LIST MARKS w") == ["picked w2 Young"]
+    expect send("ann", "AGE w 400") == "OK 10:w1:Young 20:w2:Young consistent"
   })
 }
 
