@@ -3,12 +3,13 @@ part queries_privacy
 
 import ./charts { Chart }
 import ./cursors { max_unread_rows, too_many_rows }
+import ./drafts { Draft }
 import ./fossils { Age, Depth, Find, Name, Sample, Span }
-import ./marks { LayeredMarks, Mark, Marks, prevents_merge }
+import ./marks { Mark, Marks, prevents_merge }
 import ./protocol { Listing, View }
 import ./rejection { outcome, Rejection }
 import ./searches { Hit, rules_out }
-import ./state { Draft, Specialist, State, Well }
+import ./state { Specialist, State, Well }
 import ./stretches { Contradiction, Stretch, Window }
 import ./tops { adds_open_tops, pick_open, stays_consistent, Tally, Top, tops_of }
 
@@ -17,12 +18,12 @@ pub data Reader { state: Frozen<State>, owner: Specialist, drafts: read Map<Name
 
 fn Reader.marks(self, well: Name) -> Marks {
   claim match (@drafts.get(well), @state.last_commit(@owner, well)) {
-    (some(draft), _) => identical(result, draft.marks.all())
+    (some(draft), _) => identical(result, draft.marks())
     (_, some(committed)) => identical(result, committed.marks)
     else => result.is_empty()
   }
 
-  @draft(well).marks.all()
+  @draft(well).marks()
 }
 
 fn Reader.draft(self, well: Name) -> Draft {
@@ -113,11 +114,11 @@ fn Reader.tops(self, well: Name) -> List<Top> {
 
 // Returns the session's draft of the well as it would be after the mark.
 pub fn Reader.with_mark(self, well: Name, mark: Mark) -> Frozen<Draft> {
-  claim if succeeds { result.marks.all().follows(@marks(well), mark) }
+  claim if succeeds { result.marks().follows(@marks(well), mark) }
 
   @state.check_mark(@owner, well, mark)
   var draft = @draft(well)
-  draft.marks.apply(mark)
+  draft.apply(mark)
   Frozen.of(draft)
 }
 
@@ -126,11 +127,11 @@ pub fn Reader.with_mark(self, well: Name, mark: Mark) -> Frozen<Draft> {
 pub fn Reader.with_tops_picked(self, well: Name, span: Span) -> (Frozen<Draft>, Tally) {
   claim succeeds == (@state.loaded_well(@owner, well) is some(it) and span.base <= it.total_depth)
   claim if succeeds {
-    adds_open_tops(@marks(well), result.0.marks.all(), @tops(well), span)
+    adds_open_tops(@marks(well), result.0.marks(), @tops(well), span)
   }
 
   claim if succeeds {
-    stays_consistent(@state.finds_in(@owner, well), @marks(well), result.0.marks.all())
+    stays_consistent(@state.finds_in(@owner, well), @marks(well), result.0.marks())
   }
 
   claim if succeeds {
@@ -156,7 +157,7 @@ pub fn Reader.with_tops_picked(self, well: Name, span: Span) -> (Frozen<Draft>, 
     listed,
     span,
   )
-  (Frozen.of(Draft { ..@draft(well), marks: LayeredMarks(Frozen.of(marks)) }), tally)
+  (Frozen.of(@draft(well).with_marks(marks)), tally)
 }
 
 // Returns the well's latest revision, and the session's draft as it would be if it were carried
@@ -170,7 +171,7 @@ pub fn Reader.merged(self, well: Name) -> (Size, Frozen<Draft>?) {
     if @drafts.get(well) is some(was) and was.base_revision != result.0 {
       result.1 is some(now)
         and @state.is_up_to_date(@owner, well, now)
-        and now.marks.all().is_merge_of(was.base_marks, was.marks.all(), now.base_marks)
+        and now.marks().is_merge_of(was.base_marks, was.marks(), now.base_marks)
     } else {
       result.1 is none
     }
@@ -183,7 +184,7 @@ pub fn Reader.merged(self, well: Name) -> (Size, Frozen<Draft>?) {
       and prevents_merge(
         refusal.code,
         was.base_marks,
-        was.marks.all(),
+        was.marks(),
         @state.committed_marks(@owner, well),
       )
   }
@@ -193,9 +194,7 @@ pub fn Reader.merged(self, well: Name) -> (Size, Frozen<Draft>?) {
   draft = @drafts.get(well) else return (revision, none)
   if draft.base_revision == revision { return (revision, none) }
 
-  latest = @state.committed_marks(@owner, well)
-  marks = LayeredMarks(Frozen.of(Marks.merge(draft.base_marks, draft.marks.all(), latest)))
-  (revision, Frozen.of(Draft { base_revision: revision, base_marks: latest, marks }))
+  (revision, Frozen.of(draft.merged_onto(revision, @state.committed_marks(@owner, well))))
 }
 
 fn Reader.all_contradiction_rows(self, wells: [(Name, Well)]) -> List<Text> {

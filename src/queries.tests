@@ -129,12 +129,12 @@ fn World.load(edit self, name: Name, well: TinyWell) {
   for i, fossil in well.fossils {
     @load_fossil(name, "{i}", fossil)
     find = FindId { sample: "{i}", species: fossil.species() }
-    if fossil.is_picked and not fossil.is_core { draft.marks.apply(:pick(find)) }
-    if fossil.is_displaced { draft.marks.apply(:displace(find)) }
+    if fossil.is_picked and not fossil.is_core { draft.apply(:pick(find)) }
+    if fossil.is_displaced { draft.apply(:displace(find)) }
   }
 
   for fault in well.faults {
-    if fault > 0 { draft.marks.apply(:fault(depth_of(fault))) }
+    if fault > 0 { draft.apply(:fault(depth_of(fault))) }
   }
 
   @drafts[name] = Frozen.of(draft)
@@ -155,8 +155,8 @@ fn World.commit_and_carry_on(edit self, name: Name, late: Fossil) {
   @commit_if_consistent(name)
   _ = @state.apply(ann, :well(name, depth_of(levels)))
   @load_fossil(name, "late", late)
-  base_marks = Frozen.of(Marks())
-  @drafts[name] = Frozen.of(Draft { base_revision: 1, base_marks, marks: LayeredMarks(base_marks) })
+  no_marks = Frozen.of(Marks())
+  @drafts[name] = Frozen.of(Draft(1, base_marks: no_marks, marks: no_marks))
 }
 
 fn World.reader(self) -> Reader {
@@ -381,7 +381,7 @@ test "picking tops adds just the open ones between the depths, and leaves each s
   span = Span { top: depth_of(top), base: depth_of(base) }
   (draft, tally) = world.reader().with_tops_picked("w", span)
   singly = world.drafts.get("singly") else panic("it was just loaded")
-  expect tally == expected and draft.marks.all() == singly.marks.all()
+  expect tally == expected and draft.marks() == singly.marks()
   expect draft.base_revision == singly.base_revision and draft.base_marks == singly.base_marks
   for level in 0..levels {
     expect picked.possible_ages(level).is_empty() == well.possible_ages(level).is_empty()

@@ -6,13 +6,14 @@ import runtime
 import tasks
 import server/rules
 import ./cursors { Cursors, Page }
+import ./drafts { Draft }
 import ./fossils { Name, Span }
 import ./holdings { Seat }
 import ./marks { Mark }
 import ./protocol { Request }
 import ./queries { Reader }
 import ./rejection { Rejection }
-import ./state { Change, database, Draft, Specialist, State }
+import ./state { Change, database, Specialist, State }
 
 // How much of the server's memory can be in use when a mark is made. Up to the first, the runtime
 // stops only large tasks, and up to the second it stops none (`stet doc serving.Split`).
@@ -138,7 +139,7 @@ fn Session.merge(edit self, well: Name) -> Size {
   claim if succeeds and (old @drafts).get(well) is some(was) {
     @drafts.get(well) is some(now)
       and now.base_revision == result
-      and now.marks.all().is_merge_of(was.base_marks, was.marks.all(), now.base_marks)
+      and now.marks().is_merge_of(was.base_marks, was.marks(), now.base_marks)
   }
 
   (revision, merged) = @read(reader => reader.merged(well))

@@ -4,9 +4,10 @@ part state_privacy, state_rules
 import server/saved_state
 import server/store
 import ./charts { Chart }
+import ./drafts { Draft }
 import ./fossils { Depth, Find, Name, Range, Sample }
 import ./interpretations { Interpretation }
-import ./marks { LayeredMarks, Mark, Marks }
+import ./marks { Mark, Marks }
 import ./promises { is_contradictory }
 import ./rejection { outcome, Outcome, Rejection }
 import ./stretches { Stretch, Window }
@@ -22,10 +23,6 @@ const max_finds_in_well = 50_000
 pub type Specialist = distinct Text
 
 pub data Well { total_depth: Depth, find_count: Size = 0 }
-
-// A well's marks as a session is editing them, and the commit that it started from. Only the latest
-// commit is stored, so a draft has to hold on to its own one's marks.
-pub data Draft { base_revision: Size, base_marks: Frozen<Marks>, marks: LayeredMarks }
 
 pub type State {
   species: store.Table<(Specialist, Name), Range> = store.Table(),
@@ -67,8 +64,8 @@ pub fn State.apply(edit self, owner: Specialist, change: Change) -> Size? {
     @last_commit(owner, well) is some(saved)
       and (old self).is_chart_of(owner, well, saved.marks, saved.chart)
       and match (draft, (old self).last_commit(owner, well)) {
-        (some(given), last) => identical(saved.marks, given.marks.all())
-          and given.base_revision == (last?.revision else 0)
+        (some(given), last) =>
+          identical(saved.marks, given.marks()) and given.base_revision == (last?.revision else 0)
         (none, some(last)) => identical(saved.marks, last.marks)
         (none, none) => saved.marks.is_empty()
       }
@@ -309,11 +306,10 @@ pub spec fn State.is_up_to_date(self, owner: Specialist, well: Name, draft: Draf
 
 // Before a well's first commit, that's revision 0, with no marks.
 pub fn State.new_draft(self, owner: Specialist, well: Name) -> Draft {
-  claim @is_up_to_date(owner, well, result)
-    and identical(result.marks.all(), result.base_marks.value)
+  claim @is_up_to_date(owner, well, result) and identical(result.marks(), result.base_marks.value)
 
-  base_marks = @committed_marks(owner, well)
-  Draft { base_revision: @revision(owner, well), base_marks, marks: LayeredMarks(base_marks) }
+  committed = @committed_marks(owner, well)
+  Draft(@revision(owner, well), base_marks: committed, marks: committed)
 }
 
 pub fn State.revision(self, owner: Specialist, well: Name) -> Size {
@@ -344,14 +340,14 @@ fn State.commit(edit self, owner: Specialist, well: Name, draft: Draft) -> Size 
 
   // There's no other reason to refuse one but a contradiction.
   claim if fails and is_up_to_date and old @wells.row((owner, well)) is some(it) {
-    Chart((old self).finds_in(owner, well), draft.marks.all(), it.total_depth).stretches
+    Chart((old self).finds_in(owner, well), draft.marks(), it.total_depth).stretches
       .any(stretch => not stretch.is_consistent())
   }
 
   claim if succeeds {
     @last_commit(owner, well) is some(saved)
-      and identical(saved.marks, draft.marks.all())
-      and (old self).is_chart_of(owner, well, draft.marks.all(), saved.chart)
+      and identical(saved.marks, draft.marks())
+      and (old self).is_chart_of(owner, well, draft.marks(), saved.chart)
   }
 
   total_depth = @well(owner, well).total_depth
@@ -360,8 +356,7 @@ fn State.commit(edit self, owner: Specialist, well: Name, draft: Draft) -> Size 
     fail Rejection(:conflict, "another session has committed revision {latest}")
   }
 
-  interpretation =
-    Interpretation(latest + 1, @finds_in(owner, well), draft.marks.all(), total_depth)
+  interpretation = Interpretation(latest + 1, @finds_in(owner, well), draft.marks(), total_depth)
   @interpretations.put((owner, well), interpretation)
   latest + 1
 }
