@@ -5,18 +5,18 @@ import ./charts { Chart }
 import ./cursors { max_unread_rows, too_many_rows }
 import ./drafts { Draft }
 import ./fossils { Age, Depth, Find, Name, Sample, Span }
-import ./marks { Mark, Marks, prevents_merge }
+import ./marks { Marks }
 import ./protocol { Listing, View }
 import ./rejection { outcome, Rejection }
 import ./searches { Hit, rules_out }
 import ./state { Specialist, State, Well }
 import ./stretches { Contradiction, Stretch, Window }
-import ./tops { adds_open_tops, pick_open, stays_consistent, Tally, Top, tops_of }
+import ./tops { Top, tops_of }
 
 // All that one session can see.
 pub data Reader { state: Frozen<State>, owner: Specialist, drafts: read Map<Name, Frozen<Draft>> }
 
-fn Reader.marks(self, well: Name) -> Marks {
+pub fn Reader.marks(self, well: Name) -> Marks {
   claim match (@drafts.get(well), @state.last_commit(@owner, well)) {
     (some(draft), _) => identical(result, draft.marks())
     (_, some(committed)) => identical(result, committed.marks)
@@ -26,7 +26,8 @@ fn Reader.marks(self, well: Name) -> Marks {
   @draft(well).marks()
 }
 
-fn Reader.draft(self, well: Name) -> Draft {
+// Returns a new draft if the session isn't marking the well.
+pub fn Reader.draft(self, well: Name) -> Draft {
   @drafts.get(well)?.value else @state.new_draft(@owner, well)
 }
 
@@ -101,7 +102,7 @@ pub fn Reader.rows(self, listing: Listing) -> List<Text> {
   }
 }
 
-fn Reader.tops(self, well: Name) -> List<Top> {
+pub fn Reader.tops(self, well: Name) -> List<Top> {
   claim succeeds == (@state.loaded_well(@owner, well) is not none)
   claim if succeeds {
     @state.loaded_well(@owner, well) is some(it)
@@ -110,91 +111,6 @@ fn Reader.tops(self, well: Name) -> List<Top> {
 
   total_depth = @state.well(@owner, well).total_depth
   tops_of(@state.finds_in(@owner, well), @marks(well), total_depth)
-}
-
-// Returns the session's draft of the well as it would be after the mark.
-pub fn Reader.with_mark(self, well: Name, mark: Mark) -> Frozen<Draft> {
-  claim if succeeds { result.marks().follows(@marks(well), mark) }
-
-  @state.check_mark(@owner, well, mark)
-  var draft = @draft(well)
-  draft.apply(mark)
-  Frozen.of(draft)
-}
-
-// Returns the session's draft of the well as it would be with the span's open tops picked. A new
-// draft starts from the commit whose marks gave those tops, even if there's a later one by now.
-pub fn Reader.with_tops_picked(self, well: Name, span: Span) -> (Frozen<Draft>, Tally) {
-  claim succeeds == (@state.loaded_well(@owner, well) is some(it) and span.base <= it.total_depth)
-  claim if succeeds {
-    adds_open_tops(@marks(well), result.0.marks(), @tops(well), span)
-  }
-
-  claim if succeeds {
-    stays_consistent(@state.finds_in(@owner, well), @marks(well), result.0.marks())
-  }
-
-  claim if succeeds {
-    result.0.base_revision
-      == (@drafts.get(well)?.base_revision else @state.last_commit(@owner, well)?.revision else 0)
-  }
-
-  claim if succeeds {
-    match @drafts.get(well) {
-      some(was) => identical(result.0.base_marks, was.base_marks)
-      none => @state.is_up_to_date(@owner, well, result.0)
-    }
-  }
-
-  @state.well(@owner, well).check_reaches(span.base)
-  listed = @tops(well)
-  var marks = @marks(well)
-  tally = pick_open(edit marks, listed, span)
-  proof tops.open_tops_contradict_nothing(
-    @state.finds_in(@owner, well),
-    @marks(well),
-    marks,
-    listed,
-    span,
-  )
-  (Frozen.of(@draft(well).with_marks(marks)), tally)
-}
-
-// Returns the well's latest revision, and the session's draft as it would be if it were carried
-// over to that commit. There's no draft if the session has none, or already starts from there.
-pub fn Reader.merged(self, well: Name) -> (Size, Frozen<Draft>?) {
-  claim if succeeds {
-    result.0 == (@state.last_commit(@owner, well)?.revision else 0)
-  }
-
-  claim if succeeds {
-    if @drafts.get(well) is some(was) and was.base_revision != result.0 {
-      result.1 is some(now)
-        and @state.is_up_to_date(@owner, well, now)
-        and now.marks().is_merge_of(was.base_marks, was.marks(), now.base_marks)
-    } else {
-      result.1 is none
-    }
-  }
-
-  claim if @state.loaded_well(@owner, well) is none {
-    fails Rejection { code: :missing, .. }
-  } else if fails refusal {
-    @drafts.get(well) is some(was)
-      and prevents_merge(
-        refusal.code,
-        was.base_marks,
-        was.marks(),
-        @state.committed_marks(@owner, well),
-      )
-  }
-
-  _ = @state.well(@owner, well)
-  revision = @state.revision(@owner, well)
-  draft = @drafts.get(well) else return (revision, none)
-  if draft.base_revision == revision { return (revision, none) }
-
-  (revision, Frozen.of(draft.merged_onto(revision, @state.committed_marks(@owner, well))))
 }
 
 fn Reader.all_contradiction_rows(self, wells: [(Name, Well)]) -> List<Text> {

@@ -2,8 +2,10 @@
 // nothing of bounds. A level is a depth in centimetres, and the age 3 stands for "3 up to 4 Ma",
 // within which there's always room to increase.
 import ./fossils { Kind, Metres, MillionYears, Range, Sample }
+import ./marking
 import ./marks { FindId }
 import ./rejection { Code }
+import ./tops { Tally }
 
 const levels = 5
 const ages = 6  // No species lives at 0 or 5, so those are possible only where there's no bound.
@@ -379,7 +381,7 @@ test "picking tops adds just the open ones between the depths, and leaves each s
   world.load("w", well)
   world.load("singly", picked)
   span = Span { top: depth_of(top), base: depth_of(base) }
-  (draft, tally) = world.reader().with_tops_picked("w", span)
+  (draft, tally) = marking.with_tops_picked(world.reader(), "w", span)
   singly = world.drafts.get("singly") else panic("it was just loaded")
   expect tally == expected and draft.marks() == singly.marks()
   expect draft.base_revision == singly.base_revision and draft.base_marks == singly.base_marks

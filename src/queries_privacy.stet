@@ -2,7 +2,7 @@
 part of queries
 
 // Whether they're the same session, on States that differ only in other specialists' rows.
-spec fn Reader.is_twin_of(self, other: Reader) -> Bool {
+pub spec fn Reader.is_twin_of(self, other: Reader) -> Bool {
   @owner == other.owner
     and identical(@drafts, other.drafts)
     and @state.has_same_work(other.state, @owner)
@@ -96,36 +96,6 @@ pub fn searches_are_private(a: Reader, b: Reader, well: Name, span: Span, view: 
   }
 
   outcome(() => a.search(well, span, view)) == outcome(() => b.search(well, span, view))
-}
-
-pub fn marking_is_private(a: Reader, b: Reader, well: Name, mark: Mark) -> ProofOnly<Bool>
-    fails nothing {
-  proved require a.is_twin_of(b)
-  claim result
-
-  in_a = outcome(() => a.with_mark(well, mark))
-  in_b = outcome(() => b.with_mark(well, mark))
-  proof_only(in_a == in_b)
-}
-
-pub fn picking_tops_is_private(a: Reader, b: Reader, well: Name, span: Span) -> ProofOnly<Bool>
-    fails nothing {
-  proved require a.is_twin_of(b)
-  claim result
-
-  proof state.finds_are_private(a.state, b.state, a.owner, well)
-  in_a = outcome(() => a.with_tops_picked(well, span))
-  in_b = outcome(() => b.with_tops_picked(well, span))
-  proof_only(in_a == in_b)
-}
-
-pub fn merging_is_private(a: Reader, b: Reader, well: Name) -> ProofOnly<Bool> fails nothing {
-  proved require a.is_twin_of(b)
-  claim result
-
-  in_a = outcome(() => a.merged(well))
-  in_b = outcome(() => b.merged(well))
-  proof_only(in_a == in_b)
 }
 
 // ## Lemmas

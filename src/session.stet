@@ -9,6 +9,7 @@ import ./cursors { Cursors, Page }
 import ./drafts { Draft }
 import ./fossils { Name, Span }
 import ./holdings { Seat }
+import ./marking
 import ./marks { Mark }
 import ./protocol { Request }
 import ./queries { Reader }
@@ -46,9 +47,9 @@ fn Session.run(edit self, request: Request) -> Text {
   claim before Reader.age(reader, _, _, _) { (old self).is_behind(reader) }
   claim before Reader.search(reader, _, _, _) { (old self).is_behind(reader) }
   claim before Reader.rows(reader, _) { (old self).is_behind(reader) }
-  claim before Reader.with_mark(reader, _, _) { (old self).is_behind(reader) }
-  claim before Reader.with_tops_picked(reader, _, _) { (old self).is_behind(reader) }
-  claim before Reader.merged(reader, _) { (old self).is_behind(reader) }
+  claim before marking.with_mark(reader, _, _) { (old self).is_behind(reader) }
+  claim before marking.with_tops_picked(reader, _, _) { (old self).is_behind(reader) }
+  claim before marking.merged(reader, _) { (old self).is_behind(reader) }
 
   // Marks leave the session only when it asks to commit their well.
   claim before save(_, change) {
@@ -100,7 +101,7 @@ fn Session.mark(edit self, well: Name, mark: Mark) {
 
   // A mark is quick, so it doesn't wait its turn among the queries, as it would in `read`.
   reader = Reader { state: database.state(), owner: @owner, drafts: @drafts }
-  draft = tasks.isolated(() => reader.with_mark(well, mark)) catch tasks.StopReport(_) {
+  draft = tasks.isolated(() => marking.with_mark(reader, well, mark)) catch tasks.StopReport(_) {
     fail short_of_memory()
   }
 
@@ -112,7 +113,7 @@ fn Session.pick_tops(edit self, well: Name, span: Span) -> Text {
   claim if fails { identical(@drafts, old @drafts) }
   claim @keeps_base(old self, well)
 
-  (draft, tally) = @read(reader => reader.with_tops_picked(well, span))
+  (draft, tally) = @read(reader => marking.with_tops_picked(reader, well, span))
 
   // Picking nothing mustn't start a draft, any more than a refused mark does.
   if tally.picked > 0 { @keep(well, draft) }
@@ -142,7 +143,7 @@ fn Session.merge(edit self, well: Name) -> Size {
       and now.marks().is_merge_of(was.base_marks, was.marks(), now.base_marks)
   }
 
-  (revision, merged) = @read(reader => reader.merged(well))
+  (revision, merged) = @read(reader => marking.merged(reader, well))
   if merged is some(draft) { @keep(well, draft) }
   revision
 }
