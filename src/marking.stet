@@ -40,8 +40,7 @@ pub fn with_tops_picked(reader: Reader, well: Name, span: Span) -> (Frozen<Draft
   claim if succeeds {
     result.0.base_revision
       == (reader.drafts.get(well)?.base_revision
-        else reader.state.last_commit(reader.owner, well)?.revision
-        else 0)
+        else reader.state.last_revision(reader.owner, well))
   }
 
   claim if succeeds {
@@ -68,9 +67,7 @@ pub fn with_tops_picked(reader: Reader, well: Name, span: Span) -> (Frozen<Draft
 // Returns the well's latest revision, and the session's draft as it would be if it were carried
 // over to that commit. There's no draft if the session has none, or already starts from there.
 pub fn merged(reader: Reader, well: Name) -> (Size, Frozen<Draft>?) {
-  claim if succeeds {
-    result.0 == (reader.state.last_commit(reader.owner, well)?.revision else 0)
-  }
+  claim if succeeds { result.0 == reader.state.last_revision(reader.owner, well) }
 
   claim if succeeds {
     if reader.drafts.get(well) is some(was) and was.base_revision != result.0 {

@@ -64,8 +64,8 @@ pub fn State.apply(edit self, owner: Specialist, change: Change) -> Size? {
     @last_commit(owner, well) is some(saved)
       and (old self).is_chart_of(owner, well, saved.marks, saved.chart)
       and match (draft, (old self).last_commit(owner, well)) {
-        (some(given), last) =>
-          identical(saved.marks, given.marks()) and given.base_revision == (last?.revision else 0)
+        (some(given), _) => identical(saved.marks, given.marks())
+          and given.base_revision == (old self).last_revision(owner, well)
         (none, some(last)) => identical(saved.marks, last.marks)
         (none, none) => saved.marks.is_empty()
       }
@@ -296,11 +296,16 @@ pub spec fn State.last_commit(self, owner: Specialist, well: Name) -> Interpreta
   @interpretations.row((owner, well))
 }
 
-// Whether the draft starts from the well's latest commit.
+// It's 0 before the well's first commit.
+pub spec fn State.last_revision(self, owner: Specialist, well: Name) -> Size {
+  @last_commit(owner, well)?.revision else 0
+}
+
+// Whether the draft starts from the well's latest commit, with both its revision and its marks.
 pub spec fn State.is_up_to_date(self, owner: Specialist, well: Name, draft: Draft) -> Bool {
-  match @last_commit(owner, well) {
-    some(last) => draft.base_revision == last.revision and identical(draft.base_marks, last.marks)
-    none => draft.base_revision == 0 and draft.base_marks.is_empty()
+  draft.base_revision == @last_revision(owner, well) and match @last_commit(owner, well) {
+    some(last) => identical(draft.base_marks, last.marks)
+    none => draft.base_marks.is_empty()
   }
 }
 
@@ -331,15 +336,15 @@ pub fn State.committed_chart(self, owner: Specialist, well: Name) -> Chart? {
 // Dates the well by all that's loaded now, and returns the new revision.
 fn State.commit(edit self, owner: Specialist, well: Name, draft: Draft) -> Size {
   // A draft of an earlier revision is refused, and so is a second commit from the same one.
-  spec is_up_to_date = draft.base_revision == ((old self).last_commit(owner, well)?.revision else 0)
+  spec has_last_revision = draft.base_revision == (old self).last_revision(owner, well)
   claim if succeeds {
-    is_up_to_date
+    has_last_revision
       and result == draft.base_revision + 1
       and @last_commit(owner, well)?.revision == result
   }
 
   // There's no other reason to refuse one but a contradiction.
-  claim if fails and is_up_to_date and old @wells.row((owner, well)) is some(it) {
+  claim if fails and has_last_revision and old @wells.row((owner, well)) is some(it) {
     Chart((old self).finds_in(owner, well), draft.marks(), it.total_depth).stretches
       .any(stretch => not stretch.is_consistent())
   }
