@@ -100,12 +100,9 @@ fn Session.mark(edit self, well: Name, mark: Mark) {
   claim if fails { identical(self, old self) }
 
   // A mark is quick, so it doesn't wait its turn among the queries, as it would in `read`.
-  reader = Reader { state: database.state(), owner: @owner, drafts: @drafts }
-  draft = tasks.isolated(() => marking.with_mark(reader, well, mark)) catch tasks.StopReport(_) {
-    fail short_of_memory()
-  }
-
-  @keep(well, draft)
+  draft = @read_isolated(reader => some(marking.with_mark(reader, well, mark)))
+    else fail short_of_memory()
+  @keep_or_refuse(well, draft)
 }
 
 // Returns the two counts for the reply.
@@ -116,7 +113,7 @@ fn Session.pick_tops(edit self, well: Name, span: Span) -> Text {
   (draft, tally) = @read(reader => marking.with_tops_picked(reader, well, span))
 
   // Picking nothing mustn't start a draft, any more than a refused mark does.
-  if tally.picked > 0 { @keep(well, draft) }
+  if tally.picked > 0 { @keep_or_refuse(well, draft) }
   "{tally.picked} {tally.passed_over}"
 }
 
@@ -144,11 +141,12 @@ fn Session.merge(edit self, well: Name) -> Size {
   }
 
   (revision, merged) = @read(reader => marking.merged(reader, well))
-  if merged is some(draft) { @keep(well, draft) }
+  if merged is some(draft) { @keep_or_refuse(well, draft) }
   revision
 }
 
-fn Session.keep(edit self, well: Name, draft: Frozen<Draft>) {
+// Makes it the session's draft of the well, or fails with `down` if memory is short.
+fn Session.keep_or_refuse(edit self, well: Name, draft: Frozen<Draft>) {
   // Most marks are too small to be stopped, but together they could fill the memory.
   check_memory_is_below(max_memory_percent)
 
@@ -182,15 +180,20 @@ fn page_reply(page: Page) -> Text {
   reply
 }
 
-// Runs a query on the data as it is now. Other sessions are served while a long one runs. It's
-// isolated, so that if it's stopped for want of memory, the session keeps its marks.
+// Runs a query on the data as it is now. Other sessions are served while a long one runs.
 fn Session.read<T: Copy + Owned>(self, query: pure fn(Reader) -> T fails Rejection) -> T {
-  reader = Reader { state: database.state(), owner: @owner, drafts: @drafts }
-  answer = tasks.isolated(() => cores.compute(() => query(reader))) catch tasks.StopReport(_) {
-    none
-  }
+  @read_isolated(reader => cores.compute(() => query(reader)))
+    else fail Rejection(:down, "the server is busy or stopping")
+}
 
-  answer else fail Rejection(:down, "the server is busy or stopping")
+// Gives `work` a task of its own, so that if it's stopped for want of memory, the session keeps its
+// marks. The result is then none.
+fn Session.read_isolated<T: Copy + Owned>(
+  self,
+  work: concurrent fn(Reader) -> T? fails Rejection,
+) -> T? {
+  reader = Reader { state: database.state(), owner: @owner, drafts: @drafts }
+  tasks.isolated(() => work(reader)) catch tasks.StopReport(_) { none }
 }
 
 // Makes the change, and waits until it's on disk. If it's refused, its edits are discarded. It's
