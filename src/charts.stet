@@ -36,6 +36,8 @@ pub spec fn Chart.reaches(self, depth: Depth) -> Bool {
   any stretch in @stretches { stretch.span.has(depth) }
 }
 
+pub fn Chart.is_consistent(self) -> Bool { @stretches.all(stretch => stretch.is_consistent()) }
+
 // Returns none below the end of the well.
 pub fn Chart.stretch_at(self, depth: Depth) -> read Stretch? {
   @stretches.first_where(stretch => stretch.span.has(depth))

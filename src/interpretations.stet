@@ -11,7 +11,7 @@ pub type Interpretation {
   pub readonly marks: Frozen<Marks>,  // The drafts that start from this commit share them.
   pub readonly chart: Chart,
 }
-  claim every stretch in @chart.stretches { stretch.is_consistent() }
+  claim @chart.is_consistent()
 
 pub Interpretation is Bytes
 pub Interpretation is Equal
@@ -22,8 +22,7 @@ pub fn Interpretation.new(
   marks: Marks,
   total_depth: Depth,
 ) -> Interpretation {
-  claim succeeds
-    == Chart(finds, marks, total_depth).stretches.all(stretch => stretch.is_consistent())
+  claim succeeds == Chart(finds, marks, total_depth).is_consistent()
   claim if succeeds {
     result.chart.is_made_from(finds, marks) and identical(result.marks, marks)
   }

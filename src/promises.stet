@@ -78,16 +78,20 @@ pub proof fn maximum_is_cored_or_picked(chart: Chart, finds: [Find], marks: Mark
 }
 
 // A stretch is contradictory exactly when two of its finds that aren't displaced contradict.
-pub proof fn contradictions_are_noticed(chart: Chart, finds: [Find], marks: Marks, depth: Depth) {
+pub proof fn contradictions_are_noticed(chart: Chart, finds: [Find], marks: Marks) {
   require chart.is_made_from(finds, marks), every find in finds { find.depth <= chart.total_depth }
 
-  claim if chart.stretch_at(depth) is some(stretch) {
-    stretch.is_consistent() == not has_contradiction(evidence_at(depth, finds, marks))
-  }
-
-  if chart.stretch_at(depth) is some(stretch) {
-    evidence_is_in_span(chart.total_depth, stretch.span, finds, marks, depth)
-    stretch.is_consistent_unless_contradicted(marks.evidence(finds))
+  claim every stretch in chart.stretches {
+    every depth: Depth {
+      if stretch.span.has(depth) {
+        stretch.is_consistent() == not has_contradiction(evidence_at(depth, finds, marks))
+      }
+    }
+  } by {
+    if stretch.span.has(depth) {
+      evidence_is_in_span(chart.total_depth, stretch.span, finds, marks, depth)
+      stretch.is_consistent_unless_contradicted(marks.evidence(finds))
+    }
   }
 }
 
@@ -101,22 +105,9 @@ pub spec fn is_contradictory(finds: [Find], marks: Marks, total_depth: Depth) ->
 pub proof fn any_contradiction_is_noticed(chart: Chart, finds: [Find], marks: Marks) {
   require chart.is_made_from(finds, marks), every find in finds { find.depth <= chart.total_depth }
 
-  claim chart.stretches.any(stretch => not stretch.is_consistent())
-    == is_contradictory(finds, marks, chart.total_depth)
+  claim chart.is_consistent() == not is_contradictory(finds, marks, chart.total_depth)
 
-  prove every stretch in chart.stretches {
-    every depth: Depth {
-      if stretch.span.has(depth) {
-        stretch.is_consistent() == not has_contradiction(evidence_at(depth, finds, marks))
-      }
-    }
-  } by {
-    if stretch.span.has(depth) {
-      evidence_is_in_span(chart.total_depth, stretch.span, finds, marks, depth)
-      stretch.is_consistent_unless_contradicted(marks.evidence(finds))
-    }
-  }
-
+  contradictions_are_noticed(chart, finds, marks)
   prove every stretch in chart.stretches {
     stretch.is_consistent() or has_contradiction(evidence_at(stretch.span.top, finds, marks))
   }
@@ -143,7 +134,7 @@ pub proof fn charts_follow_what_is_loaded(
 
   if state.finds_in(owner, well) returns finds {
     bounds_are_tightest(chart, finds, marks, depth)
-    contradictions_are_noticed(chart, finds, marks, depth)
+    contradictions_are_noticed(chart, finds, marks)
   }
 }
 

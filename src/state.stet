@@ -345,8 +345,7 @@ fn State.commit(edit self, owner: Specialist, well: Name, draft: Draft) -> Size 
 
   // There's no other reason to refuse one but a contradiction.
   claim if fails and has_last_revision and old @wells.row((owner, well)) is some(it) {
-    Chart((old self).finds_in(owner, well), draft.marks(), it.total_depth).stretches
-      .any(stretch => not stretch.is_consistent())
+    not Chart((old self).finds_in(owner, well), draft.marks(), it.total_depth).is_consistent()
   }
 
   claim if succeeds {
@@ -404,7 +403,7 @@ fn State.is_commit_contradicted(self, owner: Specialist, name: Name) -> Bool {
   finds = @finds_in(owner, name)
   chart = Chart(finds, marks, well.total_depth)
   proof if @is_valid() { promises.any_contradiction_is_noticed(chart, finds, marks) }
-  chart.stretches.any(stretch => not stretch.is_consistent())
+  not chart.is_consistent()
 }
 
 // Whether the species' ranges, as they are now, still exclude every age that the window does.
