@@ -6,6 +6,7 @@ import ./cursors { max_unread_rows, too_many_rows }
 import ./drafts { Draft }
 import ./fossils { Age, Depth, Find, Name, Sample, Span }
 import ./marks { Marks }
+import ./outdated { is_contradicted, is_upheld, why_outdated }
 import ./protocol { Listing, View }
 import ./rejection { outcome, Rejection }
 import ./searches { Hit, rules_out }
@@ -162,9 +163,9 @@ pub fn Reader.search(self, well: Name, span: Span, view: View) -> (Text, List<Te
 }
 
 fn Reader.window_over(self, well: Name, span: Span, view: View) -> Window {
-  claim if succeeds { @state.upholds(@owner, result) }
+  claim if succeeds { is_upheld(@state, @owner, result) }
   claim if succeeds and view is :committed and @state.is_valid() {
-    not @state.contradicts_commit(@owner, well)
+    not is_contradicted(@state, @owner, well)
   }
 
   claim if succeeds {
@@ -183,10 +184,10 @@ fn Reader.window_over(self, well: Name, span: Span, view: View) -> Window {
   }
 
   proof if view is :draft {
-    state.new_chart_is_upheld(@state, @owner, well, @marks(well), chart)
+    outdated.new_chart_is_upheld(@state, @owner, well, @marks(well), chart)
   }
 
-  if view is :committed and @state.why_outdated(@owner, well, chart) is some(reason) {
+  if view is :committed and why_outdated(@state, @owner, well) is some(reason) {
     fail Rejection(:outdated, reason)
   }
 
@@ -268,12 +269,13 @@ spec fn lists(hits: [(Name, Hit)], well: Name, depth: Depth) -> Bool {
 // Whether the well has rock at that depth, and nothing shows it to be too young or too old. A bound
 // shows nothing unless its species' range still upholds it, and nor does a contradicted commit.
 spec fn Reader.could_match(self, name: Name, depth: Depth, wanted: Window, view: View) -> Bool {
-  is_contradicted = view is :committed and @state.contradicts_commit(@owner, name)
+  is_contradicted_commit = view is :committed and is_contradicted(@state, @owner, name)
   @state.loaded_well(@owner, name) is some(well)
     and depth <= well.total_depth
-    and if not is_contradicted and @chart_of(name, well, view) is some(chart) {
+    and if not is_contradicted_commit and @chart_of(name, well, view) is some(chart) {
       every stretch in chart.stretches {
-        not (rules_out(stretch, wanted, depth) and @state.upholds(@owner, stretch.window_at(depth)))
+        not (rules_out(stretch, wanted, depth)
+          and is_upheld(@state, @owner, stretch.window_at(depth)))
       }
     }
 }
@@ -289,10 +291,10 @@ fn Reader.hits_in(self, name: Name, well: Well, wanted: Window, view: View) -> L
 
   chart = @chart_of(name, well, view) else return [(name, :never_committed)]
   proof if view is :draft and @state.loaded_well(@owner, name) == well {
-    state.new_chart_is_upheld(@state, @owner, name, @marks(name), chart)
+    outdated.new_chart_is_upheld(@state, @owner, name, @marks(name), chart)
   }
 
-  if view is :committed and @state.why_outdated(@owner, name, chart) is not none {
+  if view is :committed and why_outdated(@state, @owner, name) is not none {
     return [(name, :outdated)]
   }
 

@@ -73,7 +73,7 @@ pub fn searches_are_private(a: Reader, b: Reader, well: Name, span: Span, view: 
   claim result
 
   proof charts_agree(a, b, well, view)
-  proof state.outdating_is_private(a.state, b.state, a.owner, well)
+  proof outdated.outdating_is_private(a.state, b.state, a.owner, well)
   windows =
     (outcome(() => a.window_over(well, span, view)), outcome(() => b.window_over(well, span, view)))
   prove identical(windows.0, windows.1)
@@ -120,7 +120,7 @@ proof fn hits_agree(a: Reader, b: Reader, name: Name, well: Well, wanted: Window
     identical(x, y)
   }
 
-  state.outdating_is_private(a.state, b.state, a.owner, name)
+  outdated.outdating_is_private(a.state, b.state, a.owner, name)
 }
 
 proof fn contradictions_agree(a: Reader, b: Reader, name: Name, well: Well) {

@@ -8,9 +8,7 @@ import ./drafts { Draft }
 import ./fossils { Depth, Find, Name, Range, Sample }
 import ./interpretations { Interpretation }
 import ./marks { Mark, Marks }
-import ./promises { is_contradictory }
 import ./rejection { outcome, Outcome, Rejection }
-import ./stretches { Stretch, Window }
 
 // Each specialist's quotas.
 const max_species = 100_000
@@ -105,7 +103,12 @@ pub fn State.all_species(self, owner: Specialist) -> List<(Name, Range)> {
   @species.all().under(owner).to_list().map(((key, range)) => (key.1, range))
 }
 
-fn State.range_of(self, owner: Specialist, species: Name) -> Range {
+pub spec fn State.loaded_range(self, owner: Specialist, species: Name) -> Range? {
+  @species.row((owner, species))
+}
+
+// The species has to have been loaded.
+pub fn State.range_of(self, owner: Specialist, species: Name) -> Range {
   @species.get((owner, species)) else panic("a species is never removed")
 }
 
@@ -124,8 +127,10 @@ pub spec fn State.loaded_well(self, owner: Specialist, name: Name) -> Well? {
   @wells.row((owner, name))
 }
 
+pub fn State.find_well(self, owner: Specialist, name: Name) -> Well? { @wells.get((owner, name)) }
+
 pub fn State.well(self, owner: Specialist, name: Name) -> Well {
-  @wells.get((owner, name)) else fail Rejection(:missing, "no well {name}")
+  @find_well(owner, name) else fail Rejection(:missing, "no well {name}")
 }
 
 pub fn State.all_wells(self, owner: Specialist) -> List<(Name, Well)> {
@@ -317,20 +322,30 @@ pub fn State.new_draft(self, owner: Specialist, well: Name) -> Draft {
   Draft(@revision(owner, well), base_marks: committed, marks: committed)
 }
 
+// Looks at the well's last commit without copying it. Returns none if there isn't one.
+pub fn State.read_commit<T: Owned>(
+  self,
+  owner: Specialist,
+  well: Name,
+  look: fn(Interpretation) -> T,
+) -> T? {
+  @interpretations.read((owner, well), look)
+}
+
 pub fn State.revision(self, owner: Specialist, well: Name) -> Size {
-  @interpretations.read((owner, well), it => it.revision) else 0
+  @read_commit(owner, well, it => it.revision) else 0
 }
 
 pub fn State.committed_marks(self, owner: Specialist, well: Name) -> Frozen<Marks> {
-  @interpretations.read((owner, well), it => it.marks) else Frozen.of(Marks())
+  @read_commit(owner, well, it => it.marks) else Frozen.of(Marks())
 }
 
 pub fn State.committed_find_count(self, owner: Specialist, well: Name) -> Size {
-  @interpretations.read((owner, well), it => it.find_count) else 0
+  @read_commit(owner, well, it => it.find_count) else 0
 }
 
 pub fn State.committed_chart(self, owner: Specialist, well: Name) -> Chart? {
-  @interpretations.read((owner, well), it => it.chart)
+  @read_commit(owner, well, it => it.chart)
 }
 
 // Dates the well by all that's loaded now, and returns the new revision.
@@ -363,98 +378,4 @@ fn State.commit(edit self, owner: Specialist, well: Name, draft: Draft) -> Size 
   interpretation = Interpretation(latest + 1, @finds_in(owner, well), draft.marks(), total_depth)
   @interpretations.put((owner, well), interpretation)
   latest + 1
-}
-
-// ## Outdated commits
-
-// Takes the chart of the well's last commit. Returns none if a search can rely on it.
-pub fn State.why_outdated(self, owner: Specialist, well: Name, chart: Chart) -> Text? {
-  claim if result is none {
-    every stretch in chart.stretches { @upholds_stretch(owner, stretch) }
-  }
-
-  claim if result is none and @is_valid() { not @contradicts_commit(owner, well) }
-
-  if chart.stretches.any(stretch => @has_loosened_bound(owner, stretch)) {
-    return "a range has been revised since {well} was committed"
-  }
-
-  if @is_commit_contradicted(owner, well) {
-    return "the finds and ranges now contradict the last commit of {well}"
-  }
-
-  none
-}
-
-// Whether the last commit's marks leave a contradiction among the well's finds as they are now.
-pub spec fn State.contradicts_commit(self, owner: Specialist, well: Name) -> Bool {
-  @last_commit(owner, well) is some(commit)
-    and @loaded_well(owner, well) is some(it)
-    and @finds_in(owner, well) returns _
-    and is_contradictory(@finds_in(owner, well), commit.marks, it.total_depth)
-}
-
-// Any find may be involved, even one that set no bound, so this dates the whole well again.
-fn State.is_commit_contradicted(self, owner: Specialist, name: Name) -> Bool {
-  claim if @is_valid() { result == @contradicts_commit(owner, name) }
-
-  well = @wells.get((owner, name)) else return false
-  marks = @interpretations.read((owner, name), it => it.marks) else return false
-  finds = @finds_in(owner, name)
-  chart = Chart(finds, marks, well.total_depth)
-  proof if @is_valid() { promises.any_contradiction_is_noticed(chart, finds, marks) }
-  not chart.is_consistent()
-}
-
-// Whether the species' ranges, as they are now, still exclude every age that the window does.
-pub spec fn State.upholds(self, owner: Specialist, window: Window) -> Bool {
-  (if window.min is some(min) {
-    @species.row((owner, min.species)) is some(now) and now.youngest >= min.range.youngest
-  })
-    and if window.max is some(max) {
-      @species.row((owner, max.species)) is some(now) and now.oldest <= max.range.oldest
-    }
-}
-
-pub spec fn State.upholds_stretch(self, owner: Specialist, stretch: Stretch) -> Bool {
-  every depth: Depth {
-    if stretch.span.has(depth) { @upholds(owner, stretch.window_at(depth)) }
-  }
-}
-
-// Whether a species that sets one of the bounds has been revised, and would now set a looser one.
-fn State.has_loosened_bound(self, owner: Specialist, stretch: Stretch) -> Bool {
-  claim result or @upholds_stretch(owner, stretch)
-
-  parts = stretch.intervals()
-  prove every part in parts {
-    every depth: Depth {
-      if part.has(depth) { stretch.window_at(depth) == stretch.window_at(part.top) }
-    }
-  } by {
-    if part.has(depth) { stretch.intervals_have_one_window(part, depth) }
-  }
-
-  parts.any(part => {
-    Window { min, max } = stretch.window_at(part.top)
-    (min is some(it) and @range_of(owner, it.species).youngest < it.range.youngest)
-      or (max is some(it) and @range_of(owner, it.species).oldest > it.range.oldest)
-  })
-}
-
-// A chart that's made from all that's loaded now has no loosened bound.
-pub proof fn new_chart_is_upheld(
-  state: State,
-  owner: Specialist,
-  well: Name,
-  marks: Marks,
-  chart: Chart,
-) {
-  require state.is_chart_of(owner, well, marks, chart)
-
-  claim every stretch in chart.stretches { state.upholds_stretch(owner, stretch) } by {
-    prove every depth: Depth { state.upholds(owner, stretch.window_at(depth)) } by {
-      stretch.gives_tightest_bounds(marks.evidence(state.finds_in(owner, well)), depth)
-    }
-  }
 }

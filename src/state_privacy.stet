@@ -59,19 +59,6 @@ pub proof fn finds_are_private(a: State, b: State, owner: Specialist, well: Name
   samples_are_private(a, b, owner, well)
 }
 
-pub proof fn outdating_is_private(a: State, b: State, owner: Specialist, well: Name) {
-  require a.has_same_work(b, owner)
-
-  claim every chart: Chart {
-    if a.why_outdated(owner, well, chart) returns x
-        and b.why_outdated(owner, well, chart) returns y {
-      x == y
-    }
-  }
-
-  finds_are_private(a, b, owner, well)
-}
-
 // This is a lemma, but it's written as code so that its lists of keys are known to exist.
 fn counts_agree(a: State, b: State, owner: Specialist) {
   proved require a.has_same_work(b, owner)
