@@ -177,7 +177,7 @@ pub proof fn committed_ages_can_increase(
 // ## Searches
 
 // If a depth in the searched span and a depth in some stretch could have the same age, the search
-// finds the second. `Reader.hits_outside` claims to list all that isn't ruled out.
+// finds the second. `Reader.search_other_wells` claims to list all that isn't ruled out.
 pub proof fn no_match_is_missed(
   source: Stretch,
   searched: Span,

@@ -75,6 +75,8 @@ pub fn Reader.age(self, well: Name, depth: Depth, view: View) -> Text {
   "{window_text(stretch.window_at(depth))} {status_text(stretch)}"
 }
 
+// ## Listings
+
 // Returns the rows of a new cursor.
 pub fn Reader.rows(self, listing: Listing) -> List<Text> {
   claim if succeeds and listing is :tops(well) { result == @tops(well).map(top => top_text(top)) }
@@ -116,27 +118,27 @@ pub fn Reader.tops(self, well: Name) -> List<Top> {
 
 fn Reader.all_contradiction_rows(self, wells: [(Name, Well)]) -> List<Text> {
   claim if succeeds {
-    identical(@contradictions_among(wells), some(result)) and result.size <= max_unread_rows
+    identical(@unlimited_contradictions(wells), some(result)) and result.size <= max_unread_rows
   }
 
   claim if fails refusal {
     refusal == too_many_rows() and any n in 0..=wells.size {
-      @contradictions_among(wells[..n]) is some(first) and first.size > max_unread_rows
+      @unlimited_contradictions(wells[..n]) is some(first) and first.size > max_unread_rows
     }
   }
 
   var rows = List<Text>()
   for at, (name, well) in wells {
     rows.append(@contradiction_rows(name, well))
-    prove identical(@contradictions_among(wells[..at + 1]), some(rows))
+    prove identical(@unlimited_contradictions(wells[..at + 1]), some(rows))
     cursors.check_row_count(rows.size)
   }
 
   rows
 }
 
-// Each well's rows in turn, or none if working them out would panic.
-spec fn Reader.contradictions_among(self, wells: [(Name, Well)]) -> List<Text>? {
+// Each well's rows in turn, however many there are, or none if working them out would panic.
+spec fn Reader.unlimited_contradictions(self, wells: [(Name, Well)]) -> List<Text>? {
   if not every (name, well) in wells { @contradiction_rows(name, well) returns _ } { return none }
   wells.flat_map(((name, well)) => @contradiction_rows(name, well))
 }
@@ -146,19 +148,21 @@ fn Reader.contradiction_rows(self, name: Name, well: Well) -> List<Text> {
     .map(each => "{name} {contradiction_text(each)}")
 }
 
+// ## Searches
+
 // Returns the ages that a span could have, and the rows for the intervals in the other wells that
 // could share one of them.
 pub fn Reader.search(self, well: Name, span: Span, view: View) -> (Text, List<Text>) {
   claim if succeeds {
     @window_over(well, span, view) returns ages
-      and @hits_outside(well, ages, view) returns hits
+      and @search_other_wells(well, ages, view) returns hits
       and result.1 == hits.map(((other, hit)) => hit_text(other, hit))
   }
 
   wanted = @window_over(well, span, view)
   (
     window_text(wanted),
-    @hits_outside(well, wanted, view).map(((other, hit)) => hit_text(other, hit)),
+    @search_other_wells(well, wanted, view).map(((other, hit)) => hit_text(other, hit)),
   )
 }
 
@@ -195,13 +199,12 @@ fn Reader.window_over(self, well: Name, span: Span, view: View) -> Window {
   stretch.window_over(span)
 }
 
-// Searches every well but one.
-fn Reader.hits_outside(self, source: Name, wanted: Window, view: View) -> List<(Name, Hit)> {
+fn Reader.search_other_wells(self, source: Name, wanted: Window, view: View) -> List<(Name, Hit)> {
   // No depth that could match is left out.
   claim if succeeds and @state.is_valid() {
     every name: Name {
       every depth: Depth {
-        if name != source and @could_match(name, depth, wanted, view) { lists(result, name, depth) }
+        if name != source and @must_list(name, depth, wanted, view) { lists(result, name, depth) }
       }
     }
   }
@@ -211,55 +214,56 @@ fn Reader.hits_outside(self, source: Name, wanted: Window, view: View) -> List<(
     every (name, hit) in result {
       name != source
         and @state.loaded_well(@owner, name) is some(it)
-        and @hits_in(name, it, wanted, view).has((name, hit))
+        and @search_well(name, it, wanted, view).has((name, hit))
     }
   }
 
-  @hits_in_all(@state.all_wells(@owner).filter(((name, _)) => name != source), wanted, view)
+  @search_wells(@state.all_wells(@owner).filter(((name, _)) => name != source), wanted, view)
 }
 
-fn Reader.hits_in_all(
+// Fails as soon as there are more hits than a session's cursors can hold.
+fn Reader.search_wells(
   self,
   wells: [(Name, Well)],
   wanted: Window,
   view: View,
 ) -> List<(Name, Hit)> {
   claim if succeeds {
-    identical(@hits_among(wells, wanted, view), some(result)) and result.size <= max_unread_rows
+    identical(@unlimited_hits(wells, wanted, view), some(result)) and result.size <= max_unread_rows
   }
 
   claim if fails refusal {
     refusal == too_many_rows() and any n in 0..=wells.size {
-      @hits_among(wells[..n], wanted, view) is some(first) and first.size > max_unread_rows
+      @unlimited_hits(wells[..n], wanted, view) is some(first) and first.size > max_unread_rows
     }
   }
 
   var hits = List<(Name, Hit)>()
   for at, (name, well) in wells {
     // The hits so far are those of the wells that have been searched, and they fit in a cursor.
-    invariant identical(@hits_among(wells[..at], wanted, view), some(hits))
+    invariant identical(@unlimited_hits(wells[..at], wanted, view), some(hits))
       and hits.size <= max_unread_rows
 
-    hits.append(@hits_in(name, well, wanted, view))
-    prove identical(@hits_among(wells[..at + 1], wanted, view), some(hits))
+    hits.append(@search_well(name, well, wanted, view))
+    prove identical(@unlimited_hits(wells[..at + 1], wanted, view), some(hits))
     cursors.check_row_count(hits.size)
   }
 
   hits
 }
 
-// Each well's hits in turn, or none if working them out would panic.
-spec fn Reader.hits_among(
+// Each well's hits in turn, however many there are, or none if working them out would panic.
+spec fn Reader.unlimited_hits(
   self,
   wells: [(Name, Well)],
   wanted: Window,
   view: View,
 ) -> List<(Name, Hit)>? {
-  if not every (name, well) in wells { @hits_in(name, well, wanted, view) returns _ } {
+  if not every (name, well) in wells { @search_well(name, well, wanted, view) returns _ } {
     return none
   }
 
-  wells.flat_map(((name, well)) => @hits_in(name, well, wanted, view))
+  wells.flat_map(((name, well)) => @search_well(name, well, wanted, view))
 }
 
 spec fn lists(hits: [(Name, Hit)], well: Name, depth: Depth) -> Bool {
@@ -268,7 +272,7 @@ spec fn lists(hits: [(Name, Hit)], well: Name, depth: Depth) -> Bool {
 
 // Whether the well has rock at that depth, and nothing shows it to be too young or too old. A bound
 // shows nothing unless its species' range still upholds it, and nor does a contradicted commit.
-spec fn Reader.could_match(self, name: Name, depth: Depth, wanted: Window, view: View) -> Bool {
+spec fn Reader.must_list(self, name: Name, depth: Depth, wanted: Window, view: View) -> Bool {
   is_contradicted_commit = view is :committed and is_contradicted(@state, @owner, name)
   @state.loaded_well(@owner, name) is some(well)
     and depth <= well.total_depth
@@ -280,11 +284,17 @@ spec fn Reader.could_match(self, name: Name, depth: Depth, wanted: Window, view:
     }
 }
 
-fn Reader.hits_in(self, name: Name, well: Well, wanted: Window, view: View) -> List<(Name, Hit)> {
+fn Reader.search_well(
+  self,
+  name: Name,
+  well: Well,
+  wanted: Window,
+  view: View,
+) -> List<(Name, Hit)> {
   claim every depth: Depth {
     if @state.is_valid()
         and @state.loaded_well(@owner, name) == well
-        and @could_match(name, depth, wanted, view) {
+        and @must_list(name, depth, wanted, view) {
       lists(result, name, depth)
     }
   }
@@ -298,7 +308,7 @@ fn Reader.hits_in(self, name: Name, well: Well, wanted: Window, view: View) -> L
     return [(name, :outdated)]
   }
 
-  searches.hits_in(chart, well.total_depth, wanted).map(hit => (name, hit))
+  searches.search_chart(chart, well.total_depth, wanted).map(hit => (name, hit))
 }
 
 // ## Wording

@@ -84,13 +84,13 @@ pub fn searches_are_private(a: Reader, b: Reader, well: Name, span: Span, view: 
     proof all_hits_agree(a, b, wells, wanted, view)
     proof all_hits_agree(b, a, wells, wanted, view)
     (in_a, in_b) = (
-      outcome(() => a.hits_in_all(wells, wanted, view)),
-      outcome(() => b.hits_in_all(wells, wanted, view)),
+      outcome(() => a.search_wells(wells, wanted, view)),
+      outcome(() => b.search_wells(wells, wanted, view)),
     )
     prove identical(in_a, in_b)
     (of_a, of_b) = (
-      outcome(() => a.hits_outside(well, wanted, view)),
-      outcome(() => b.hits_outside(well, wanted, view)),
+      outcome(() => a.search_other_wells(well, wanted, view)),
+      outcome(() => b.search_other_wells(well, wanted, view)),
     )
     prove identical(of_a, of_b)
   }
@@ -115,8 +115,8 @@ proof fn charts_agree(a: Reader, b: Reader, name: Name, view: View) {
 proof fn hits_agree(a: Reader, b: Reader, name: Name, well: Well, wanted: Window, view: View) {
   require a.is_twin_of(b)
 
-  claim if a.hits_in(name, well, wanted, view) returns x
-      and b.hits_in(name, well, wanted, view) returns y {
+  claim if a.search_well(name, well, wanted, view) returns x
+      and b.search_well(name, well, wanted, view) returns y {
     identical(x, y)
   }
 
@@ -139,8 +139,8 @@ proof fn all_contradictions_agree(a: Reader, b: Reader, wells: [(Name, Well)]) {
   require a.is_twin_of(b)
 
   claim every n in 0..=wells.size {
-    if a.contradictions_among(wells[..n]) is some(first)
-        and b.contradictions_among(wells) is some(all) {
+    if a.unlimited_contradictions(wells[..n]) is some(first)
+        and b.unlimited_contradictions(wells) is some(all) {
       first.is_prefix_of(all)
     }
   } by {
@@ -162,12 +162,12 @@ proof fn all_contradictions_agree(a: Reader, b: Reader, wells: [(Name, Well)]) {
 proof fn hit_lists_agree(a: Reader, b: Reader, wells: [(Name, Well)], wanted: Window, view: View) {
   require a.is_twin_of(b)
 
-  claim if a.hits_among(wells, wanted, view) is some(x)
-      and b.hits_among(wells, wanted, view) is some(y) {
+  claim if a.unlimited_hits(wells, wanted, view) is some(x)
+      and b.unlimited_hits(wells, wanted, view) is some(y) {
     identical(x, y)
   } by {
     prove every (name, well) in wells {
-      identical(a.hits_in(name, well, wanted, view), b.hits_in(name, well, wanted, view))
+      identical(a.search_well(name, well, wanted, view), b.search_well(name, well, wanted, view))
     } by {
       hits_agree(a, b, name, well, wanted, view)
     }
@@ -178,8 +178,8 @@ proof fn all_hits_agree(a: Reader, b: Reader, wells: [(Name, Well)], wanted: Win
   require a.is_twin_of(b)
 
   claim every n in 0..=wells.size {
-    if a.hits_among(wells[..n], wanted, view) is some(first)
-        and b.hits_among(wells, wanted, view) is some(all) {
+    if a.unlimited_hits(wells[..n], wanted, view) is some(first)
+        and b.unlimited_hits(wells, wanted, view) is some(all) {
       first.is_prefix_of(all)
     }
   } by {

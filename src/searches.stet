@@ -26,15 +26,14 @@ pub spec fn rules_out(stretch: Stretch, wanted: Window, depth: Depth) -> Bool {
     and not (is_below(wanted.min, window.max) and is_below(window.min, wanted.max))
 }
 
-// Whether nothing in the chart rules the depth out.
-pub spec fn could_match(chart: Chart, wanted: Window, depth: Depth) -> Bool {
+pub spec fn nothing_rules_out(chart: Chart, wanted: Window, depth: Depth) -> Bool {
   every stretch in chart.stretches { not rules_out(stretch, wanted, depth) }
 }
 
 // `total_depth` is the well's as that is now, which may be below the end of a committed chart.
-pub fn hits_in(chart: Chart, total_depth: Depth, wanted: Window) -> List<Hit> {
+pub fn search_chart(chart: Chart, total_depth: Depth, wanted: Window) -> List<Hit> {
   claim every depth: Depth {
-    if chart.is_whole() and depth <= total_depth and could_match(chart, wanted, depth) {
+    if chart.is_whole() and depth <= total_depth and nothing_rules_out(chart, wanted, depth) {
       any hit in result { hit.covers(depth) }
     }
   }
@@ -43,11 +42,11 @@ pub fn hits_in(chart: Chart, total_depth: Depth, wanted: Window) -> List<Hit> {
     if hit is :drilled_since(span) {
       chart.total_depth < span.top and span.base <= total_depth
     } else {
-      any stretch in chart.stretches { hit_in(stretch, wanted) == hit }
+      any stretch in chart.stretches { search_stretch(stretch, wanted) == hit }
     }
   }
 
-  var hits = chart.stretches.filter_map(stretch => hit_in(stretch, wanted))
+  var hits = chart.stretches.filter_map(stretch => search_stretch(stretch, wanted))
   if chart.total_depth < total_depth {
     hits.push(:drilled_since(Span {
       top: chart.total_depth + fossils.depth_step,
@@ -58,7 +57,7 @@ pub fn hits_in(chart: Chart, total_depth: Depth, wanted: Window) -> List<Hit> {
   hits
 }
 
-pub fn hit_in(stretch: Stretch, wanted: Window) -> Hit? {
+pub fn search_stretch(stretch: Stretch, wanted: Window) -> Hit? {
   claim every depth: Depth {
     (result is some(hit) and hit.covers(depth))
       == (stretch.span.has(depth) and not rules_out(stretch, wanted, depth))
