@@ -5,6 +5,8 @@ must only panic explicitly
 import ./rejection { Rejection }
 import ./state { Specialist }
 
+// The claims below spell out README.md's numbers instead of using these constants, so that a slip
+// in one fails a proof.
 const max_sessions = 32
 const max_rows = 500_000
 const max_bytes = 50_000_000

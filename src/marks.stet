@@ -5,6 +5,8 @@ import bytes { Bytes }
 import ./fossils { Depth, Find, Name, Span }
 import ./rejection { Code, Rejection }
 
+// The claims on a merge spell out README.md's number instead of using this constant, so that a slip
+// in it fails a proof.
 const max_faults = 100
 
 pub data FindId is Ordered { sample: Name, species: Name }

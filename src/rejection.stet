@@ -6,10 +6,10 @@ pub type Code =
   | missing        // There's no such thing among this specialist's.
   | exists         // It would change something that has been loaded for good.
   | contradiction  // The finds in a stretch contradict each other.
-  | conflict       // Another session committed the well after this one began to mark it.
+  | conflict       // Another session committed first, or a merge would pick a displaced find.
   | outdated       // What's loaded now contradicts a commit, or loosens one of its bounds.
   | full           // A quota has been reached.
-  | down           // The server couldn't save the change, or run the query.
+  | down           // The server couldn't save a change, run a query, or make a mark or a merge.
 
 pub data Rejection { code: Code, message: Text }
 
