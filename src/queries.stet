@@ -80,6 +80,7 @@ pub fn Reader.age(self, well: Name, depth: Depth, view: View) -> Text {
 // Returns the rows of a new cursor.
 pub fn Reader.rows(self, listing: Listing) -> List<Text> {
   claim if succeeds and listing is :tops(well) { result == @tops(well).map(top => top_text(top)) }
+  claim if succeeds and listing is :marks(well, view) { result == @list_marks(well, view) }
 
   match listing {
     :species => @state.all_species(@owner)
@@ -92,17 +93,25 @@ pub fn Reader.rows(self, listing: Listing) -> List<Text> {
       _ = @state.well(@owner, well)
       @state.samples_in(@owner, well).map(((name, sample)) => sample_text(name, sample))
     }
-    :marks(well, view) => {
-      _ = @state.well(@owner, well)
-      if view is :draft { return mark_rows(@marks(well)) }
-      if @state.revision(@owner, well) == 0 { fail never_committed(well) }
-      mark_rows(@state.committed_marks(@owner, well))
-    }
+    :marks(well, view) => @list_marks(well, view)
     :tops(well) => @tops(well).map(top => top_text(top))
     :profile(well, view) => @chart(well, view).stretches.flat_map(stretch => profile_rows(stretch))
     :contradictions(some(well)) => @contradiction_rows(well, @state.well(@owner, well))
     :contradictions(none) => @all_contradiction_rows(@state.all_wells(@owner))
   }
+}
+
+fn Reader.list_marks(self, well: Name, view: View) -> List<Text> {
+  // The committed view has the last commit's marks, whatever the session's draft.
+  claim match (@state.loaded_well(@owner, well), view, @state.last_commit(@owner, well)) {
+    (some(_), :committed, some(commit)) => succeeds and result == mark_rows(commit.marks)
+    (some(_), :draft, _) => succeeds and result == mark_rows(@marks(well))
+    else => fails Rejection { code: :missing, .. }
+  }
+
+  _ = @state.well(@owner, well)
+  if view is :draft { return mark_rows(@marks(well)) }
+  mark_rows(@state.read_commit(@owner, well, it => it.marks) else fail never_committed(well))
 }
 
 pub fn Reader.tops(self, well: Name) -> List<Top> {
