@@ -3,7 +3,8 @@
 import socket
 import time
 
-from small_server import Session, load_picked_well, running
+from server import Session, running
+from workloads import load_picked_well
 
 
 def a_reply_does_not_wait_for_later_requests(ann):

@@ -1,13 +1,12 @@
 #!/usr/bin/env python3
 # Ann takes all that her limits allow from the built server, and Bob's work goes on.
-import time
-
-from small_server import TOO_MANY_ROWS, Session, fill, load_species, load_well, running
+from server import TOO_MANY_ROWS, Session, running, wait_for
+from workloads import load_cored_well, load_species, reach_row_limit
 
 
 def fetched_rows_stop_counting(a):
     b, c = Session("ann"), Session("ann")
-    fill(a, b, c)
+    reach_row_limit(a, b, c)
     for _ in range(2):
         c.expect("LIST SPECIES", TOO_MANY_ROWS)
         assert len(a.fetch(1, 10_000)) == 10_000
@@ -16,24 +15,21 @@ def fetched_rows_stop_counting(a):
 
 def work_goes_on_and_a_lost_session_stops_counting(a):
     b, c = Session("ann"), Session("ann")
-    fill(a, b, c)
+    reach_row_limit(a, b, c)
     c.run_all(["FAULT w 50", "WELL other 10", "SAMPLE other s 5 core"])
     c.expect("LIST SPECIES", TOO_MANY_ROWS)
     c.expect("AGE w 60", "OK - - consistent")
     c.expect("COMMIT w", "OK 1")
 
     b.reset()
-    deadline = time.monotonic() + 30
-    while (reply := c.send("LIST MARKS w COMMITTED")) == TOO_MANY_ROWS:
-        assert time.monotonic() < deadline
-        time.sleep(0.1)
+    reply = wait_for(lambda: c.send("LIST MARKS w COMMITTED"), despite=TOO_MANY_ROWS, seconds=30)
     assert reply == "OK 2 1", reply
     assert c.fetch(2, 1) == ["fault 50.00"]
 
 
 def start_bob():
     bob = Session("bob")
-    load_well(bob)
+    load_cored_well(bob)
     bob.run_all(["FAULT w 50"])
     return bob
 
@@ -83,7 +79,7 @@ for case in [
     sessions_that_ask_at_once_share_the_limit,
     fetched_rows_give_their_memory_back,
 ]:
-    with running(["ann", "bob"]):
+    with running(["ann", "bob"], memory="200M"):
         ann = Session("ann")
         load_species(ann)
         ann.run_all(["WELL w 1000"])

@@ -2,14 +2,14 @@
 # Drops connections to the built server that have sent it minutes of work, on a million finds.
 import time
 
-from small_server import TOO_MANY_ROWS, Session, fill, running, wait_for
+from server import TOO_MANY_ROWS, Session, running, wait_for
+from workloads import reach_row_limit
 
 SEARCHES = [f"MATCH w0 {depth} {depth}" for depth in range(1_000)]
 
 
-def load(session):
-    for first in range(0, 20_000, 500):
-        session.run_all([f"SPECIES x{n} 10 20" for n in range(first, first + 500)])
+def load_million_finds(session):
+    session.run_all([f"SPECIES x{n} 10 20" for n in range(20_000)])
     finds = " ".join(f"x{n}" for n in range(50))
     for well in range(20):
         session.run_all([f"WELL w{well} 1000"])
@@ -19,7 +19,7 @@ def load(session):
 
 def its_rows_stop_counting(requests, drop):
     a, b, c = (Session("ann") for _ in range(3))
-    fill(a, b, c)
+    reach_row_limit(a, b, c)
     b.write("\n".join(requests))
     time.sleep(1)
     c.expect("LIST WELLS", TOO_MANY_ROWS)
@@ -43,7 +43,7 @@ def its_session_stops_counting(requests, drop):
 
 
 with running(["ann"], memory="4G"):
-    load(Session("ann"))
+    load_million_finds(Session("ann"))
     for drop in [Session.reset, Session.close]:
         its_rows_stop_counting(SEARCHES, drop)
         its_session_stops_counting(SEARCHES[:50], drop)

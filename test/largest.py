@@ -1,71 +1,40 @@
 #!/usr/bin/env python3
 # Fills a specialist's quota of finds in the built server, runs each query on it, and then checks
-# that it all survives a kill. The test runner sets PROGRAM and PORT.
-import os
-import socket
-import subprocess
+# that it all survives a kill.
 import threading
 import time
 
-PORT = int(os.environ["PORT"])
-TOKEN = "0123456789abcdef"
-WELLS, SAMPLES, FINDS = 20, 100, 500  # per specialist, per well and per sample
+from server import Session, run_side_by_side, running
+from workloads import FINDS, SAMPLES, name
+
+WELLS = 20
 A_FEW_SECONDS = 5
 
 
-def name(prefix, number):
-    return f"{prefix}{number}".ljust(64, "_")
-
-
-def start_server():
-    server = subprocess.Popen(
-        [os.environ["PROGRAM"], "--listen", f"127.0.0.1:{PORT}"],
-        env={**os.environ, "TOKENS": f"ann:{TOKEN}"},
-        stdout=subprocess.PIPE,
-    )
-    assert server.stdout.readline().startswith(b"listening on ")
-    return server
-
-
-class Session:
-    def __init__(self):
-        self.file = socket.create_connection(("127.0.0.1", PORT), timeout=120).makefile("rw")
-        self.expect(f"AUTH {TOKEN}", "OK ann")
-
-    def write(self, request):
-        print(request, file=self.file, flush=True)
-
-    def send(self, request):
-        self.write(request)
-        return self.file.readline().rstrip("\n")
-
-    def expect(self, request, expected="OK"):
-        reply = self.send(request)
-        assert reply == expected, (request[:200], reply)
-
-    def rows(self, request):
-        began = time.monotonic()
-        reply = self.send(request).split()
-        assert reply[0] == "OK", (request, reply)
-        rows, left = [], None
-        while left != "0":
-            _, count, left = self.send(f"FETCH {reply[1]} 10000").split()
-            rows += [self.file.readline().rstrip("\n") for _ in range(int(count))]
-        assert len(rows) == int(reply[2])
-        print(f"{request[:20]}: {len(rows)} rows in {time.monotonic() - began:.2f} s")
-        return rows
+# Opens a cursor, fetches all of its rows, and prints how long that took.
+def all_rows(session, request):
+    began = time.monotonic()
+    reply = session.send(request).split()
+    assert reply[0] == "OK", (request, reply)
+    rows, left = [], None
+    while left != "0":
+        _, count, left = session.send(f"FETCH {reply[1]} 10000").split()
+        rows += [session.read() for _ in range(int(count))]
+    assert len(rows) == int(reply[2])
+    print(f"{request[:20]}: {len(rows)} rows in {time.monotonic() - began:.2f} s")
+    return rows
 
 
 # Each find in a well has a range of its own, which is older than those in the samples above. The
 # first three wells are upside down.
-def load(session):
-    loaders = [Session() for _ in range(25)]  # Writes that overlap share a sync of the disk.
-    for first in range(0, SAMPLES * FINDS, len(loaders)):
-        for number, loader in enumerate(loaders, first):
-            sample, offset = divmod(number, FINDS)
-            youngest = sample * 10 + offset / 1000
-            loader.write(f"SPECIES {name('x', number)} {youngest:.3f} {youngest + 5:.3f}")
-        assert all(loader.file.readline() == "OK\n" for loader in loaders)
+def load_full_quota(session):
+    species = []
+    for number in range(SAMPLES * FINDS):
+        sample, offset = divmod(number, FINDS)
+        youngest = sample * 10 + offset / 1000
+        species.append(f"SPECIES {name('x', number)} {youngest:.3f} {youngest + 5:.3f}")
+    loaders = [Session("ann") for _ in range(25)]
+    run_side_by_side(loaders, species)
 
     for well in range(WELLS):
         session.expect(f"WELL {name('w', well)} 20000")
@@ -85,10 +54,10 @@ def check_quotas(session):
 
 def check_queries(session):
     upside_down, upright = name("w", 0), name("w", 3)
-    assert len(session.rows("LIST SPECIES")) == SAMPLES * FINDS
-    assert len(session.rows(f"LIST SAMPLES {upright}")) == SAMPLES
-    assert len(session.rows(f"CONTRADICTIONS {upside_down}")) == 2 * (SAMPLES - 1) * FINDS - 1
-    assert len(session.rows(f"PROFILE {upright}")) == 2 * SAMPLES + 2
+    assert len(all_rows(session, "LIST SPECIES")) == SAMPLES * FINDS
+    assert len(all_rows(session, f"LIST SAMPLES {upright}")) == SAMPLES
+    assert len(all_rows(session, f"CONTRADICTIONS {upside_down}")) == 2 * (SAMPLES - 1) * FINDS - 1
+    assert len(all_rows(session, f"PROFILE {upright}")) == 2 * SAMPLES + 2
 
     for sample in range(SAMPLES):
         session.expect(f"FAULT {upside_down} {100 * (sample + 1)}")
@@ -98,9 +67,9 @@ def check_queries(session):
 
 # Another session has to be answered while a search of every well runs.
 def check_search(session):
-    other, found, answers = Session(), [], 0
+    other, found, answers = Session("ann"), [], 0
     search = threading.Thread(
-        target=lambda: found.extend(session.rows(f"MATCH {name('w', 3)} 5000 5000"))
+        target=lambda: found.extend(all_rows(session, f"MATCH {name('w', 3)} 5000 5000"))
     )
     search.start()
     while search.is_alive():
@@ -122,30 +91,25 @@ def check_search_of_commits(session):
         session.expect(f"COMMIT {name('w', well)}", "OK 1")
 
     began = time.monotonic()
-    found = session.rows(f"MATCH {name('w', 3)} 5000 5000 COMMITTED")
+    found = all_rows(session, f"MATCH {name('w', 3)} 5000 5000 COMMITTED")
     assert time.monotonic() - began < A_FEW_SECONDS
     matches = {("match", name("w", well)) for well in range(WELLS) if well != 3}
     assert {tuple(row.split()[:2]) for row in found} == matches | {("uncommitted", "extra")}
 
 
-server = start_server()
-try:
-    session = Session()
-    load(session)
+with running(["ann"], keeps_data=True):
+    session = Session("ann")
+    load_full_quota(session)
     check_quotas(session)
     check_queries(session)
     check_search(session)
     check_search_of_commits(session)
-    profile = session.rows(f"PROFILE {name('w', 0)}")
+    profile = all_rows(session, f"PROFILE {name('w', 0)}")
 
-    server.kill()
-    server.wait()
-    server = start_server()
-    session = Session()
+with running(["ann"], keeps_data=True) as process:
+    session = Session("ann")
     for view in ["", "COMMITTED"]:
-        assert session.rows(f"PROFILE {name('w', 0)} {view}") == profile
+        assert all_rows(session, f"PROFILE {name('w', 0)} {view}") == profile
 
-    server.terminate()
-    assert server.wait(30) == 0
-finally:
-    server.kill()
+    process.terminate()
+    assert process.wait(30) == 0

@@ -3,11 +3,9 @@
 # has to be left as it was.
 import time
 
-from small_server import (
-    Session, load_picked_well, load_species, name, running, use_up_memory, wait_for,
-)
+from server import DOWN, Session, running, wait_for
+from workloads import load_picked_well, load_species, name, use_up_memory
 
-DOWN = "ERR down "
 HOARDERS = ["cat", "dan", "eve", "fay", "gus"]
 
 
@@ -20,13 +18,9 @@ def is_accepted(reply, expected="OK"):
     return reply == expected
 
 
-def refused_among(session, requests, reply="OK"):
-    refused = []
-    for first in range(0, len(requests), 500):
-        batch = requests[first : first + 500]
-        session.write("\n".join(batch))
-        refused += [request for request in batch if not is_accepted(session.read(), reply)]
-    return refused
+def refused_among(session, requests, expected="OK"):
+    answered = zip(requests, session.send_all(requests))
+    return [request for request, reply in answered if not is_accepted(reply, expected)]
 
 
 def anns_marks_do_not_cost_bob_his(bob):

@@ -4,18 +4,11 @@
 # Other sessions, which have marked every find too, then merge it.
 import time
 
-from small_server import Session, name, running
+from server import Session, run_side_by_side, running
+from workloads import name
 
 FINDS, FAULTS = 50_000, 100
 A_FEW_SECONDS = 5
-
-
-# Writes that overlap share a sync of the disk.
-def load(loaders, requests):
-    for first in range(0, len(requests), len(loaders)):
-        for loader, request in zip(loaders, requests[first:]):
-            loader.write(request)
-        assert all(loader.read() == "OK" for loader in loaders)
 
 
 def expect_soon(session, request, expected):
@@ -33,17 +26,17 @@ def expect_tops(session, cursor, state):
 
 
 def displace_all(session):
-    for first in range(0, FINDS, 500):
-        numbers = range(first, first + 500)
-        session.run_all([f"DISPLACE w {name('s', n)} {name('x', n)}" for n in numbers])
+    session.run_all([f"DISPLACE w {name('s', n)} {name('x', n)}" for n in range(FINDS)])
 
 
 with running(["ann"], memory="1G"):
     session, loaders = Session("ann"), [Session("ann") for _ in range(25)]
     session.run_all(["WELL w 5000"])
     numbers = range(FINDS)
-    load(loaders, [f"SPECIES {name('x', n)} {n / 100:.2f} {n / 100 + 1:.2f}" for n in numbers])
-    load(loaders, [f"SAMPLE w {name('s', n)} {n / 10} cuttings {name('x', n)}" for n in numbers])
+    species = [f"SPECIES {name('x', n)} {n / 100:.2f} {n / 100 + 1:.2f}" for n in numbers]
+    samples = [f"SAMPLE w {name('s', n)} {n / 10} cuttings {name('x', n)}" for n in numbers]
+    run_side_by_side(loaders, species)
+    run_side_by_side(loaders, samples)
     session.run_all([f"FAULT w {50 * (n + 1)}" for n in range(FAULTS)])
 
     expect_tops(session, 1, "open")
