@@ -1,13 +1,34 @@
 # Fossil ages
 
-A TCP server that dates well samples by their microfossils, and finds the depths in other wells
-that could be the same age. Each specialist loads their own species ranges, wells and samples. A
-session then picks finds, marks them as displaced or declares faults, looks at the ages,
-contradictions and matches that follow, and commits a well once nothing in it is contradictory.
+This is a TCP server for specialists who date drilled rock by its microfossils. Each species lived
+during a known range of time, so the fossils in a well's samples limit how old its rock can be. The
+server works out those limits at every depth, shows where the fossils contradict each other, and
+finds the depths in other wells that could be the same age.
+
+You load your own species, wells and samples, which no other specialist can see. One species in one
+sample is a *find*. A sample is either a *core*, whose fossils lie where they were buried, or loose
+*cuttings*, whose fossils may have fallen from higher in the hole. You then interpret a well with
+*marks*: you can set a find aside as displaced, pick one that you trust, or declare a fault. The marks
+belong to your connection, or *session*, until you *commit* the well, which saves them with its ages.
+
+Start with [Running it](#running-it) and the examples after it. [The protocol](#the-protocol) lists
+every request. [What's proved](#whats-proved) and [What's only tested](#whats-only-tested) say how far
+you can rely on the answers.
 
 ## Running it
 
+You need Stet to build the server, and Python 3 for the client. To try it, run these in this folder:
+
     stet build
+    TOKENS=ann:ann-0123456789abcdef tmp/main --listen 127.0.0.1:7400 --data "$(mktemp -d)"
+
+Once it says that it's listening, connect from another terminal, and send the `AUTH` line below within
+30 seconds. Ctrl-D ends the session. Any other line-based client, such as `nc`, works too.
+
+    python3 client.py 127.0.0.1 7400
+
+For real work, make a secret token, and give the server a folder that you'll keep:
+
     export TOKENS="ann:$(python3 -c 'import secrets; print(secrets.token_hex(16))')"
     echo "$TOKENS"
     tmp/main --listen 127.0.0.1:7400 --data data
@@ -15,14 +36,19 @@ contradictions and matches that follow, and commits a well once nothing in it is
 `TOKENS` is a comma-separated list of `name:token` pairs. The data belongs to the name, so a token
 can be replaced. The protocol isn't encrypted, so reach it from other machines through a tunnel.
 
-Data that was saved before there were picks still opens, and its commits have none. Once a pick has
-been committed, a build from before then won't start on that data.
+Don't move or replace the folder while the server runs, or a write that got `OK` can be lost. Data
+that was saved before there were picks still opens, and its commits have none. Once a pick has been
+committed, a build from before then won't start on that data.
 
-## A session
+## Dating a well and finding its matches
 
-Connect with any line-based client. Here `>` marks what's sent, and the ranges are only examples.
+The three examples on this page run in order, on one connection to a server that starts with no data.
+Type what follows each `>`. The other lines are the server's replies. Ages are in millions of years,
+depths are in metres, and the ranges are only examples.
 
-    > AUTH your-token
+First sign in, and load two species and two wells:
+
+    > AUTH ann-0123456789abcdef
     OK ann
     > SPECIES M_velascoensis 55.2 61.4
     OK
@@ -38,6 +64,10 @@ Connect with any line-based client. Here `>` marks what's sent, and the ranges a
     OK
     > SAMPLE south s1 800 core M_velascoensis
     OK
+
+The two species never lived at the same time, so they can't both be in place in the core n1. A query
+with rows replies with a cursor's number and its count of rows, and `FETCH` reads them:
+
     > CONTRADICTIONS
     OK 1 1
     > FETCH 1 100
@@ -45,6 +75,10 @@ Connect with any line-based client. Here `>` marks what's sent, and the ranges a
     north 1200.00 66:n1:A_mayaroensis 1200.00 61.4:n1:M_velascoensis
     > COMMIT north
     ERR contradiction between 0.00 and 2000.00
+
+Set the older fossil aside. You can then date that depth, search for rock that could be the same age
+as the core in the south well, and commit:
+
     > DISPLACE north n1 A_mayaroensis
     OK
     > AGE north 1200
@@ -59,8 +93,8 @@ Connect with any line-based client. Here `>` marks what's sent, and the ranges a
 
 ## How ages are narrowed
 
-Faults divide a well into *stretches*, and within one, deeper rock is older. A *find* is one species
-in one sample. Unless it's marked as displaced:
+Faults divide a well into *stretches*, and within one, deeper rock is older. Unless a find is marked
+as displaced:
 
 - **any find** makes the rock from its depth down at least as old as the species' youngest age
 - **a find in a core** also makes the rock from its depth up younger than the species' oldest age.
@@ -78,7 +112,8 @@ anywhere in a stretch, the whole stretch is `contradictory`. Otherwise it's `con
 ## Dating a well by its tops
 
 A well with only cuttings has no maximum age, so a search can rule out none of it for being too
-young. But a species' highest find, its *top*, is seldom one that fell, so pick the tops:
+young. But a species' highest find, its *top*, is seldom one that fell, so pick the tops. Go on
+with the same connection:
 
     > SPECIES A 10 20
     OK
@@ -95,8 +130,8 @@ young. But a species' highest find, its *top*, is seldom one that fell, so pick 
     > AGE east 300
     OK 10:e1:A - consistent
     > LIST TOPS east
-    OK 1 3
-    > FETCH 1 100
+    OK 3 3
+    > FETCH 3 100
     OK 3 0
     200.00 e1 A open
     400.00 e2 B open
@@ -117,18 +152,30 @@ Displacing a top makes the next find the top, so if it fell, displace the deeper
 ## After a conflict
 
 If another of your sessions commits a well that you're marking, your `COMMIT` is refused. `MERGE`
-carries your changes over to that commit. Here the other session has committed a fault at 900 m
-since this one displaced Y:
+carries your changes over to that commit. To see that, begin to mark the well again:
 
     > DISPLACE east e2 Y
     OK
+
+Leave that connection open. In another terminal, run `python3 client.py 127.0.0.1 7400` again, and
+commit a fault from this second session, whose lines are shown after `2>`:
+
+    2> AUTH ann-0123456789abcdef
+    OK ann
+    2> FAULT east 900
+    OK
+    2> COMMIT east
+    OK 2
+
+Then go back to the first session:
+
     > COMMIT east
     ERR conflict another session has committed revision 2
     > MERGE east
     OK 2
     > LIST MARKS east
-    OK 2 4
-    > FETCH 2 100
+    OK 4 4
+    > FETCH 4 100
     OK 4 0
     fault 900.00
     displaced e2 Y
