@@ -300,48 +300,44 @@ commit that it started from, even once there's a later one.
 
 ## What's proved
 
+`stet prove` shows that each rule in this section holds for every input. Anything that isn't listed
+here is [only tested](#whats-only-tested).
+
+The rules for queries, marks, `PICKTOPS` and `MERGE` are proved of the code that works out the answer.
 The proofs take the store's library on trust, and say nothing of a request that panics or runs out of
 memory. They rely on each sample lying within its well and each commit covering its depths. That's
 proved of a new server and of every write, but isn't checked again when the data is opened.
 
-A *draft* is a session's uncommitted marks for one well. The rules for queries, marks, `PICKTOPS` and
-`MERGE` are proved of the code that works out the answer. It's only tested that a session hands that
-code the request as it was sent and the data as it is at that moment, and that a new draft starts from
-the latest commit.
+A *draft* is a session's uncommitted marks for one well.
 
-**Ages** (src/promises.stet, and the claims in src/state.stet and src/queries.stet)
+**Ages** (src/promises.stet, src/state.stet and src/queries.stet)
 
 - A query or a commit dates a well by the session's marks and all of that well's finds, with their
   ranges as they are then. A `COMMITTED` query uses the ages that were saved instead.
 - Each bound is set by a find that isn't displaced or beyond a fault, and no other such find gives a
   tighter one. Only a find in a core or a picked one sets a maximum, and the two count alike. A tie
-  goes to the shallowest find for a minimum, and the deepest for a maximum. Settling a tie at one
-  depth is only tested.
+  between depths goes to the shallowest find for a minimum, and the deepest for a maximum.
 - A stretch is contradictory exactly when two such finds contradict each other.
 - In every committed stretch, the bounds leave room for ages that strictly increase with depth.
 - A stretch's intervals cover it, and no bound changes inside one.
-- Each contradiction that's found among a well's finds and marks is real. It's only tested that
-  `CONTRADICTIONS` looks at the right finds and marks, and names every find that's involved.
+- Each contradiction that's found among a well's finds and marks is real.
 
-**Marks and tops** (src/marks.stet, src/tops.stet, src/tops_promises.stet, src/queries.stet and
-src/session.stet)
+**Marks and tops** (src/marks.stet, src/marking.stet, src/tops.stet, src/tops_promises.stet,
+src/queries.stet and src/session.stet)
 
-- A mark that's refused leaves the session as it was. It's only tested that one without the memory
-  for it is refused.
+- A mark that's refused leaves the session as it was.
 - No find is ever both picked and displaced. A mark changes no pick but its own find's, and
   `RESTORE` changes none.
+- `LIST MARKS` makes its rows from the session's marks. With `COMMITTED`, it makes them from the last
+  commit's, whatever the session's draft, and is refused if there's no commit.
 - Each top that's listed is its species' highest find in its stretch that isn't displaced, and has
-  the first state that fits. No species that has such a find in a stretch is left out. That each
-  comes once, and the order and wording of the rows, are only tested.
+  the first state that fits. No species that has such a find in a stretch is left out.
 - The marks that `PICKTOPS` makes are the session's, plus a pick of each top that `LIST TOPS` would
   call `open` between those depths. They make no consistent stretch contradictory.
 - Once it's parsed, `PICKTOPS` is refused exactly when there's no such well or a depth is below it,
-  unless the server is busy. A refusal leaves the session's marks as they were.
+  unless the server is busy or short of memory. A refusal leaves the session's marks as they were.
 
-It's only tested that the session keeps the picks that `PICKTOPS` makes, that it starts no draft if
-nothing was picked, and that the reply has the right counts.
-
-**Merges** (src/marks.stet, src/queries.stet and src/session.stet)
+**Merges** (src/marks.stet, src/marking.stet and src/session.stet)
 
 - After a `MERGE` that gets `OK`, a session that was marking the well has each of its changes, and
   otherwise the latest commit's marks, and starts from that commit. Marking and `PICKTOPS` don't
@@ -349,12 +345,9 @@ nothing was picked, and that the reply has the right counts.
 - A `MERGE` never begins to mark a well, saves no marks, and changes no other well's.
 - A `MERGE` that's refused leaves the session as it was.
 - Once it's parsed, it's refused only if there's no such well, the result would have over 100 faults,
-  or one side picked a find that the other displaced, unless the server is busy.
+  or one side picked a find that the other displaced, unless the server is busy or short of memory.
 
-It's only tested that the reply gives the latest commit's revision, and that a refusal names the
-right find.
-
-**Searches** (src/searches.stet and src/queries.stet)
+**Searches** (src/searches.stet, src/outdated.stet, src/promises.stet and src/queries.stet)
 
 - A `MATCH` that's answered has a row for every depth of every other well, except where a consistent
   stretch shows the rock to be too young or too old. That never excludes a depth that could share an
@@ -365,15 +358,12 @@ right find.
   ranges now contradict.
 - A stretch's match has only depths that could have an age in the range that's searched for.
 
-It's only tested that the reply and the rows show the right `min` and `max`, that no search is refused
-without cause, and that no well is wrongly listed as `outdated` or `uncommitted`.
-
-**Writes** (`State.apply`, which every write goes through, and src/state_rules.stet)
+**Writes** (`State.apply` in src/state.stet, which every write goes through, and src/state_rules.stet)
 
 - No write changes or removes a sample, removes a species, or shortens or removes a well.
 - Only a commit of a well changes its committed interpretation, and it adds one to the revision.
-- A draft is saved only if it starts from the well's latest commit. If it does, it's refused only for
-  a contradiction, unless the store is down.
+- A draft is saved only if it starts from the well's latest revision. If it does, it's refused only
+  for a contradiction, unless the store is down.
 
 The store also checks the first of those, and the order of revisions, at every write.
 
@@ -386,11 +376,8 @@ The store also checks the first of those, and the order of revisions, at every w
 - Whenever a cursor is opened, fetched from or closed, the ledger has accepted exactly the rows and
   bytes that the session's cursors then hold. A cursor that's refused costs no other, and no number.
 
-It's only tested that each connection is counted, under its own specialist, that it stops counting
-when it ends, and that a refusal costs no mark or session. A session's own limits, of 16 cursors and
-250,000 rows, are only tested too.
-
-**Privacy** (src/state_privacy.stet, src/queries_privacy.stet and src/session.stet)
+**Privacy** (src/state_privacy.stet, src/queries_privacy.stet, src/marking_privacy.stet and
+src/session.stet)
 
 - A write leaves every other specialist's data as it was.
 - What others have stored makes no difference to the answer to a query, a mark or a write, including
@@ -402,14 +389,37 @@ of room, and the limits on connections and wrong tokens can all show that someon
 
 ## What's only tested
 
-Signing in, parsing, paging through cursors, turning ages into replies, handing a write to
-`State.apply`, adding a mark to the session's draft, dropping a draft, keeping one session's marks
-from another, the other quotas, and surviving a crash are only tested.
+No proof covers these, so they're known to hold only for the cases that the tests try.
+
+- **Requests.** Signing in, parsing, paging through cursors and the wording of replies follow this
+  page. A session hands the proved code each request as it was sent, with the data as it is at that
+  moment.
+- **Drafts.** A new draft starts from the latest commit. A session adds each mark to its draft, and
+  drops the draft when it should.
+- **Ages.** A tie for a bound at one depth is settled by name. `CONTRADICTIONS` looks at the right
+  finds and marks, and names every find that's involved.
+- **Marks and tops.** A mark without the memory for it is refused. Each mark and each top gets one row,
+  in the right order. The session keeps the picks that `PICKTOPS` makes, starts no draft if nothing was
+  picked, and replies with the right counts.
+- **Merges.** The reply gives the latest commit's revision, and a refusal names the right find.
+- **Searches.** The reply and the rows show the right `min` and `max`. No search is refused without
+  cause, and no well is wrongly listed as `outdated` or `uncommitted`.
+- **Writes.** Each write is handed to `State.apply`, and what's saved survives a crash.
+- **A specialist's limits.** Each connection is counted under its own specialist, and stops counting
+  when it ends. A refusal costs no mark or session. A session keeps to its own limits of 16 cursors and
+  250,000 rows, and the other quotas hold too.
+- **Privacy.** One session's marks are kept from another.
+
+## The tests
+
+`stet test` runs the tests in src/, and `stet test --scripts` also runs those in test/.
 
 - src/queries.tests compares the answers with a model that tries every history of a few tiny wells.
-- src/main.tests runs the real server with races and disk faults. It compares three sessions with the
-  plain model in src/scenes/model.tests, and Bob's replies with those that he gets if Ann does nothing.
-  It also compares forty connections at the limits with the model in src/scenes/limits_model.tests.
+- src/main.tests and the files in src/scenes/ run the real server, with races and disk faults.
+- src/scenes/against_model.tests compares three sessions with a plain model, and Bob's replies with
+  those that he gets if Ann does nothing.
+- src/scenes/against_limits_model.tests compares forty connections at the limits with another model.
+- test/readme.py runs this page's examples through client.py.
 - test/largest.py runs the built server with a million finds, and times a search of their commits.
 - test/most_tops.py times `LIST TOPS` and `PICKTOPS` on 50,000 tops, and commits them all. It then
   times `MERGE` on those marks.
